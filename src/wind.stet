@@ -1,7 +1,7 @@
 // Wind speeds and bearings, and the part of a wind that blows across the deck.
 import json { Json }
 
-type Hundredths = Decimal(2)
+pub type Hundredths = Decimal(2)
 
 // In meters per second.
 pub type Speed = Hundredths where it >= 0, "can't be negative"
