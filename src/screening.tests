@@ -1,4 +1,5 @@
-fn steady(speed: Speed) -> Wind { Wind { sustained: speed, gust: speed } }
+import ./fixtures { steady }
+
 fn exposed(speed: Speed) -> Sample { :exposed(steady(speed)) }
 
 // Returns the positions of the sensors that are outvoted, with a tolerance of 4 m/s.

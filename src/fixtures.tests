@@ -1,0 +1,19 @@
+// Values that several modules' tests share.
+import ./vehicles { Class, Limits }
+import ./wind { Speed, Wind }
+
+pub fn steady(speed: Speed) -> Wind { Wind { sustained: speed, gust: speed } }
+
+// The limits for reopening are 3 lower than those for closing, and for gusts 5 higher.
+fn limits(close: Speed) -> Limits {
+  Limits {
+    close: Wind { sustained: close, gust: close + 5 },
+    reopen: Wind { sustained: close - 3, gust: close + 2 },
+  }
+}
+
+pub fn class(name: Str, dry: Speed, wet: Speed, icy: Speed) -> Class {
+  Class { name, dry: limits(dry), wet: limits(wet), icy: limits(icy) }
+}
+
+pub fn truck() -> Class { class("truck", dry: 18, wet: 16, icy: 12) }
