@@ -1,0 +1,44 @@
+// Decides from one direction's latest minutes whether a class is barred.
+import ./evidence { Evidence, Quorum }
+import ./vehicles { Class }
+
+// As many minutes as reopening takes, with none left out. The latest is first, so a position is
+// also how many minutes ago it was.
+pub data Window { minutes: List<Evidence>, quorum: Quorum } where minutes.size >= 1
+
+// An open class is barred by any minute in the window, and not just the latest, since it can't have
+// had its calm minutes since. So the advice is the same if nobody asked in that very minute.
+pub fn Window.bars(self, class: Class, is_restricted: Bool) -> Bool {
+  claim if is_restricted {
+    result == not @minutes.all(minute => minute.is_calm(class, @quorum))
+  }
+
+  claim if not is_restricted {
+    result == @minutes.any(minute => minute.closes(class, @quorum))
+  }
+
+  if is_restricted {
+    @calm_minutes(class) < @minutes.size
+  } else {
+    @last_closing(class) is not none
+  }
+}
+
+// Counts the consecutive calm minutes that end with the latest.
+pub fn Window.calm_minutes(self, class: Class) -> Size {
+  claim result <= @minutes.size
+  claim every age in 0..result { @minutes[age].is_calm(class, @quorum) }
+  claim result == @minutes.size or not @minutes[result].is_calm(class, @quorum)
+
+  @minutes.find_where(minute => not minute.is_calm(class, @quorum)) else @minutes.size
+}
+
+// Returns how many minutes ago the wind last reached the class's closing limit.
+pub fn Window.last_closing(self, class: Class) -> Size? {
+  @minutes.find_where(minute => minute.closes(class, @quorum))
+}
+
+// Reopening takes stricter evidence than closing: no calm minute would close an open class.
+pub proof fn calm_never_closes(minute: Evidence, class: Class, quorum: Quorum) {
+  claim not (minute.is_calm(class, quorum) and minute.closes(class, quorum))
+}
