@@ -1,4 +1,5 @@
 // Values that several modules' tests share.
+import ./site { Site }
 import ./vehicles { Class, Limits }
 import ./wind { Speed, Wind }
 
@@ -17,3 +18,7 @@ pub fn class(name: Str, dry: Speed, wet: Speed, icy: Speed) -> Class {
 }
 
 pub fn truck() -> Class { class("truck", dry: 18, wet: 16, icy: 12) }
+
+pub const example_site_json: Str = embed "../example/site.json"
+
+pub fn example_site() -> Site { Site.from_json(example_site_json) }

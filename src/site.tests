@@ -1,0 +1,47 @@
+import ./fixtures { example_site, example_site_json, truck }
+
+// Returns why the example site is refused after one change to its text.
+fn refusal(original: Str, changed: Str) -> Text {
+  expect example_site_json.contains(original)
+  _ = Site.from_json(example_site_json.replace(original, changed)) catch e { return "{e}" }
+  "accepted"
+}
+
+test "the example site is read" {
+  site = example_site()
+  expect site.directions.map(direction => direction.name) == ["to_asia", "to_europe"]
+  expect site.classes[1] == truck()
+}
+
+test "a sensor is sheltered only in its own sectors" {
+  expect example_site().is_sheltered("west_tower", 30)
+  expect not example_site().is_sheltered("west_tower", 210)
+  expect not example_site().is_sheltered(each("east_tower", "midspan_north"), 30)
+}
+
+test "a number that's out of range is refused" {
+  expect refusal(`"deck_bearing": 120`, `"deck_bearing": 361`).contains("from 0 to 360")
+  expect refusal(`"calm_minutes": 10`, `"calm_minutes": 0`).contains("calm_minutes")
+  expect refusal(`"quorum": 2`, `"quorum": 0`).contains("quorum")
+  expect refusal(`"peer_tolerance": 4`, `"peer_tolerance": -1`).contains("can't be negative")
+}
+
+test "limits that contradict each other are refused" {
+  expect refusal(`"sustained": 11,`, `"sustained": 14.01,`).contains("limit for reopening")
+  expect refusal(`"sustained": 20,`, `"sustained": 23,`).contains("from dry to wet to icy")
+  expect refusal(`"sustained": 14,`, `"sustained": 19,`).contains("most to least vulnerable")
+}
+
+test "names that are repeated or unknown are refused" {
+  expect refusal(`"name": "bus"`, `"name": "truck"`).contains("two classes")
+  expect refusal("to_europe", "to_asia").contains("two directions")
+  expect refusal("midspan_north", "midspan_south").contains("two sensors")
+  expect refusal(`"midspan_south", "east`, `"west_tower", "east`).contains("a sensor twice")
+  expect refusal(`"midspan_south", "east`, `"midspan", "east`).contains("isn't in `sensors`")
+  expect refusal("sheltered_from", "shelterd_from").contains("shelterd_from")
+}
+
+test "a quorum that can never be met is refused" {
+  expect refusal(`"quorum": 2`, `"quorum": 3`) == "accepted"
+  expect refusal(`"quorum": 2`, `"quorum": 4`).contains("fewer sensors than the quorum")
+}
