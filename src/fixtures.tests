@@ -1,4 +1,5 @@
 // Values that several modules' tests share.
+import time
 import ./site { Site }
 import ./vehicles { Class, Limits }
 import ./wind { Speed, Wind }
@@ -22,3 +23,7 @@ pub fn truck() -> Class { class("truck", dry: 18, wet: 16, icy: 12) }
 pub const example_site_json: Str = embed "../example/site.json"
 
 pub fn example_site() -> Site { Site.from_json(example_site_json) }
+
+pub fn noon() -> Moment {
+  time.parse("2027-01-07T12:00:00Z") else panic("that's a time")
+}

@@ -1,0 +1,44 @@
+// Reads sensor histories from CSV. A row with a blank measurement is a reading that was lost.
+import csv
+import ./history { History, Refusal }
+import ./vehicles { Pavement }
+import ./wind { Bearing, Reading, Speed, Wind }
+
+data WindRow { time: Moment, sensor: Text, speed: Speed?, gust: Speed?, from: Bearing? }
+data PavementRow { time: Moment, direction: Text, pavement: Pavement? }
+
+WindRow is csv.Csv
+PavementRow is csv.Csv
+
+pub data RefusedRow { line: Int, refusal: Refusal }
+
+pub RefusedRow is Shown {
+  fn text(self) -> LogLine { "line {@line}: {@refusal.message}" }
+}
+
+// If this fails, the rows before the bad one have been added.
+pub fn add_winds(edit history: History, text: Str) {
+  var reader = csv.named_reader(text, ',')
+  while reader.next() {
+    row = reader.decode<WindRow>()
+    (some(sustained), some(gust), some(from)) = (row.speed, row.gust, row.from) else continue
+    history.add_wind(row.sensor, row.time, Reading {
+      wind: Wind { sustained, gust },
+      from,
+    }) catch refusal {
+      fail RefusedRow { line: reader.line, refusal }
+    }
+  }
+}
+
+// If this fails, the rows before the bad one have been added.
+pub fn add_pavements(edit history: History, text: Str) {
+  var reader = csv.named_reader(text, ',')
+  while reader.next() {
+    row = reader.decode<PavementRow>()
+    pavement = row.pavement else continue
+    history.add_pavement(row.direction, row.time, pavement) catch refusal {
+      fail RefusedRow { line: reader.line, refusal }
+    }
+  }
+}

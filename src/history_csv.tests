@@ -1,0 +1,74 @@
+import ./history { minute_number }
+import ./fixtures { noon }
+
+fn winds(rows: Str) -> History {
+  var history = History()
+  add_winds(edit history, "time,sensor,speed,gust,from\n{rows}")
+  history
+}
+
+fn pavements(rows: Str) -> History {
+  var history = History()
+  add_pavements(edit history, "time,direction,pavement\n{rows}")
+  history
+}
+
+fn refusal(rows: Str) -> Text {
+  _ = winds(rows) catch e { return "{e}" }
+  "accepted"
+}
+
+test "readings are found by sensor and minute, in any order and with any offset" {
+  history = winds("2027-01-07T15:01:00+03:00,a,7,8,90\n2027-01-07T12:00:00Z,a,5.5,6.25,360\n")
+  now = minute_number(noon())
+  expect history.wind("a", now) == Reading { wind: Wind { sustained: 5.5, gust: 6.25 }, from: 360 }
+  expect history.wind("a", now + 1) == Reading { wind: Wind { sustained: 7, gust: 8 }, from: 90 }
+  expect history.wind("a", now - 1) is none
+  expect history.wind("b", now) is none
+  expect history.count_after(now) == 1
+}
+
+test "pavement is found by direction and minute" {
+  history = pavements("2027-01-07T12:00:00Z,east,icy\n2027-01-07T12:00:00Z,west,\n")
+  now = minute_number(noon())
+  expect history.pavement("east", now) == :icy
+  expect history.pavement("east", now + 1) is none
+  expect history.pavement("west", now) is none
+  expect history.count_after(now - 1) == 1
+}
+
+test "a blank measurement is a lost reading, and not a zero" {
+  cells = each(",8,90", "7,,90", "7,8,", ",,")
+  expect winds("2027-01-07T12:00:00Z,a,{cells}").wind("a", minute_number(noon())) is none
+}
+
+test "a reading may be repeated, but not contradicted" {
+  row = "2027-01-07T12:00:00Z,a,7,8,90\n"
+  expect refusal("{row}{row}") == "accepted"
+  expect refusal("{row}2027-01-07T15:00:00+03:00,a,1,8,90")
+    == "line 3: there's already a different reading for this minute"
+  expect pavements(
+    "2027-01-07T12:00:00Z,east,icy\n2027-01-07T12:00:00Z,east,dry"
+  ) fails RefusedRow { line: 3, refusal: :conflicting }
+}
+
+test "an impossible reading is refused" {
+  expect refusal("2027-01-07T12:00:00Z,a,7,6.99,90") == "line 2: the gust is below the mean speed"
+  expect refusal("2027-01-07T12:00:00Z,a,-9999,8,90").contains("can't be negative")
+  expect refusal("2027-01-07T12:00:00Z,a,NaN,8,90").contains("speed")
+  expect refusal("2027-01-07T12:00:00Z,a,7,8,361").contains("from 0 to 360")
+  expect pavements("2027-01-07T12:00:00Z,east,snowy") fails csv.RecordError { line: 2, .. }
+}
+
+test "a time needs an offset and a whole minute" {
+  expect refusal("2027-01-07T12:00:00,a,7,8,90").contains("time")
+  expect refusal("2027-01-07T12:00:01Z,a,7,8,90") == "line 2: the time isn't on a whole minute"
+}
+
+test "a misspelled column isn't taken for lost readings" {
+  var history = History()
+  expect add_winds(
+    edit history,
+    "time,sensor,speed,gusts,from\n2027-01-07T12:00:00Z,a,7,8,90",
+  ) fails csv.RecordError { column: "gust", .. }
+}
