@@ -45,6 +45,8 @@ pub Site is Json
 pub fn Site.from_json(source: [u8]) -> Site { json.decode_strict<Site>(source) }
 
 pub fn Site.has_sensor(self, name: Str) -> Bool { is_listed(@sensors, name) }
+pub fn Site.has_direction(self, name: Str) -> Bool { @directions.any(each => each.name == name) }
+pub fn Site.has_class(self, name: Str) -> Bool { @classes.any(each => each.name == name) }
 
 pub fn Site.is_sheltered(self, name: Str, wind_from: Bearing) -> Bool {
   @sensors.any(sensor => {

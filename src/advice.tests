@@ -1,0 +1,110 @@
+// These use the example site. Its deck is at 120 degrees, and reopening takes 10 minutes.
+import ./fixtures { example_site, noon, steady }
+import ./wind { Bearing, Reading, Speed }
+
+const all_classes: List<Text> = ["motorcycle", "truck", "bus"]
+
+// The ten minutes up to noon. `speed` gives a sensor's reading so many minutes before noon.
+fn weather(
+  speed: fn(Str, Int) -> Speed?,
+  from: Bearing = 30,
+  pavement_to_asia: Pavement = :dry,
+) -> History {
+  var history = History()
+  for age in 0..10 {
+    time = noon() - 1m * age
+    history.add_pavement("to_asia", time, pavement_to_asia)
+    history.add_pavement("to_europe", time, :dry)
+    for sensor in example_site().sensors {
+      wind = steady(speed(sensor.name, age) else continue)
+      history.add_wind(sensor.name, time, Reading { wind, from })
+    }
+  }
+
+  history
+}
+
+fn advice_for(history: History, barred: [Text], at: Moment = noon()) -> Advice {
+  restrictions: Restrictions = Map.of_pairs([("to_asia", copy barred), ("to_europe", copy barred)])
+  advise(example_site(), history, restrictions, at)
+}
+
+fn Advice.actions(self, direction: Size = 0) -> List<Action> {
+  @directions[direction].classes.map(class => class.action)
+}
+
+test "classes close from the most vulnerable as the wind rises" {
+  expect advice_for(weather((_, _) => 13), []).actions() == [:stay_open, :stay_open, :stay_open]
+  expect advice_for(weather((_, _) => 14), []).actions() == [:close, :stay_open, :stay_open]
+  expect advice_for(weather((_, _) => 18), []).actions() == [:close, :close, :stay_open]
+  expect advice_for(weather((_, _) => 22), []).actions() == [:close, :close, :close]
+}
+
+test "classes reopen from the least vulnerable, at lower limits" {
+  expect advice_for(weather((_, _) => 16), all_classes).actions()
+    == [:stay_closed, :stay_closed, :reopen]
+  expect advice_for(weather((_, _) => 10), all_classes).actions() == [:reopen, :reopen, :reopen]
+}
+
+test "only the wind across the deck counts" {
+  expect advice_for(weather((_, _) => 30, from: 300), []).actions().all(it => it == :stay_open)
+  expect advice_for(weather((_, _) => 30, from: 150), []).actions()
+    == [:close, :stay_open, :stay_open]
+}
+
+test "each direction has its own pavement and sensors" {
+  icy = advice_for(weather((_, _) => 13, pavement_to_asia: :icy), [])
+  expect icy.actions(0) == [:close, :close, :stay_open]
+  expect icy.actions(1) == [:stay_open, :stay_open, :stay_open]
+
+  lost =
+    advice_for(weather((name, _) => if name == "midspan_north" { none } else { 5 }), ["motorcycle"])
+  expect lost.actions(0) == [:reopen, :stay_open, :stay_open]
+  expect lost.actions(1) == [:stay_closed, :stay_open_unconfirmed, :stay_open_unconfirmed]
+}
+
+test "a sensor behind a tower is set aside" {
+  history = weather((name, _) => if name == "west_tower" { 3 } else { 19 })
+  direction = advice_for(history, []).directions[0]
+  expect direction.sensors[0]
+    == SensorStatus { name: "west_tower", standing: :sheltered(steady(3)) }
+  expect direction.crosswind == steady(19)
+}
+
+test "a sensor that its peers outvote is set aside" {
+  history = weather((name, _) => if name == "midspan_south" { 40 } else { 5 }, from: 90)
+  advice = advice_for(history, ["motorcycle"])
+  expect advice.directions[0].sensors[1].standing == :outvoted(steady(20))
+  expect advice.actions() == [:reopen, :stay_open, :stay_open]
+}
+
+test "a restriction on buses covers the more vulnerable classes" {
+  expect advice_for(weather((_, _) => 5), ["bus"]).actions() == [:stay_open, :stay_open, :reopen]
+  expect advice_for(History(), ["bus"]).actions() == [:close, :close, :stay_closed]
+}
+
+test "calm that's stale, or still to come, reopens nothing" {
+  calm = weather((_, _) => 5)
+  expect advice_for(calm, ["motorcycle"], noon() + 59s).actions()[0] == :reopen
+  expect advice_for(calm, ["motorcycle"], noon() + each(1m, 24h * 365_000)).actions()[0]
+    == :stay_closed
+
+  early = advice_for(calm, ["motorcycle"], noon() - 1s)
+  expect early.actions()[0] == :stay_closed
+  expect (early.at, early.later_readings) == (noon() - 1m, 6)
+}
+
+test "names that don't match the site are refused" {
+  var stray_wind = History(), stray_pavement = History()
+  stray_wind.add_wind("mast", noon(), Reading { wind: steady(30), from: 30 })
+  stray_pavement.add_pavement("north", noon(), :icy)
+  expect advice_for(stray_wind, []) fails Mismatch.unknown_sensor("mast")
+  expect advice_for(stray_pavement, []) fails Mismatch.unknown_direction("north")
+  expect advice_for(History(), ["trucks"]) fails Mismatch.unknown_class("trucks")
+  expect advise(
+    example_site(),
+    History(),
+    Map.of_pairs([("to_asia", List<Text>())]),
+    noon(),
+  ) fails Mismatch.missing_direction("to_europe")
+}
