@@ -1,6 +1,7 @@
 // The library's entry point: `advise` recommends restrictions by direction and class.
 import ./history { History, MinuteNumber, minute_number }
 import ./observing { observe }
+import ./reopening { Reopening, reopening }
 import ./screening { Standing }
 import ./site { Classes, Direction, Site }
 import ./vehicles { Pavement }
@@ -28,7 +29,9 @@ pub data DirectionAdvice {
 }
 
 pub data SensorStatus { name: Text, standing: Standing }
-pub data ClassAdvice { name: Text, action: Action }
+
+// `reopening` is there exactly when the class is barred.
+pub data ClassAdvice { name: Text, action: Action, reopening: Reopening? }
 
 pub table Action        | is_barred: Bool {
   stay_open             | false
@@ -106,19 +109,29 @@ fn advise_direction(
     }),
     classes: List.filled_by(
       site.classes.size,
-      rank => advise_class(site.classes, rank, window, in_force),
+      rank => advise_class(site.classes, rank, direction, window, in_force),
     ),
   }
 }
 
-fn advise_class(classes: Classes, rank: Size, window: Window, in_force: [Text]) -> ClassAdvice {
+fn advise_class(
+  classes: Classes,
+  rank: Size,
+  direction: Direction,
+  window: Window,
+  in_force: [Text],
+) -> ClassAdvice {
   class = classes[rank]
   action = choose_action(
     was_barred: in_force.has(class.name),
     is_barred: window.bars(class, is_restricted(classes, rank, in_force)),
     is_confirmed: window.minutes[0].is_complete(window.quorum),
   )
-  ClassAdvice { name: class.name, action }
+  ClassAdvice {
+    name: class.name,
+    action,
+    reopening: if action.is_barred { reopening(class, window, direction.sensors) } else { none },
+  }
 }
 
 // A restriction on one class also covers every class that's more vulnerable.

@@ -108,3 +108,10 @@ test "names that don't match the site are refused" {
     noon(),
   ) fails Mismatch.missing_direction("to_europe")
 }
+
+test "a barred class is told how long is left, and an open one nothing" {
+  history = weather((_, age) => if age == 3 { 18 } else { 5 })
+  classes = advice_for(history, ["motorcycle"]).directions[0].classes
+  expect classes.map(class => class.action) == [:stay_closed, :close, :stay_open]
+  expect classes.map(class => class.reopening?.minutes_to_go) == [some(7), some(7), none]
+}

@@ -1,0 +1,49 @@
+import ./evidence { Evidence }
+import ./fixtures { steady, truck }
+import ./screening { Standing }
+import ./vehicles { Pavement }
+
+const calm: Standing = :trusted(steady(5))
+
+fn needs(sensors: [Standing], pavement: Pavement? = :dry) -> List<Need> {
+  window = Window { minutes: [Evidence { sensors, pavement }], quorum: 2 }
+  reopening(truck(), window, ["a", "b", "c"]).needs
+}
+
+test "a class that's calm now needs only time, below its pavement's limit" {
+  quiet = Evidence { sensors: [calm], pavement: :wet }
+  gap = Evidence { sensors: [:silent], pavement: :dry }
+  window = Window { minutes: [quiet, quiet, gap, quiet, quiet], quorum: 1 }
+  expect reopening(truck(), window, ["a"]) == Reopening {
+    below: Wind { sustained: 13, gust: 18 },
+    calm_minutes: 2,
+    minutes_to_go: 3,
+    needs: [],
+  }
+}
+
+test "each thing that's in the way is named" {
+  expect needs([calm, :silent, calm]) == [:reading_from("b")]
+  expect needs([calm, calm, calm], none) == [:pavement_reading]
+  expect needs([calm, :sheltered(steady(1)), :sheltered(steady(1))]) == [:more_trusted_sensors(1)]
+  expect needs([calm, calm, :trusted(steady(15))]) == [:lower_sustained_wind]
+  expect needs([calm, calm, :trusted(Wind { sustained: 5, gust: 20 })]) == [:lower_gusts]
+}
+
+test "they're all named at once" {
+  expect needs([:silent, :trusted(steady(30)), :silent], none) == [
+    :reading_from("a"),
+    :reading_from("c"),
+    :pavement_reading,
+    :more_trusted_sensors(1),
+    :lower_sustained_wind,
+    :lower_gusts,
+  ]
+}
+
+test "something is named exactly when the latest minute isn't calm" (
+  sensors: [Standing; 3],
+  pavement: Pavement?,
+) {
+  expect needs(sensors, pavement).is_empty() == Evidence { sensors, pavement }.is_calm(truck(), 2)
+}
