@@ -1,0 +1,4 @@
+{
+  "to_asia": ["motorcycle", "truck", "bus"],
+  "to_europe": ["motorcycle", "truck"]
+}

@@ -1,0 +1,70 @@
+// Writes advice for an operator to read.
+import time
+import ./advice { Action, Advice, ClassAdvice, DirectionAdvice, SensorStatus }
+import ./reopening { Need }
+import ./wind { Wind }
+
+pub fn report(advice: Advice) -> Text {
+  var out = "Advice at {time.Timestamp.of(advice.at)}. Speeds are crosswinds in m/s.\n"
+  if advice.later_readings > 0 {
+    out.add(
+      "Warning: ignored {advice.later_readings.with_noun("reading", "readings")} from after that time.\n"
+    )
+  }
+
+  for direction in advice.directions { out.add("\n{describe_direction(direction)}") }
+
+  out
+}
+
+fn describe_direction(direction: DirectionAdvice) -> Text {
+  wind = direction.crosswind.map(wind => describe_wind(wind)) else "wind unknown"
+  pavement = direction.pavement.map(known => known.name) else "unknown (taken as icy)"
+  var out = "{direction.name}: {wind}, pavement {pavement}\n"
+  for class in direction.classes { out.add(describe_class(class)) }
+  for sensor in direction.sensors {
+    out.add("  sensor {sensor.name}: {describe_sensor(sensor)}\n")
+  }
+
+  out
+}
+
+fn describe_class(class: ClassAdvice) -> Text {
+  var out = "  {class.name}: {describe_action(class.action)}\n"
+  reopening = class.reopening else return out
+  minutes = reopening.minutes_to_go.with_noun("more calm minute", "more calm minutes")
+  out.add(
+    "    needs {minutes} (has {reopening.calm_minutes}), below {describe_wind(reopening.below)}\n"
+  )
+  for need in reopening.needs { out.add("    needs {describe_need(need)}\n") }
+  out
+}
+
+table describe_action(action: Action) -> Str {
+  :stay_open             => "stay open"
+  :stay_open_unconfirmed => "stay open (UNCONFIRMED: too little evidence)"
+  :reopen                => "REOPEN"
+  :close                 => "CLOSE"
+  :stay_closed           => "stay closed"
+}
+
+fn describe_need(need: Need) -> Text {
+  match need {
+    :reading_from(sensor) => "a reading from {sensor}"
+    :pavement_reading => "a pavement reading"
+    :more_trusted_sensors(count) => count.with_noun("more trusted sensor", "more trusted sensors")
+    :lower_sustained_wind => "the sustained wind to drop"
+    :lower_gusts => "the gusts to drop"
+  }
+}
+
+fn describe_sensor(sensor: SensorStatus) -> Text {
+  match sensor.standing {
+    :trusted(wind) => describe_wind(wind)
+    :sheltered(wind) => "sheltered by a tower ({describe_wind(wind)})"
+    :outvoted(wind) => "outvoted by its peers ({describe_wind(wind)})"
+    :silent => "no reading"
+  }
+}
+
+fn describe_wind(wind: Wind) -> Text { "{wind.sustained} gusting {wind.gust}" }
