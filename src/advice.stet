@@ -1,4 +1,5 @@
 // The library's entry point: `advise` recommends restrictions by direction and class.
+import json { Json }
 import ./history { History, MinuteNumber, minute_number }
 import ./observing { observe }
 import ./reopening { Reopening, reopening }
@@ -18,6 +19,8 @@ pub data Advice {
   later_readings: Int,
   directions: List<DirectionAdvice>,
 }
+
+pub Advice is Json
 
 // The pavement, the crosswind and the sensors are those of the latest minute.
 pub data DirectionAdvice {

@@ -1,4 +1,4 @@
-// crosswind SITE RESTRICTIONS WIND PAVEMENT [--at TIME]
+// crosswind SITE RESTRICTIONS WIND PAVEMENT [--at TIME] [--json]
 //
 // Reads the files, asks the library for advice and prints it.
 import cli
@@ -19,6 +19,7 @@ data Options {
   wind: cli.File,          // wind readings (CSV)
   pavement: cli.File,      // pavement readings (CSV)
   at: time.Timestamp?,     // advise for this time, and not for the present
+  json: Bool,              // print JSON
 }
 
 Options is cli.Cli {
@@ -55,7 +56,8 @@ fn main() -> u8 {
     return io.report(2, "crosswind: {system.unquoted_line(e.message)}")
   }
 
-  io.write_stdout(report(advice)) catch e { return io.report(3, "crosswind: output was lost: {e}") }
+  output = if options.json { "{json.encode(advice)}\n" } else { report(advice) }
+  io.write_stdout(output) catch e { return io.report(3, "crosswind: output was lost: {e}") }
 
   0
 }

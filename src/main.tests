@@ -91,3 +91,15 @@ test "advice that can't be delivered isn't a success" with scenarios {
     expect process.wait_for_exit(1m) == 3
   })
 }
+
+test "--json gives the same advice to a program" with scenarios {
+  with_example(() => {
+    output = run_command("{example} --json").stdout
+    expect output.starts_with(`{"at":"2027-01-07T05:30:00.000Z","later_readings":0,"directions":[`)
+    expect output.contains(`{"name":"to_asia","pavement":"wet","crosswind":{"sustained":11.72,`)
+    expect output.contains(`{"name":"midspan_north","standing":"silent"}`)
+    expect output.contains(`{"name":"bus","action":"reopen"}`)
+    expect output.contains(`"calm_minutes":4,"minutes_to_go":6,"needs":[]`)
+    expect output.contains(`"needs":[{"reading_from":"midspan_north"},{"more_trusted_sensors":1}]`)
+  })
+}
