@@ -156,12 +156,28 @@ fn Scene.model_wait(self, rank: Int) -> Int? {
   if is_barred { calm_minutes - run } else { none }
 }
 
+fn expect_model(scene: Scene) {
+  for rank, advised in scene.advice(scene.minutes()) {
+    expect advised.action.is_barred == (scene.model_wait(rank) is not none)
+    expect advised.reopening?.minutes_to_go == scene.model_wait(rank)
+  }
+}
+
 test "the advice matches the model" (scenes: [Scene; 20]) {
-  for scene in scenes {
-    for rank, advised in scene.advice(scene.minutes()) {
-      expect advised.action.is_barred == (scene.model_wait(rank) is not none)
-      expect advised.reopening?.minutes_to_go == scene.model_wait(rank)
-    }
+  for scene in scenes { expect_model(scene) }
+}
+
+// Generated weather seldom has several sensors lost, sheltered and outvoted at once.
+test "the advice matches the model for every mix of lost, sheltered and disagreeing sensors" {
+  var choices: List<Blow?> = [none]
+  for angle in [Angle.east, Angle.west] {
+    for mean in [0, 24] { choices.push(Blow { mean, gustiness: 0, angle }) }
+  }
+
+  changes = arrays.map([0, 1, 2, 3], sensor => some(Change.sensor(0, sensor, choices[each(0..5)])))
+  usual = Blow { mean: 0, gustiness: 0, angle: :east }
+  for quorum in 1..=3 {
+    expect_model(Scene { usual, pavement: :dry, changes, in_force: [true, false, false], quorum })
   }
 }
 
