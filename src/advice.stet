@@ -1,13 +1,13 @@
 // The library's entry point: `advise` recommends restrictions by direction and class.
 import json { Json }
 import ./history { History, MinuteNumber, minute_number }
-import ./observing { observe }
+import ./observing { evidence_at, observe }
 import ./reopening { Reopening, reopening }
 import ./screening { Standing }
 import ./site { Classes, Direction, Site }
 import ./vehicles { Pavement }
 import ./wind { Wind }
-import ./window { Window }
+import ./window { Window, bars_vulnerable_first }
 
 // The names of the classes that are barred now, by the name of each direction.
 pub type Restrictions = Map<Text, List<Text>>
@@ -30,6 +30,8 @@ pub data DirectionAdvice {
   sensors: List<SensorStatus>,
   classes: List<ClassAdvice>,
 }
+
+pub fn DirectionAdvice.bars(self, rank: Size) -> Bool { @classes[rank].action.is_barred }
 
 pub data SensorStatus { name: Text, standing: Standing }
 
@@ -66,6 +68,15 @@ pub Mismatch is Shown {
 
 // Gives the advice for the last whole minute at or before `at`.
 pub fn advise(site: Site, history: History, restrictions: Restrictions, at: Moment) -> Advice {
+  claim if succeeds { result.directions.size == site.directions.size }
+  claim if succeeds {
+    every index, direction in site.directions {
+      restrictions.get(direction.name) is some(in_force)
+        and result.directions[index]
+          == advise_direction(site, direction, history, in_force, minute_number(at))
+    }
+  }
+
   check_names(site, history, restrictions)
   now = minute_number(at)
   var directions = List<DirectionAdvice>()
@@ -100,7 +111,46 @@ fn advise_direction(
   in_force: [Text],
   now: MinuteNumber,
 ) -> DirectionAdvice {
+  claim result.name == direction.name and result.classes.size == site.classes.size
+  claim every rank, class in site.classes { result.classes[rank].name == class.name }
+
+  // A more vulnerable class is never allowed where a less vulnerable one is barred.
+  claim every sturdy in 0..site.classes.size {
+    every vulnerable in 0..sturdy {
+      if result.bars(sturdy) { result.bars(vulnerable) }
+    }
+  }
+
+  // A restriction is lifted exactly when each of the last `calm_minutes` minutes was calm.
+  claim every rank, class in site.classes {
+    if is_restricted(site.classes, rank, in_force) {
+      result.bars(rank) != every age in 0..site.calm_minutes {
+        evidence_at(site, direction, history, now - age).is_calm(class, site.quorum)
+      }
+    }
+  }
+
+  // Any other class is barred exactly when one of those minutes reached its closing limit.
+  claim every rank, class in site.classes {
+    if not is_restricted(site.classes, rank, in_force) {
+      result.bars(rank) == any age in 0..site.calm_minutes {
+        evidence_at(site, direction, history, now - age).closes(class, site.quorum)
+      }
+    }
+  }
+
+  // However calm the others are, nothing reopens if one reading is missing from those minutes.
+  claim every rank, class in site.classes {
+    if in_force.has(class.name) and not result.bars(rank) {
+      every age in 0..site.calm_minutes {
+        history.pavement(direction.name, now - age) is not none
+          and every sensor in direction.sensors { history.wind(sensor, now - age) is not none }
+      }
+    }
+  }
+
   window = observe(site, direction, history, now)
+  proof classes_stay_in_order(site.classes, window, in_force)
   latest = window.minutes[0]
   DirectionAdvice {
     name: direction.name,
@@ -124,6 +174,10 @@ fn advise_class(
   window: Window,
   in_force: [Text],
 ) -> ClassAdvice {
+  claim result.name == classes[rank].name
+  claim result.action.is_barred
+    == window.bars(classes[rank], is_restricted(classes, rank, in_force))
+
   class = classes[rank]
   action = choose_action(
     was_barred: in_force.has(class.name),
@@ -148,4 +202,22 @@ table choose_action(was_barred: Bool, is_barred: Bool, is_confirmed: Bool) -> Ac
   false | true  | _     => :close
   false | false | true  => :stay_open
   false | false | false => :stay_open_unconfirmed
+}
+
+proof fn classes_stay_in_order(classes: Classes, window: Window, in_force: [Text]) {
+  claim every sturdy in 0..classes.size {
+    every vulnerable in 0..sturdy {
+      if window.bars(classes[sturdy], is_restricted(classes, sturdy, in_force)) {
+        window.bars(classes[vulnerable], is_restricted(classes, vulnerable, in_force))
+      }
+    }
+  } by {
+    bars_vulnerable_first(
+      window,
+      classes[vulnerable],
+      classes[sturdy],
+      is_restricted(classes, vulnerable, in_force),
+      is_restricted(classes, sturdy, in_force),
+    )
+  }
 }

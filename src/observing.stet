@@ -7,6 +7,11 @@ import ./window { Window }
 
 // The window goes by the clock and not by the readings, so a minute that has none is a gap in it.
 pub fn observe(site: Site, direction: Direction, history: History, now: MinuteNumber) -> Window {
+  claim result.minutes.size == site.calm_minutes and result.quorum == site.quorum
+  claim every age, minute in result.minutes {
+    minute == evidence_at(site, direction, history, now - age)
+  }
+
   minutes =
     List.filled_by(site.calm_minutes, age => evidence_at(site, direction, history, now - age))
   Window { minutes, quorum: site.quorum }
@@ -18,6 +23,12 @@ pub fn evidence_at(
   history: History,
   minute: MinuteNumber,
 ) -> Evidence {
+  claim result.pavement == history.pavement(direction.name, minute)
+  claim result.sensors.size == direction.sensors.size
+  claim every index, name in direction.sensors {
+    (result.sensors[index] is :silent) == (history.wind(name, minute) is none)
+  }
+
   samples = direction.sensors.map(sensor => sample_at(site, sensor, history, minute))
   Evidence {
     sensors: screen(samples, site.peer_tolerance),
