@@ -104,7 +104,7 @@ fn check_names(site: Site, history: History, restrictions: Restrictions) {
   }
 }
 
-fn advise_direction(
+internal fn advise_direction(
   site: Site,
   direction: Direction,
   history: History,
