@@ -40,3 +40,16 @@ fn votes_against(speed: Speed, peer: Sample, lowest: Sample, tolerance: Speed) -
   :exposed(bottom) = lowest else return false
   0 <= vote.sustained - bottom.sustained <= tolerance and (vote.sustained - speed).abs() > tolerance
 }
+
+// Losing sensors never gets a reading set aside that was trusted beside them.
+pub proof fn losing_peers_outvotes_nobody(
+  speed: Speed,
+  all: [Sample],
+  fewer: [Sample],
+  tolerance: Speed,
+) {
+  require fewer.size == all.size
+  require every at in 0..all.size { fewer[at] is :silent or fewer[at] == all[at] }
+
+  claim if is_outvoted(speed, fewer, tolerance) { is_outvoted(speed, all, tolerance) }
+}
