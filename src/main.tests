@@ -103,3 +103,28 @@ test "--json gives the same advice to a program" with scenarios {
     expect output.contains(`"needs":[{"reading_from":"midspan_north"},{"more_trusted_sensors":1}]`)
   })
 }
+
+table Input    | file: Str      | text: Str {
+  site         | "site"         | example_site_json
+  restrictions | "restrictions" | example_restrictions
+  wind         | "wind"         | example_wind
+  pavement     | "pavement"     | example_pavement
+}
+
+// Changes one byte of an input, or cuts it off there.
+test "damaged input gives advice or a reason, and never both" (
+  input: Input,
+  position: u16,
+  new_byte: u8?,
+) with scenarios {
+  var damaged = copy input.text.bytes
+  index = Int(position) % damaged.size
+  if new_byte is some(byte) { damaged[index] = byte } else { damaged.truncate(index) }
+
+  with_example(() => {
+    write_file(input.file, damaged)
+    outcome = run_command(example)
+    expect outcome.exit_code == if outcome.stdout.is_empty() { 2 } else { 0 }
+    expect outcome.stdout.is_empty() != outcome.stderr.is_empty()
+  })
+}
