@@ -13,3 +13,16 @@
 4. One minute of trusted wind at a class's closing limit bars that class.
 5. Worse pavement never relaxes a restriction.
 6. A barred class is told what it still needs, and reopens once it has had that.
+
+## Other rules
+- A restriction on one class also holds every more vulnerable class, even if it isn't listed. Those are advised to close unless they've had their calm minutes.
+- A restriction has no start time, so calm minutes from before it was imposed count toward lifting it.
+- A wind that equals a limit has reached it. Crosswinds are rounded up to 0.01 m/s.
+- A gust is taken to come from the same bearing as its minute's mean wind.
+- A sector includes both its ends, and shelter goes by the sensor's own vane.
+- Only sustained crosswinds are compared between sensors. The majority is of all the direction's sensors that aren't known to be sheltered, including the silent ones.
+- An open class is called unconfirmed if the latest minute lacks a sensor, the pavement or a quorum.
+- The advice is for the last whole minute. If that minute's readings haven't arrived yet, that's a gap. Later readings are ignored, with a warning. Times are printed in UTC.
+- Readings may be in any order, and may be repeated exactly.
+- One bad row means no advice: a time that's not on a whole minute, a number out of range, a gust below its mean, or two different readings for one minute. So does a sensor, direction or class that the site doesn't have.
+- A sensor that's in the site but on no direction's list is ignored.
