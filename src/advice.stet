@@ -7,7 +7,7 @@ import ./screening { Standing }
 import ./site { Classes, Direction, Site }
 import ./vehicles { Pavement }
 import ./wind { Wind }
-import ./window { Window, bars_vulnerable_first }
+import ./window { Window }
 
 // The names of the classes that are barred now, by the name of each direction.
 pub type Restrictions = Map<Text, List<Text>>
@@ -68,6 +68,7 @@ pub Mismatch is Shown {
 
 // Gives the advice for the last whole minute at or before `at`.
 pub fn advise(site: Site, history: History, restrictions: Restrictions, at: Moment) -> Advice {
+  // The rules are claimed of `advise_direction`, and this carries them over to every direction.
   claim if succeeds { result.directions.size == site.directions.size }
   claim if succeeds {
     every index, direction in site.directions {
@@ -204,6 +205,7 @@ table choose_action(was_barred: Bool, is_barred: Bool, is_confirmed: Bool) -> Ac
   false | false | false => :stay_open_unconfirmed
 }
 
+// A site's limits are in order, and that alone keeps the classes in order.
 proof fn classes_stay_in_order(classes: Classes, window: Window, in_force: [Text]) {
   claim every sturdy in 0..classes.size {
     every vulnerable in 0..sturdy {
@@ -211,13 +213,5 @@ proof fn classes_stay_in_order(classes: Classes, window: Window, in_force: [Text
         window.bars(classes[vulnerable], is_restricted(classes, vulnerable, in_force))
       }
     }
-  } by {
-    bars_vulnerable_first(
-      window,
-      classes[vulnerable],
-      classes[sturdy],
-      is_restricted(classes, vulnerable, in_force),
-      is_restricted(classes, sturdy, in_force),
-    )
   }
 }

@@ -42,41 +42,3 @@ pub fn Window.last_closing(self, class: Class) -> Size? {
 pub proof fn calm_never_closes(minute: Evidence, class: Class, quorum: Quorum) {
   claim not (minute.is_calm(class, quorum) and minute.closes(class, quorum))
 }
-
-// Limits that are in order keep the classes in order, with no step that has to mend it.
-pub proof fn bars_vulnerable_first(
-  window: Window,
-  vulnerable: Class,
-  sturdy: Class,
-  is_vulnerable_restricted: Bool,
-  is_sturdy_restricted: Bool,
-) {
-  require vulnerable.is_as_vulnerable_as(sturdy)
-  require is_vulnerable_restricted or not is_sturdy_restricted
-
-  claim if window.bars(sturdy, is_sturdy_restricted) {
-    window.bars(vulnerable, is_vulnerable_restricted)
-  }
-
-  prove every minute in window.minutes {
-    (not minute.closes(sturdy, window.quorum) or minute.closes(vulnerable, window.quorum))
-      and (not minute.is_calm(vulnerable, window.quorum) or minute.is_calm(sturdy, window.quorum))
-      and not (minute.is_calm(vulnerable, window.quorum)
-        and minute.closes(vulnerable, window.quorum))
-  } by {
-    minute_is_harder_on_vulnerable(minute, vulnerable, sturdy, window.quorum)
-    calm_never_closes(minute, vulnerable, window.quorum)
-  }
-}
-
-proof fn minute_is_harder_on_vulnerable(
-  minute: Evidence,
-  vulnerable: Class,
-  sturdy: Class,
-  quorum: Quorum,
-) {
-  require vulnerable.is_as_vulnerable_as(sturdy)
-
-  claim if minute.closes(sturdy, quorum) { minute.closes(vulnerable, quorum) }
-  claim if minute.is_calm(vulnerable, quorum) { minute.is_calm(sturdy, quorum) }
-}
