@@ -87,10 +87,10 @@ Of a single minute, it's **proved** that it can't both be calm and close a class
 unknown pavement never makes it calm or stops it from closing one, and that losing a sensor never
 gets another outvoted.
 
-**Only tested:** resolving the wind across the deck, which sensors are set aside, which limits a
-minute is judged against, the conditions that are listed for reopening, reading and storing the
-inputs, accepting those that are valid, and printing the advice. The decisions and the minutes to go
-are compared with a separate model on generated weather.
+**Only tested:** resolving the wind across the deck, which sensors are set aside, how a minute is
+judged against the limits, the conditions that are listed for reopening, reading the inputs and
+filing them under the right minute, accepting those that are valid, and printing the advice. The
+decisions and the minutes to go are compared with a separate model on generated weather.
 
 **Checked at run time:** a site's limits have to be in order, by class and by pavement, and a limit
 for reopening can't be above the one for closing. The proofs rely on that.
