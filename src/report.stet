@@ -7,9 +7,8 @@ import ./wind { Wind }
 pub fn report(advice: Advice) -> Text {
   var out = "Advice at {time.Timestamp.of(advice.at)}. Speeds are crosswinds in m/s.\n"
   if advice.later_readings > 0 {
-    out.add(
-      "Warning: ignored {advice.later_readings.with_noun("reading", "readings")} from after that time.\n"
-    )
+    readings = advice.later_readings.with_noun("reading", "readings")
+    out.add("Warning: ignored {readings} from after that time.\n")
   }
 
   for direction in advice.directions { out.add("\n{describe_direction(direction)}") }
