@@ -1,6 +1,5 @@
 // Compares `advise` with a plain model on generated weather, and tries the rules on that weather.
 // The model works in half meters per second, and calls none of the library.
-import arrays
 import ./advice { ClassAdvice, Restrictions, advise }
 import ./fixtures { class, noon }
 import ./history { History }
@@ -167,6 +166,10 @@ test "the advice matches the model" (scenes: [Scene; 20]) {
   for scene in scenes { expect_model(scene) }
 }
 
+fn any_change(sensor: SensorIndex, choices: [Blow?]) -> Change? {
+  Change.sensor(0, sensor, choices[each(0..choices.size)])
+}
+
 // Generated weather seldom has several sensors lost, sheltered and outvoted at once.
 test "the advice matches the model for every mix of lost, sheltered and disagreeing sensors" {
   var choices: List<Blow?> = [none]
@@ -174,7 +177,12 @@ test "the advice matches the model for every mix of lost, sheltered and disagree
     for mean in [0, 24] { choices.push(Blow { mean, gustiness: 0, angle }) }
   }
 
-  changes = arrays.map([0, 1, 2, 3], sensor => some(Change.sensor(0, sensor, choices[each(0..5)])))
+  changes = [
+    any_change(0, choices),
+    any_change(1, choices),
+    any_change(2, choices),
+    any_change(3, choices),
+  ]
   usual = Blow { mean: 0, gustiness: 0, angle: :east }
   for quorum in 1..=3 {
     expect_model(Scene { usual, pavement: :dry, changes, in_force: [true, false, false], quorum })
@@ -220,10 +228,8 @@ test "when every sensor that still works shows a gale, everything is barred" (
 test "a barred class reopens after just the minutes that it was told" (scene: Scene) {
   still = Minute { blows: [some(Blow { mean: 0, gustiness: 0, angle: :east }); 4], pavement: :dry }
   advice = scene.advice(scene.minutes())
-  followed = Scene {
-    ..scene,
-    in_force: arrays.map([0, 1, 2], rank => advice[rank].action.is_barred),
-  }
+  var followed = copy scene
+  for rank, advised in advice { followed.in_force[rank] = advised.action.is_barred }
 
   for rank, advised in advice {
     wait = advised.reopening?.minutes_to_go else continue
