@@ -48,7 +48,16 @@ pub fn Site.has_sensor(self, name: Str) -> Bool { is_listed(@sensors, name) }
 pub fn Site.has_direction(self, name: Str) -> Bool { @directions.any(each => each.name == name) }
 pub fn Site.has_class(self, name: Str) -> Bool { @classes.any(each => each.name == name) }
 
+// Each of a sensor's own sectors shelters it, and nothing else does.
+pub spec fn Site.shelters(self, name: Str, wind_from: Bearing) -> Bool {
+  any sensor in @sensors {
+    sensor.name == name and any sector in sensor.sheltered_from { sector.sweeps(wind_from) }
+  }
+}
+
 pub fn Site.is_sheltered(self, name: Str, wind_from: Bearing) -> Bool {
+  claim result == @shelters(name, wind_from)
+
   @sensors.any(sensor => {
     sensor.name == name and sensor.sheltered_from.any(sector => sector.contains(wind_from))
   })

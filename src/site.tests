@@ -19,6 +19,14 @@ test "a sensor is sheltered only in its own sectors" {
   expect not example_site().is_sheltered(each("east_tower", "midspan_north"), 30)
 }
 
+test "a sensor is sheltered in every one of its sectors, and not between them" {
+  first = `{ "from": 10, "to": 50 }`
+  others = `{ "from": 100, "to": 120 }, { "from": 350, "to": 5 }`
+  site = Site.from_json(example_site_json.replace(first, "{first}, {others}"))
+  expect site.is_sheltered("west_tower", each(10, 50, 100, 120, 350, 0, 5))
+  expect not site.is_sheltered("west_tower", each(5.01, 50.01, 99.99, 120.01, 349.99))
+}
+
 test "a number that's out of range is refused" {
   expect refusal(`"deck_bearing": 120`, `"deck_bearing": 361`).contains("from 0 to 360")
   expect refusal(`"calm_minutes": 10`, `"calm_minutes": 0`).contains("calm_minutes")

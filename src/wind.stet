@@ -48,7 +48,16 @@ pub data Sector { from: Bearing, to: Bearing }
 
 pub Sector is Json
 
+// Whether a vane that turns clockwise from `from` gets to `bearing` no later than to `to`.
+pub spec fn Sector.sweeps(self, bearing: Bearing) -> Bool {
+  full_turn = 36_000
+  width = @to.units - @from.units + if @to < @from { full_turn } else { 0 }
+  (bearing.units - @from.units).floor_mod(full_turn) <= width
+}
+
 pub fn Sector.contains(self, bearing: Bearing) -> Bool {
+  claim result == @sweeps(bearing)
+
   if bearing == 0 or bearing == 360 { return @from == 0 or @to == 360 or @passes_north() }
   if @passes_north() { bearing >= @from or bearing <= @to } else { @from <= bearing <= @to }
 }
