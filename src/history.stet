@@ -5,7 +5,18 @@ import ./wind { Reading }
 // Minutes since the start of 1970.
 pub type MinuteNumber = Int
 
-pub fn minute_number(time: Moment) -> MinuteNumber { time.seconds().floor_div(60) }
+// Returns the last whole minute at or before `time`.
+pub fn minute_number(time: Moment) -> MinuteNumber {
+  claim 0 <= micros_past(time, result) < 60_000_000
+
+  time.seconds().floor_div(60)
+}
+
+spec fn micros_past(time: Moment, minute: MinuteNumber) -> Int {
+  time.micros() - minute * 60_000_000
+}
+
+spec fn is_on_minute(time: Moment) -> Bool { time.micros().floor_mod(60_000_000) == 0 }
 
 pub table Refusal | message: LogLine {
   // Readings a few seconds apart could otherwise pass for two minutes of calm.
@@ -20,10 +31,33 @@ pub type History {
   pub readonly pavements: Map<Text, Map<MinuteNumber, Pavement>> = Map(),  // by direction
 }
 
-pub fn History.new() -> History { History {} }
+pub fn History.new() -> History {
+  claim every name: Text, minute: MinuteNumber {
+    result.wind(name, minute) is none and result.pavement(name, minute) is none
+  }
+
+  History {}
+}
 
 // Records a sensor's reading of the minute that ends at `time`.
 pub fn History.add_wind(edit self, sensor: Str, time: Moment, reading: Reading) {
+  // A reading is accepted unless it's off the minute, impossible or contradicts an earlier one.
+  spec earlier = (old self).wind(sensor, minute_number(time))
+  claim succeeds
+    == (is_on_minute(time)
+      and reading.wind.gust >= reading.wind.sustained
+      and (earlier is none or earlier == reading))
+
+  // It's filed under its own sensor and minute, and nothing else changes.
+  claim if succeeds { @wind(sensor, minute_number(time)) == reading }
+  claim every name: Text, other: MinuteNumber {
+    (name == sensor and other == minute_number(time))
+      or @wind(name, other) == (old self).wind(name, other)
+  }
+
+  claim identical(@pavements, old @pavements)
+  claim if fails { identical(self, old self) }
+
   minute = whole_minute(time)
   if reading.wind.gust < reading.wind.sustained { fail Refusal.gust_below_mean }
   if @wind(sensor, minute) is some(known) and known != reading { fail Refusal.conflicting }
@@ -32,13 +66,28 @@ pub fn History.add_wind(edit self, sensor: Str, time: Moment, reading: Reading) 
 
 // Records a direction's pavement in the minute that ends at `time`.
 pub fn History.add_pavement(edit self, direction: Str, time: Moment, pavement: Pavement) {
+  // A reading is accepted unless it's off the minute or contradicts an earlier one.
+  spec earlier = (old self).pavement(direction, minute_number(time))
+  claim succeeds == (is_on_minute(time) and (earlier is none or earlier == pavement))
+
+  // It's filed under its own direction and minute, and nothing else changes.
+  claim if succeeds { @pavement(direction, minute_number(time)) == pavement }
+  claim every name: Text, other: MinuteNumber {
+    (name == direction and other == minute_number(time))
+      or @pavement(name, other) == (old self).pavement(name, other)
+  }
+
+  claim identical(@winds, old @winds)
+  claim if fails { identical(self, old self) }
+
   minute = whole_minute(time)
   if @pavement(direction, minute) is some(known) and known != pavement { fail Refusal.conflicting }
   @pavements.get_or_insert(direction, Map()).put(minute, pavement)
 }
 
 fn whole_minute(time: Moment) -> MinuteNumber {
-  if time.round_down(1m) != time { fail Refusal.not_on_minute }
+  // `round_down` won't do here, as it leaves the earliest Moment alone.
+  if time.micros() % 1m.micros() != 0 { fail Refusal.not_on_minute }
   minute_number(time)
 }
 
