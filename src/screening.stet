@@ -2,6 +2,8 @@
 // crosswind.
 import ./wind { Speed, Wind }
 
+part proofs/screening
+
 // What a sensor gave, before it's compared with its peers.
 pub type Sample = silent | sheltered(Wind) | exposed(Wind)
 
@@ -11,7 +13,37 @@ pub type Standing = silent | sheltered(Wind) | outvoted(Wind) | trusted(Wind)
 // `tolerance` is how far apart two sustained crosswinds may be and still agree. Gusts are local,
 // so they aren't compared.
 pub fn screen(samples: [Sample], tolerance: Speed) -> List<Standing> {
+  // Each sensor keeps its place and its reading, and is trusted unless it's sheltered or outvoted.
+  claim result.size == samples.size
+  claim every at, sample in samples {
+    match result[at] {
+      :silent => sample is :silent
+      :sheltered(wind) => sample == :sheltered(wind)
+      :outvoted(wind) =>
+        sample == :exposed(wind) and has_majority_against(wind.sustained, samples, tolerance)
+      :trusted(wind) =>
+        sample == :exposed(wind) and not has_majority_against(wind.sustained, samples, tolerance)
+    }
+  }
+
   samples.map(sample => standing(sample, samples, tolerance))
+}
+
+// Whether more than half of the sensors that aren't known to be sheltered are in one band of
+// speeds, as wide as the tolerance, and are each further than that from `speed`.
+pub spec fn has_majority_against(speed: Speed, samples: [Sample], tolerance: Speed) -> Bool {
+  any low: Speed { band_outvotes(speed, samples, low, tolerance) }
+}
+
+spec fn band_outvotes(speed: Speed, samples: [Sample], low: Speed, tolerance: Speed) -> Bool {
+  2 * samples.count(sample => objects_from_band(sample, speed, low, tolerance))
+    > samples.count(sample => sample is not :sheltered(_))
+}
+
+spec fn objects_from_band(sample: Sample, speed: Speed, low: Speed, tolerance: Speed) -> Bool {
+  sample is :exposed(vote)
+    and low.units <= vote.sustained.units <= low.units + tolerance.units
+    and (vote.sustained.units - speed.units).abs() > tolerance.units
 }
 
 fn standing(sample: Sample, peers: [Sample], tolerance: Speed) -> Standing {
@@ -25,6 +57,10 @@ fn standing(sample: Sample, peers: [Sample], tolerance: Speed) -> Standing {
 
 // A reading is outvoted by a majority that agree with each other and disagree with it.
 fn is_outvoted(speed: Speed, peers: [Sample], tolerance: Speed) -> Bool {
+  claim result == has_majority_against(speed, peers, tolerance)
+
+  proof only_bands_at_sensors_matter(speed, peers, tolerance)
+
   // A silent sensor keeps its seat, as it might have agreed. If it didn't, losing one sensor could
   // get a windy one set aside.
   seats = peers.count(peer => peer is not :sheltered(_))
@@ -52,4 +88,32 @@ pub proof fn losing_peers_outvotes_nobody(
   require every at in 0..all.size { fewer[at] is :silent or fewer[at] == all[at] }
 
   claim if is_outvoted(speed, fewer, tolerance) { is_outvoted(speed, all, tolerance) }
+}
+
+// Screening never hides a sustained wind that most of the exposed sensors show.
+pub proof fn common_wind_is_trusted(samples: [Sample], tolerance: Speed, level: Speed) {
+  require most_reach(samples, level)
+
+  claim trusted_one_reaches(samples, tolerance, level)
+
+  prove every speed: Speed, low: Speed {
+    if band_outvotes(speed, samples, low, tolerance) {
+      trusted_one_reaches(samples, tolerance, level)
+    }
+  } by {
+    majorities_overlap(samples, tolerance, level, speed, low)
+  }
+}
+
+spec fn most_reach(samples: [Sample], level: Speed) -> Bool {
+  2 * samples.count(sample => sample is :exposed(wind) and wind.sustained >= level)
+    > samples.count(sample => sample is :exposed(_))
+}
+
+spec fn trusted_one_reaches(samples: [Sample], tolerance: Speed, level: Speed) -> Bool {
+  any sample in samples {
+    sample is :exposed(wind)
+      and wind.sustained >= level
+      and not has_majority_against(wind.sustained, samples, tolerance)
+  }
 }
