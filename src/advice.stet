@@ -1,8 +1,9 @@
 // The library's entry point: `advise` recommends restrictions by direction and class.
 import json { Json }
 import ./history { History, MinuteNumber, minute_number }
-import ./observing { evidence_at, observe }
+import ./observing { observe }
 import ./reopening { Reopening, reopening }
+import ./rules { readings_at }
 import ./screening { Standing }
 import ./site { Classes, Direction, Site }
 import ./vehicles { Pavement }
@@ -126,7 +127,7 @@ internal fn advise_direction(
   claim every rank, class in site.classes {
     if is_restricted(site.classes, rank, in_force) {
       result.bars(rank) != every age in 0..site.calm_minutes {
-        evidence_at(site, direction, history, now - age).is_calm(class, site.quorum)
+        readings_at(site, direction, history, now - age).are_calm(site, class)
       }
     }
   }
@@ -135,7 +136,7 @@ internal fn advise_direction(
   claim every rank, class in site.classes {
     if not is_restricted(site.classes, rank, in_force) {
       result.bars(rank) == any age in 0..site.calm_minutes {
-        evidence_at(site, direction, history, now - age).closes(class, site.quorum)
+        readings_at(site, direction, history, now - age).are_windy(site, class)
       }
     }
   }

@@ -1,8 +1,10 @@
 // Turns the raw history into evidence about one direction.
 import ./evidence { Evidence }
 import ./history { History, MinuteNumber }
+import ./rules { Readings, readings_at, sample_of }
 import ./screening { Sample, screen }
 import ./site { Direction, Site }
+import ./vehicles { Class }
 import ./window { Window }
 
 // The window goes by the clock and not by the readings, so a minute that has none is a gap in it.
@@ -29,7 +31,18 @@ pub fn evidence_at(
     (result.sensors[index] is :silent) == (history.wind(name, minute) is none)
   }
 
+  // The minute's verdict is the one that its readings and the operator's limits call for.
+  spec readings = readings_at(site, direction, history, minute)
+  claim reflects(result, site, readings)
+  claim every class: Class {
+    result.closes(class, site.quorum) == readings.are_windy(site, class)
+      and result.is_calm(class, site.quorum) == readings.are_calm(site, class)
+  } by {
+    verdict_follows_readings(result, site, readings, class)
+  }
+
   samples = direction.sensors.map(sensor => sample_at(site, sensor, history, minute))
+  prove samples == readings.samples
   Evidence {
     sensors: screen(samples, site.peer_tolerance),
     pavement: history.pavement(direction.name, minute),
@@ -37,7 +50,41 @@ pub fn evidence_at(
 }
 
 fn sample_at(site: Site, sensor: Str, history: History, minute: MinuteNumber) -> Sample {
+  claim result == sample_of(site, sensor, history, minute)
+
   reading = history.wind(sensor, minute) else return :silent
   crosswind = reading.across(site.deck_bearing)
   if site.is_sheltered(sensor, reading.from) { :sheltered(crosswind) } else { :exposed(crosswind) }
+}
+
+// The evidence has each of the readings in its place, and trusts just those that the rules do.
+pub spec fn reflects(evidence: Evidence, site: Site, readings: Readings) -> Bool {
+  evidence.pavement == readings.pavement
+    and evidence.sensors.size == readings.samples.size
+    and every at, sample in readings.samples {
+      match evidence.sensors[at] {
+        :silent => sample is :silent
+        :sheltered(wind) => sample == :sheltered(wind)
+        :outvoted(wind) => sample == :exposed(wind) and not readings.trusts(site, sample)
+        :trusted(wind) => sample == :exposed(wind) and readings.trusts(site, sample)
+      }
+    }
+}
+
+proof fn verdict_follows_readings(
+  evidence: Evidence,
+  site: Site,
+  readings: Readings,
+  class: Class,
+) {
+  require reflects(evidence, site, readings)
+
+  claim evidence.trusted_count() == readings.trusted_count(site)
+  claim evidence.is_complete(site.quorum) == readings.are_complete(site)
+  claim evidence.is_calm(class, site.quorum) == readings.are_calm(site, class)
+  claim evidence.closes(class, site.quorum) == readings.are_windy(site, class)
+
+  prove evidence.sensors.count(sensor => sensor is :trusted(_)) == readings.trusted_count(site)
+  prove evidence.sensors.count(sensor => sensor is :trusted(_) | :outvoted(_))
+    == readings.samples.count(sample => sample is :exposed(_))
 }

@@ -1,0 +1,73 @@
+// What the readings of one minute mean under the operator's limits, in the terms that claims use.
+// Nothing here is built. Apart from looking a reading up and resolving it across the deck, it must
+// call none of the code that it judges, or one slip would change both.
+import ./history { History, MinuteNumber }
+import ./screening { Sample, has_majority_against }
+import ./site { Direction, Site }
+import ./vehicles { Class, Limits, Pavement }
+import ./wind { Wind }
+
+// All that one direction reported in one minute, with a sample for each of its sensors.
+pub spec data Readings { samples: List<Sample>, pavement: Pavement? }
+
+pub spec fn readings_at(
+  site: Site,
+  direction: Direction,
+  history: History,
+  minute: MinuteNumber,
+) -> Readings {
+  Readings {
+    samples: direction.sensors.map(sensor => sample_of(site, sensor, history, minute)),
+    pavement: history.pavement(direction.name, minute),
+  }
+}
+
+pub spec fn sample_of(site: Site, sensor: Str, history: History, minute: MinuteNumber) -> Sample {
+  reading = history.wind(sensor, minute) else return :silent
+
+  // The prover can't follow the trigonometry. If that didn't return, there would be no advice.
+  if not (reading.across(site.deck_bearing) returns _) { return :silent }
+  wind = reading.across(site.deck_bearing)
+  if site.shelters(sensor, reading.from) { :sheltered(wind) } else { :exposed(wind) }
+}
+
+pub spec fn Readings.trusts(self, site: Site, sample: Sample) -> Bool {
+  sample is :exposed(wind)
+    and not has_majority_against(wind.sustained, @samples, site.peer_tolerance)
+}
+
+pub spec fn Readings.trusted_count(self, site: Site) -> Int {
+  @samples.count(sample => @trusts(site, sample))
+}
+
+pub spec fn limits_on(class: Class, pavement: Pavement?) -> Limits {
+  if pavement == :dry { class.dry } else if pavement == :wet { class.wet } else { class.icy }
+}
+
+pub spec fn reaches(sample: Sample, limit: Wind) -> Bool {
+  sample is :exposed(wind) | :sheltered(wind)
+    and (wind.sustained >= limit.sustained or wind.gust >= limit.gust)
+}
+
+// A trusted reading is at the closing limit, or a sheltered one is and too few are exposed.
+pub spec fn Readings.are_windy(self, site: Site, class: Class) -> Bool {
+  few_are_exposed = @samples.count(sample => sample is :exposed(_)) < site.quorum
+  any sample in @samples {
+    reaches(sample, limits_on(class, @pavement).close)
+      and (@trusts(site, sample) or (sample is :sheltered(_) and few_are_exposed))
+  }
+}
+
+// The pavement and every sensor reported, and a quorum is trusted.
+pub spec fn Readings.are_complete(self, site: Site) -> Bool {
+  @pavement is not none
+    and @trusted_count(site) >= site.quorum
+    and every sample in @samples { sample is not :silent }
+}
+
+// They're complete, and no trusted reading is at the limit for reopening.
+pub spec fn Readings.are_calm(self, site: Site, class: Class) -> Bool {
+  @are_complete(site) and every sample in @samples {
+    not (@trusts(site, sample) and reaches(sample, limits_on(class, @pavement).reopen))
+  }
+}
