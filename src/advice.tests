@@ -46,6 +46,13 @@ test "classes reopen from the least vulnerable, at lower limits" {
   expect advice_for(weather((_, _) => 10), all_classes).actions() == [:reopen, :reopen, :reopen]
 }
 
+test "one gust at one sensor closes a class, with nothing else known" {
+  var history = History()
+  gust = Reading { wind: Wind { sustained: 1, gust: 17 }, from: 30 }
+  history.add_wind("midspan_south", noon() - 1m * each(0, 9), gust)
+  expect advice_for(history, []).actions() == [:close, :close, :stay_open_unconfirmed]
+}
+
 test "only the wind across the deck counts" {
   expect advice_for(weather((_, _) => 30, from: 300), []).actions().all(it => it == :stay_open)
   expect advice_for(weather((_, _) => 30, from: 150), []).actions()

@@ -105,7 +105,7 @@ pub proof fn common_wind_is_trusted(samples: [Sample], tolerance: Speed, level: 
   }
 }
 
-spec fn most_reach(samples: [Sample], level: Speed) -> Bool {
+pub spec fn most_reach(samples: [Sample], level: Speed) -> Bool {
   2 * samples.count(sample => sample is :exposed(wind) and wind.sustained >= level)
     > samples.count(sample => sample is :exposed(_))
 }

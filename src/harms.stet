@@ -1,0 +1,90 @@
+// What must never happen to someone who crosses the bridge, in terms of the readings themselves.
+// These would still catch a slip that was made in both the code and src/rules.stet.
+import ./advice { advise_direction }
+import ./history { History, minute_number }
+import ./rules { limits_on, readings_at, sample_of }
+import ./screening { common_wind_is_trusted, has_majority_against, most_reach }
+import ./site { Direction, Site }
+import ./wind { Reading }
+
+// One reading that's neither sheltered nor outvoted is enough, whatever else is missing.
+pub proof fn trusted_wind_is_never_ignored(
+  site: Site,
+  direction: Direction,
+  history: History,
+  in_force: [Text],
+  at: Moment,
+  rank: Size,
+  age: Size,
+  sensor: Text,
+  reading: Reading,
+) {
+  require rank < site.classes.size and age < site.calm_minutes and direction.sensors.has(sensor)
+  require history.wind(sensor, minute_number(at) - age) == reading
+  require not site.shelters(sensor, reading.from)
+
+  spec now = minute_number(at)
+  spec peers = readings_at(site, direction, history, now - age).samples
+  spec limits = limits_on(site.classes[rank], history.pavement(direction.name, now - age))
+
+  // Nothing is allowed over a crosswind or a gust at its closing limit, and nothing reopens over
+  // one at its limit for reopening.
+  spec limit = if in_force.has(site.classes[rank].name) { limits.reopen } else { limits.close }
+  claim if advise_direction(site, direction, history, in_force, now) returns advice {
+    if reading.across(site.deck_bearing) returns wind {
+      advice.bars(rank)
+        or has_majority_against(wind.sustained, peers, site.peer_tolerance)
+        or (wind.sustained < limit.sustained and wind.gust < limit.gust)
+    }
+  }
+
+  prove peers.has(sample_of(site, sensor, history, now - age))
+}
+
+// Nothing reopens unless each of its calm minutes has a quorum of readings that are neither
+// sheltered nor outvoted.
+pub proof fn nothing_reopens_without_a_quorum(
+  site: Site,
+  direction: Direction,
+  history: History,
+  in_force: [Text],
+  at: Moment,
+  rank: Size,
+  age: Size,
+) {
+  require rank < site.classes.size and age < site.calm_minutes
+  require in_force.has(site.classes[rank].name)
+
+  spec now = minute_number(at)
+  spec peers = readings_at(site, direction, history, now - age).samples
+  spec trusted = peers.count(peer => {
+    peer is :exposed(wind) and not has_majority_against(wind.sustained, peers, site.peer_tolerance)
+  })
+
+  claim if advise_direction(site, direction, history, in_force, now) returns advice {
+    advice.bars(rank) or trusted >= site.quorum
+  }
+}
+
+// If most of the exposed sensors show a wind that's too much for a class even on dry pavement, it's
+// barred, whatever the pavement, the quorum, the tolerance and the restrictions are.
+pub proof fn common_gale_always_bars(
+  site: Site,
+  direction: Direction,
+  history: History,
+  in_force: [Text],
+  at: Moment,
+  rank: Size,
+  age: Size,
+) {
+  require rank < site.classes.size and age < site.calm_minutes
+
+  spec now = minute_number(at)
+  spec samples = readings_at(site, direction, history, now - age).samples
+  spec gale = site.classes[rank].dry.close.sustained
+  claim if advise_direction(site, direction, history, in_force, now) returns advice {
+    if most_reach(samples, gale) { advice.bars(rank) }
+  }
+
+  if most_reach(samples, gale) { common_wind_is_trusted(samples, site.peer_tolerance, gale) }
+}
