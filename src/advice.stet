@@ -6,7 +6,7 @@ import ./reopening { Reopening, reopening }
 import ./rules { readings_at }
 import ./screening { Standing }
 import ./site { Classes, Direction, Site }
-import ./vehicles { Pavement }
+import ./vehicles { Class, Pavement }
 import ./wind { Wind }
 import ./window { Window }
 
@@ -151,6 +151,26 @@ internal fn advise_direction(
     }
   }
 
+  // A barred class is told just what it still needs, and an open one is told nothing.
+  claim every rank in 0..site.classes.size {
+    (result.classes[rank].reopening is not none) == result.bars(rank)
+  }
+
+  claim every rank, class in site.classes {
+    if result.classes[rank].reopening is some(told) {
+      told.is_accurate(site, direction, history, now, class)
+    }
+  } by {
+    barred_class_is_told_truly(
+      site,
+      direction,
+      history,
+      now,
+      class,
+      is_restricted(site.classes, rank, in_force),
+    )
+  }
+
   window = observe(site, direction, history, now)
   proof classes_stay_in_order(site.classes, window, in_force)
   latest = window.minutes[0]
@@ -179,6 +199,10 @@ fn advise_class(
   claim result.name == classes[rank].name
   claim result.action.is_barred
     == window.bars(classes[rank], is_restricted(classes, rank, in_force))
+  claim (result.reopening is not none) == result.action.is_barred
+  claim if result.reopening is some(told) {
+    told == reopening(classes[rank], window, direction.sensors)
+  }
 
   class = classes[rank]
   action = choose_action(
@@ -213,6 +237,21 @@ proof fn classes_stay_in_order(classes: Classes, window: Window, in_force: [Text
       if window.bars(classes[sturdy], is_restricted(classes, sturdy, in_force)) {
         window.bars(classes[vulnerable], is_restricted(classes, vulnerable, in_force))
       }
+    }
+  }
+}
+
+proof fn barred_class_is_told_truly(
+  site: Site,
+  direction: Direction,
+  history: History,
+  now: MinuteNumber,
+  class: Class,
+  is_held: Bool,
+) {
+  claim if observe(site, direction, history, now) returns window {
+    if reopening(class, window, direction.sensors) returns told {
+      if window.bars(class, is_held) { told.is_accurate(site, direction, history, now, class) }
     }
   }
 }

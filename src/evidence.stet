@@ -2,7 +2,7 @@
 // toward reopening it, or neither.
 import ./screening { Standing }
 import ./vehicles { Class, Pavement }
-import ./wind { Wind }
+import ./wind { Speed, Wind }
 
 // How many trusted sensors it takes to call a minute calm.
 pub type Quorum = Int where it >= 1
@@ -32,6 +32,17 @@ pub fn Evidence.trusted_count(self) -> Int { @sensors.count(sensor => sensor is 
 
 // The highest sustained crosswind and the highest gust among the readings that are heeded.
 pub fn Evidence.crosswind(self, quorum: Quorum) -> Wind? {
+  claim every speed: Speed {
+    (result is some(top) and top.sustained >= speed) == any sensor in @sensors {
+      @heeded(sensor, quorum) is some(wind) and wind.sustained >= speed
+    }
+  }
+
+  claim every speed: Speed {
+    (result is some(top) and top.gust >= speed)
+      == any sensor in @sensors { @heeded(sensor, quorum) is some(wind) and wind.gust >= speed }
+  }
+
   winds = @sensors.filter_map(sensor => @heeded(sensor, quorum))
   Wind {
     sustained: try winds.map(wind => wind.sustained).max(),

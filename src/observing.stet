@@ -5,6 +5,7 @@ import ./rules { Readings, readings_at, sample_of }
 import ./screening { Sample, screen }
 import ./site { Direction, Site }
 import ./vehicles { Class }
+import ./wind { Speed }
 import ./window { Window }
 
 // The window goes by the clock and not by the readings, so a minute that has none is a gap in it.
@@ -71,7 +72,7 @@ pub spec fn reflects(evidence: Evidence, site: Site, readings: Readings) -> Bool
     }
 }
 
-proof fn verdict_follows_readings(
+pub proof fn verdict_follows_readings(
   evidence: Evidence,
   site: Site,
   readings: Readings,
@@ -85,6 +86,27 @@ proof fn verdict_follows_readings(
   claim evidence.closes(class, site.quorum) == readings.are_windy(site, class)
 
   prove evidence.sensors.count(sensor => sensor is :trusted(_)) == readings.trusted_count(site)
+  prove evidence.sensors.count(sensor => sensor is :trusted(_) | :outvoted(_))
+    == readings.samples.count(sample => sample is :exposed(_))
+}
+
+// The crosswind is the highest mean and the highest gust among the readings that the rules heed.
+pub proof fn crosswind_follows_readings(
+  evidence: Evidence,
+  site: Site,
+  readings: Readings,
+  speed: Speed,
+) {
+  require reflects(evidence, site, readings)
+
+  claim if evidence.crosswind(site.quorum) returns crosswind {
+    readings.show_sustained(site, speed) == (crosswind is some(wind) and wind.sustained >= speed)
+  }
+
+  claim if evidence.crosswind(site.quorum) returns crosswind {
+    readings.show_gust(site, speed) == (crosswind is some(wind) and wind.gust >= speed)
+  }
+
   prove evidence.sensors.count(sensor => sensor is :trusted(_) | :outvoted(_))
     == readings.samples.count(sample => sample is :exposed(_))
 }

@@ -1,4 +1,8 @@
 // What a barred class still needs before it can reopen.
+import ./history { History, MinuteNumber }
+import ./observing { crosswind_follows_readings, reflects, verdict_follows_readings }
+import ./rules { Readings, limits_on, readings_at }
+import ./site { Direction, Site }
 import ./vehicles { Class }
 import ./wind { Wind }
 import ./window { Window }
@@ -19,12 +23,80 @@ pub type Need =
   | lower_sustained_wind
   | lower_gusts
 
+// Whether this is just what a barred class should be told at `now`.
+pub spec fn Reopening.is_accurate(
+  self,
+  site: Site,
+  direction: Direction,
+  history: History,
+  now: MinuteNumber,
+  class: Class,
+) -> Bool {
+  opaque
+
+  require now - (site.calm_minutes - 1) >= Int.min_value()
+
+  latest = readings_at(site, direction, history, now)
+  run = @calm_minutes
+  @below == limits_on(class, latest.pavement).reopen
+    and 0 <= run < site.calm_minutes
+    and @minutes_to_go == site.calm_minutes - run
+    and (every age in 0..run {
+      readings_at(site, direction, history, now - age).are_calm(site, class)
+    })
+    and not readings_at(site, direction, history, now - run).are_calm(site, class)
+    and every need: Need {
+      @needs.has(need) == need.is_unmet(site, class, latest, direction.sensors)
+    }
+}
+
+// Whether the latest minute's readings call for this need. `sensors` has their sensors' names.
+pub spec fn Need.is_unmet(
+  self,
+  site: Site,
+  class: Class,
+  latest: Readings,
+  sensors: [Text],
+) -> Bool {
+  limit = limits_on(class, latest.pavement).reopen
+  match self {
+    :reading_from(name) => any at, sample in latest.samples {
+      sample is :silent and at < sensors.size and sensors[at] == name
+    }
+    :pavement_reading => latest.pavement is none
+    :more_trusted_sensors(count) => count > 0 and latest.trusted_count(site) + count == site.quorum
+    :lower_sustained_wind => latest.show_sustained(site, limit.sustained)
+    :lower_gusts => latest.show_gust(site, limit.gust)
+  }
+}
+
 // `sensors` has the names of the window's sensors.
 pub fn reopening(class: Class, window: Window, sensors: [Text]) -> Reopening {
+  claim result.below == limits_on(class, window.minutes[0].pavement).reopen
+  claim result.calm_minutes == window.calm_minutes(class)
+  claim result.calm_minutes + result.minutes_to_go == window.minutes.size
+  claim every site: Site, readings: Readings, need: Need {
+    if site.quorum == window.quorum and reflects(window.minutes[0], site, readings) {
+      result.needs.has(need) == need.is_unmet(site, class, readings, sensors)
+    }
+  } by {
+    verdict_follows_readings(window.minutes[0], site, readings, class)
+    crosswind_follows_readings(window.minutes[0], site, readings, result.below.sustained)
+    crosswind_follows_readings(window.minutes[0], site, readings, result.below.gust)
+    cases need
+  }
+
   latest = window.minutes[0]
   below = class.limits(latest.pavement).reopen
   var needs = List<Need>()
   for at, standing in latest.sensors {
+    invariant every need: Need {
+      needs.has(need)
+        == (need is :reading_from(name) and any earlier in 0..at {
+          latest.sensors[earlier] is :silent and earlier < sensors.size and sensors[earlier] == name
+        })
+    }
+
     if standing is :silent { needs.push(:reading_from(sensors[at])) }
   }
 

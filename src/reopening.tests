@@ -22,6 +22,19 @@ test "a class that's calm now needs only time, below its pavement's limit" {
   }
 }
 
+test "the limit is that of the latest pavement, whether it has got better or worse" {
+  dry = Evidence { sensors: [:trusted(steady(10))], pavement: :dry }
+  icy = Evidence { ..dry, pavement: :icy }
+
+  frozen = reopening(truck(), Window { minutes: [icy, dry, dry], quorum: 1 }, ["a"])
+  expect frozen.below == truck().icy.reopen
+  expect frozen.needs == [:lower_sustained_wind]
+
+  thawed = reopening(truck(), Window { minutes: [dry, icy, icy], quorum: 1 }, ["a"])
+  expect thawed.below == truck().dry.reopen
+  expect thawed.needs == []
+}
+
 test "each thing that's in the way is named" {
   expect needs([calm, :silent, calm]) == [:reading_from("b")]
   expect needs([calm, calm, calm], none) == [:pavement_reading]

@@ -5,7 +5,7 @@ import ./history { History, MinuteNumber }
 import ./screening { Sample, has_majority_against }
 import ./site { Direction, Site }
 import ./vehicles { Class, Limits, Pavement }
-import ./wind { Wind }
+import ./wind { Speed, Wind }
 
 // All that one direction reported in one minute, with a sample for each of its sensors.
 pub spec data Readings { samples: List<Sample>, pavement: Pavement? }
@@ -40,6 +40,24 @@ pub spec fn Readings.trusted_count(self, site: Site) -> Int {
   @samples.count(sample => @trusts(site, sample))
 }
 
+// A trusted reading is heeded, and so is a sheltered one if fewer than a quorum are exposed.
+pub spec fn Readings.heeds(self, site: Site, sample: Sample) -> Bool {
+  @trusts(site, sample)
+    or (sample is :sheltered(_) and @samples.count(peer => peer is :exposed(_)) < site.quorum)
+}
+
+pub spec fn Readings.show_sustained(self, site: Site, speed: Speed) -> Bool {
+  any sample in @samples {
+    @heeds(site, sample) and sample is :exposed(wind) | :sheltered(wind) and wind.sustained >= speed
+  }
+}
+
+pub spec fn Readings.show_gust(self, site: Site, speed: Speed) -> Bool {
+  any sample in @samples {
+    @heeds(site, sample) and sample is :exposed(wind) | :sheltered(wind) and wind.gust >= speed
+  }
+}
+
 pub spec fn limits_on(class: Class, pavement: Pavement?) -> Limits {
   if pavement == :dry { class.dry } else if pavement == :wet { class.wet } else { class.icy }
 }
@@ -49,12 +67,9 @@ pub spec fn reaches(sample: Sample, limit: Wind) -> Bool {
     and (wind.sustained >= limit.sustained or wind.gust >= limit.gust)
 }
 
-// A trusted reading is at the closing limit, or a sheltered one is and too few are exposed.
 pub spec fn Readings.are_windy(self, site: Site, class: Class) -> Bool {
-  few_are_exposed = @samples.count(sample => sample is :exposed(_)) < site.quorum
   any sample in @samples {
-    reaches(sample, limits_on(class, @pavement).close)
-      and (@trusts(site, sample) or (sample is :sheltered(_) and few_are_exposed))
+    @heeds(site, sample) and reaches(sample, limits_on(class, @pavement).close)
   }
 }
 
