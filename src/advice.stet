@@ -3,7 +3,7 @@ import json { Json }
 import ./history { History, MinuteNumber, minute_number }
 import ./observing { observe }
 import ./reopening { Reopening, reopening }
-import ./rules { readings_at }
+import ./rules { is_held, readings_at }
 import ./screening { Standing }
 import ./site { Classes, Direction, Site }
 import ./vehicles { Class, Pavement }
@@ -125,7 +125,7 @@ internal fn advise_direction(
 
   // A restriction is lifted exactly when each of the last `calm_minutes` minutes was calm.
   claim every rank, class in site.classes {
-    if is_restricted(site.classes, rank, in_force) {
+    if is_held(site.classes, rank, in_force) {
       result.bars(rank) != every age in 0..site.calm_minutes {
         readings_at(site, direction, history, now - age).are_calm(site, class)
       }
@@ -134,7 +134,7 @@ internal fn advise_direction(
 
   // Any other class is barred exactly when one of those minutes reached its closing limit.
   claim every rank, class in site.classes {
-    if not is_restricted(site.classes, rank, in_force) {
+    if not is_held(site.classes, rank, in_force) {
       result.bars(rank) == any age in 0..site.calm_minutes {
         readings_at(site, direction, history, now - age).are_windy(site, class)
       }
@@ -142,8 +142,8 @@ internal fn advise_direction(
   }
 
   // However calm the others are, nothing reopens if one reading is missing from those minutes.
-  claim every rank, class in site.classes {
-    if in_force.has(class.name) and not result.bars(rank) {
+  claim every rank in 0..site.classes.size {
+    if is_held(site.classes, rank, in_force) and not result.bars(rank) {
       every age in 0..site.calm_minutes {
         history.pavement(direction.name, now - age) is not none
           and every sensor in direction.sensors { history.wind(sensor, now - age) is not none }
@@ -219,6 +219,8 @@ fn advise_class(
 
 // A restriction on one class also covers every class that's more vulnerable.
 fn is_restricted(classes: Classes, rank: Size, in_force: [Text]) -> Bool {
+  claim result == is_held(classes, rank, in_force)
+
   any sturdier in rank..classes.size { in_force.has(classes[sturdier].name) }
 }
 
@@ -247,11 +249,11 @@ proof fn barred_class_is_told_truly(
   history: History,
   now: MinuteNumber,
   class: Class,
-  is_held: Bool,
+  is_covered: Bool,
 ) {
   claim if observe(site, direction, history, now) returns window {
     if reopening(class, window, direction.sensors) returns told {
-      if window.bars(class, is_held) { told.is_accurate(site, direction, history, now, class) }
+      if window.bars(class, is_covered) { told.is_accurate(site, direction, history, now, class) }
     }
   }
 }

@@ -90,6 +90,15 @@ test "a restriction on buses covers the more vulnerable classes" {
   expect advice_for(History(), ["bus"]).actions() == [:close, :close, :stay_closed]
 }
 
+test "losing a sensor doesn't free a class that's held by a restriction on buses" {
+  // This is between a motorcycle's limits, so only the restriction bars it.
+  expect advice_for(weather((_, _) => 12), ["bus"]).actions() == [:close, :stay_open, :reopen]
+
+  lost_at = each(0, 9)
+  history = weather((name, age) => if name == "east_tower" and age == lost_at { none } else { 12 })
+  expect advice_for(history, ["bus"]).actions() == [:close, :close, :stay_closed]
+}
+
 test "calm that's stale, or still to come, reopens nothing" {
   calm = weather((_, _) => 5)
   expect advice_for(calm, ["motorcycle"], noon() + 59s).actions()[0] == :reopen

@@ -1,13 +1,14 @@
 // Rules that compare two situations, and so can't be claims on any one call.
-import ./advice { advise_direction }
+import ./advice { DirectionAdvice, advise_direction }
 import ./evidence { Evidence, Quorum }
 import ./history { History, MinuteNumber, minute_number }
-import ./observing { evidence_at }
+import ./rules { is_held, readings_at }
 import ./site { Direction, Site }
 import ./vehicles { Class }
 
 // Losing a sensor never relaxes a restriction: if the full history keeps a class barred, so does
-// any part of that history.
+// any part of that history, and for at least as long. The class may be listed itself, or held by a
+// restriction on a less vulnerable one.
 pub proof fn losing_readings_lifts_nothing(
   site: Site,
   direction: Direction,
@@ -17,7 +18,7 @@ pub proof fn losing_readings_lifts_nothing(
   at: Moment,
   rank: Size,
 ) {
-  require rank < site.classes.size and in_force.has(site.classes[rank].name)
+  require rank < site.classes.size and is_held(site.classes, rank, in_force)
   require is_part_of(partial, full)
 
   spec now = minute_number(at)
@@ -27,15 +28,24 @@ pub proof fn losing_readings_lifts_nothing(
     }
   }
 
+  claim if advise_direction(site, direction, full, in_force, now) returns informed {
+    if advise_direction(site, direction, partial, in_force, now) returns deprived {
+      wait(deprived, rank) >= wait(informed, rank)
+    }
+  }
+
   prove every age in 0..site.calm_minutes {
-    if evidence_at(site, direction, full, now - age) returns informed {
-      if evidence_at(site, direction, partial, now - age) returns deprived {
-        if deprived.is_calm(site.classes[rank], site.quorum) { informed == deprived }
-      }
+    if readings_at(site, direction, partial, now - age).are_calm(site, site.classes[rank]) {
+      readings_at(site, direction, full, now - age).are_calm(site, site.classes[rank])
     }
   } by {
     calm_minute_lost_nothing(site, direction, full, partial, now - age, site.classes[rank])
   }
+}
+
+// How many more calm minutes a class is told that it needs.
+spec fn wait(advice: DirectionAdvice, rank: Size) -> Int {
+  advice.classes.get(rank)?.reopening?.minutes_to_go else 0
 }
 
 spec fn is_part_of(partial: History, full: History) -> Bool {
@@ -56,11 +66,8 @@ proof fn calm_minute_lost_nothing(
 ) {
   require is_part_of(partial, full)
 
-  claim if evidence_at(site, direction, full, minute) returns informed {
-    if evidence_at(site, direction, partial, minute) returns deprived {
-      if deprived.is_calm(class, site.quorum) { informed == deprived }
-    }
-  }
+  spec deprived = readings_at(site, direction, partial, minute)
+  claim if deprived.are_calm(site, class) { deprived == readings_at(site, direction, full, minute) }
 }
 
 // Worse pavement never relaxes a restriction, and unknown pavement is the worst.

@@ -2,7 +2,7 @@
 // These would still catch a slip that was made in both the code and src/rules.stet.
 import ./advice { advise_direction }
 import ./history { History, minute_number }
-import ./rules { limits_on, readings_at, sample_of }
+import ./rules { is_held, limits_on, readings_at, sample_of }
 import ./screening { common_wind_is_trusted, has_majority_against, most_reach }
 import ./site { Direction, Site }
 import ./wind { Reading }
@@ -29,7 +29,7 @@ pub proof fn trusted_wind_is_never_ignored(
 
   // Nothing is allowed over a crosswind or a gust at its closing limit, and nothing reopens over
   // one at its limit for reopening.
-  spec limit = if in_force.has(site.classes[rank].name) { limits.reopen } else { limits.close }
+  spec limit = if is_held(site.classes, rank, in_force) { limits.reopen } else { limits.close }
   claim if advise_direction(site, direction, history, in_force, now) returns advice {
     if reading.across(site.deck_bearing) returns wind {
       advice.bars(rank)
@@ -53,7 +53,7 @@ pub proof fn nothing_reopens_without_a_quorum(
   age: Size,
 ) {
   require rank < site.classes.size and age < site.calm_minutes
-  require in_force.has(site.classes[rank].name)
+  require is_held(site.classes, rank, in_force)
 
   spec now = minute_number(at)
   spec peers = readings_at(site, direction, history, now - age).samples

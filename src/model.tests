@@ -196,7 +196,9 @@ test "losing a reading never lifts a restriction" (scene: Scene, age: Age, senso
   before = scene.advice(scene.minutes())
   for rank, after in scene.advice(fewer) {
     if before[rank].action == :stay_closed { expect after.action == :stay_closed }
-    if before[rank].action == :close and sensor is none { expect after.action == :close }
+    if before[rank].action == :close and (sensor is none or scene.in_force[rank..].has(true)) {
+      expect after.action == :close
+    }
   }
 }
 

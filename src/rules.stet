@@ -1,4 +1,4 @@
-// What the readings of one minute mean under the operator's limits, in the terms that claims use.
+// What readings and restrictions mean under the operator's limits, in the terms that claims use.
 // Nothing here is built. Apart from looking a reading up and resolving it across the deck, it must
 // call none of the code that it judges, or one slip would change both.
 import ./history { History, MinuteNumber }
@@ -85,4 +85,9 @@ pub spec fn Readings.are_calm(self, site: Site, class: Class) -> Bool {
   @are_complete(site) and every sample in @samples {
     not (@trusts(site, sample) and reaches(sample, limits_on(class, @pavement).reopen))
   }
+}
+
+// A class is held by a restriction on itself, or on any class that's less vulnerable.
+pub spec fn is_held(classes: [Class], rank: Int, in_force: [Text]) -> Bool {
+  any other, class in classes { other >= rank and in_force.has(class.name) }
 }
