@@ -2,9 +2,9 @@
 import ./advice { DirectionAdvice, advise_direction }
 import ./evidence { Evidence, Quorum }
 import ./history { History, MinuteNumber, minute_number }
-import ./rules { is_held, readings_at }
+import ./rules { Readings, is_held, readings_at }
 import ./site { Direction, Site }
-import ./vehicles { Class }
+import ./vehicles { Class, Pavement }
 
 // Losing a sensor never relaxes a restriction: if the full history keeps a class barred, so does
 // any part of that history, and for at least as long. The class may be listed itself, or held by a
@@ -70,7 +70,88 @@ proof fn calm_minute_lost_nothing(
   claim if deprived.are_calm(site, class) { deprived == readings_at(site, direction, full, minute) }
 }
 
-// Worse pavement never relaxes a restriction, and unknown pavement is the worst.
+// Worse pavement never relaxes a restriction. In the same wind, whichever minutes it's worse in,
+// a class that was barred is still barred, for at least as long and under a limit that's no higher.
+pub proof fn worse_pavement_lifts_nothing(
+  site: Site,
+  direction: Direction,
+  better: History,
+  worse: History,
+  in_force: [Text],
+  at: Moment,
+  rank: Size,
+) {
+  require rank < site.classes.size and only_pavement_worsens(better, worse)
+
+  spec now = minute_number(at)
+  claim if advise_direction(site, direction, better, in_force, now) returns before {
+    if advise_direction(site, direction, worse, in_force, now) returns after {
+      if before.classes[rank].reopening is some(was) {
+        after.classes[rank].reopening is some(told)
+          and told.minutes_to_go >= was.minutes_to_go
+          and told.below.sustained <= was.below.sustained
+          and told.below.gust <= was.below.gust
+      }
+    }
+  }
+
+  claim if advise_direction(site, direction, better, in_force, now) returns before {
+    if advise_direction(site, direction, worse, in_force, now) returns after {
+      if before.bars(rank) { after.bars(rank) }
+    }
+  }
+
+  prove every age in 0..site.calm_minutes {
+    is_no_milder(
+      readings_at(site, direction, worse, now - age),
+      readings_at(site, direction, better, now - age),
+      site,
+      site.classes[rank],
+    )
+  } by {
+    worse_minute_is_no_milder(site, direction, better, worse, now - age, site.classes[rank])
+  }
+}
+
+spec fn only_pavement_worsens(better: History, worse: History) -> Bool {
+  every name: Text, minute: MinuteNumber {
+    worse.wind(name, minute) == better.wind(name, minute)
+      and hazard(worse.pavement(name, minute)) >= hazard(better.pavement(name, minute))
+  }
+}
+
+spec fn hazard(pavement: Pavement?) -> Int {
+  match pavement {
+    some(:dry) => 0
+    some(:wet) => 1
+    some(:icy) => 2
+    none => 3
+  }
+}
+
+spec fn is_no_milder(worse: Readings, better: Readings, site: Site, class: Class) -> Bool {
+  (worse.are_windy(site, class) or not better.are_windy(site, class))
+    and (better.are_calm(site, class) or not worse.are_calm(site, class))
+}
+
+proof fn worse_minute_is_no_milder(
+  site: Site,
+  direction: Direction,
+  better: History,
+  worse: History,
+  minute: MinuteNumber,
+  class: Class,
+) {
+  require only_pavement_worsens(better, worse)
+
+  spec before = readings_at(site, direction, better, minute)
+  spec after = readings_at(site, direction, worse, minute)
+  claim is_no_milder(after, before, site, class)
+
+  prove after.samples == before.samples
+}
+
+// The same holds of each minute's verdict, and unknown pavement is the worst.
 pub proof fn worse_pavement_is_stricter(
   better: Evidence,
   worse: Evidence,
