@@ -2,7 +2,8 @@
 import ./advice { DirectionAdvice, advise_direction }
 import ./evidence { Evidence, Quorum }
 import ./history { History, MinuteNumber, minute_number }
-import ./rules { Readings, is_held, readings_at }
+import ./reopening { Reopening }
+import ./rules { Readings, is_held, reaches, readings_at }
 import ./site { Direction, Site }
 import ./vehicles { Class, Pavement }
 
@@ -164,4 +165,128 @@ pub proof fn worse_pavement_is_stricter(
 
   claim if better.closes(class, quorum) { worse.closes(class, quorum) }
   claim if worse.is_calm(class, quorum) { better.is_calm(class, quorum) }
+}
+
+// A barred class reopens once it has had what it was told, if the earlier readings stand. That's
+// so many more minutes with complete readings, on pavement that's no worse, in which every trusted
+// crosswind is below the limit that it was given.
+pub proof fn reopens_when_told(
+  site: Site,
+  direction: Direction,
+  history: History,
+  later: History,
+  in_force: [Text],
+  later_in_force: [Text],
+  at: Moment,
+  rank: Size,
+  told: Reopening,
+) {
+  require rank < site.classes.size and continues(later, history, minute_number(at))
+
+  spec now = minute_number(at)
+  claim if advise_direction(site, direction, history, in_force, now) returns before {
+    if before.classes[rank].reopening == told and has_had(told, site, direction, later, now) {
+      if advise_direction(
+        site,
+        direction,
+        later,
+        later_in_force,
+        now + told.minutes_to_go,
+      ) returns after {
+        not after.bars(rank)
+      }
+    }
+  }
+
+  past_is_unchanged(site, direction, history, later, now)
+  prove if told.is_accurate(site, direction, history, now, site.classes[rank])
+      and has_had(told, site, direction, later, now) {
+    every age in 0..site.calm_minutes {
+      readings_at(site, direction, later, now + told.minutes_to_go - age)
+        .are_calm(site, site.classes[rank])
+    }
+  } by {
+    prove every age in 0..site.calm_minutes {
+      readings_at(site, direction, later, now + told.minutes_to_go - age)
+        .are_calm(site, site.classes[rank])
+    } by {
+      if age >= told.minutes_to_go {
+        prove readings_at(site, direction, history, now - (age - told.minutes_to_go))
+          .are_calm(site, site.classes[rank])
+      }
+    }
+  }
+}
+
+// While it's held, it reopens no sooner than it was told, whatever the weather does.
+pub proof fn never_reopens_early(
+  site: Site,
+  direction: Direction,
+  history: History,
+  later: History,
+  in_force: [Text],
+  later_in_force: [Text],
+  at: Moment,
+  rank: Size,
+  waited: Size,
+) {
+  require rank < site.classes.size and continues(later, history, minute_number(at))
+  require is_held(site.classes, rank, later_in_force)
+
+  spec now = minute_number(at)
+  claim if advise_direction(site, direction, history, in_force, now) returns before {
+    if advise_direction(site, direction, later, later_in_force, now + waited) returns after {
+      if waited < wait(before, rank) { after.bars(rank) }
+    }
+  }
+
+  past_is_unchanged(site, direction, history, later, now)
+  prove every age in 0..site.calm_minutes {
+    readings_at(site, direction, history, now - age)
+      == readings_at(site, direction, later, now + waited - (age + waited))
+  }
+}
+
+// Whether `later` has just the readings of `history` up to `now`.
+spec fn continues(later: History, history: History, now: MinuteNumber) -> Bool {
+  every name: Text, minute: MinuteNumber {
+    minute > now
+      or (later.wind(name, minute) == history.wind(name, minute)
+        and later.pavement(name, minute) == history.pavement(name, minute))
+  }
+}
+
+spec fn has_had(
+  told: Reopening,
+  site: Site,
+  direction: Direction,
+  later: History,
+  now: MinuteNumber,
+) -> Bool {
+  every minute: MinuteNumber {
+    if now < minute <= now + told.minutes_to_go {
+      readings = readings_at(site, direction, later, minute)
+      readings.are_complete(site)
+        and hazard(readings.pavement) <= hazard(later.pavement(direction.name, now))
+        and every sample in readings.samples {
+          not (readings.trusts(site, sample) and reaches(sample, told.below))
+        }
+    }
+  }
+}
+
+proof fn past_is_unchanged(
+  site: Site,
+  direction: Direction,
+  history: History,
+  later: History,
+  now: MinuteNumber,
+) {
+  require continues(later, history, now)
+
+  claim every minute: MinuteNumber {
+    minute > now
+      or readings_at(site, direction, later, minute)
+        == readings_at(site, direction, history, minute)
+  }
 }
