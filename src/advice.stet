@@ -32,7 +32,11 @@ pub data DirectionAdvice {
   classes: List<ClassAdvice>,
 }
 
-pub fn DirectionAdvice.bars(self, rank: Size) -> Bool { @classes[rank].action.is_barred }
+pub fn DirectionAdvice.bars(self, rank: Size) -> Bool {
+  claim result == (@classes[rank].action is :close | :stay_closed)
+
+  @classes[rank].action.is_barred
+}
 
 pub data SensorStatus { name: Text, standing: Standing }
 
@@ -69,6 +73,11 @@ pub Mismatch is Shown {
 
 // Gives the advice for the last whole minute at or before `at`.
 pub fn advise(site: Site, history: History, restrictions: Restrictions, at: Moment) -> Advice {
+  // There's advice unless a name doesn't match, so no reading or restriction is dropped unseen.
+  claim succeeds
+    == (names_are_known(site, history, restrictions)
+      and every direction in site.directions { restrictions.has(direction.name) })
+
   // The rules are claimed of `advise_direction`, and this carries them over to every direction.
   claim if succeeds { result.directions.size == site.directions.size }
   claim if succeeds {
@@ -90,7 +99,26 @@ pub fn advise(site: Site, history: History, restrictions: Restrictions, at: Mome
   Advice { at: at.round_down(1m), later_readings: history.count_after(now), directions }
 }
 
+spec fn names_are_known(site: Site, history: History, restrictions: Restrictions) -> Bool {
+  (every name, _ in history.winds {
+    any sensor in site.sensors { sensor.name == name }
+  })
+    and (every name, _ in history.pavements {
+      any way in site.directions { way.name == name }
+    })
+    and (every name, _ in restrictions {
+      any way in site.directions { way.name == name }
+    })
+    and every _, in_force in restrictions {
+      every name in in_force {
+        any class in site.classes { class.name == name }
+      }
+    }
+}
+
 fn check_names(site: Site, history: History, restrictions: Restrictions) {
+  claim succeeds == names_are_known(site, history, restrictions)
+
   for name, _ in history.winds {
     if not site.has_sensor(name) { fail Mismatch.unknown_sensor(name) }
   }
@@ -151,6 +179,19 @@ internal fn advise_direction(
     }
   }
 
+  // The action says whether that's a change from the listed restrictions. A class that stays open
+  // is unconfirmed exactly when the latest minute lacks a sensor, the pavement or a quorum.
+  claim every rank, class in site.classes {
+    (result.classes[rank].action is :stay_closed | :reopen) == in_force.has(class.name)
+  }
+
+  claim every advised in result.classes {
+    if advised.action is :stay_open | :stay_open_unconfirmed {
+      (advised.action is :stay_open)
+        == readings_at(site, direction, history, now).are_complete(site)
+    }
+  }
+
   // A barred class is told just what it still needs, and an open one is told nothing.
   claim every rank in 0..site.classes.size {
     (result.classes[rank].reopening is not none) == result.bars(rank)
@@ -199,6 +240,11 @@ fn advise_class(
   claim result.name == classes[rank].name
   claim result.action.is_barred
     == window.bars(classes[rank], is_restricted(classes, rank, in_force))
+  claim (result.action is :stay_closed | :reopen) == in_force.has(classes[rank].name)
+  claim if result.action is :stay_open | :stay_open_unconfirmed {
+    (result.action is :stay_open) == window.minutes[0].is_complete(window.quorum)
+  }
+
   claim (result.reopening is not none) == result.action.is_barred
   claim if result.reopening is some(told) {
     told == reopening(classes[rank], window, direction.sensors)

@@ -11,12 +11,15 @@ import ./window { Window }
 // The window goes by the clock and not by the readings, so a minute that has none is a gap in it.
 pub fn observe(site: Site, direction: Direction, history: History, now: MinuteNumber) -> Window {
   claim result.minutes.size == site.calm_minutes and result.quorum == site.quorum
+  claim now - (site.calm_minutes - 1) >= Int.min_value()
   claim every age, minute in result.minutes {
     minute == evidence_at(site, direction, history, now - age)
   }
 
   minutes =
     List.filled_by(site.calm_minutes, age => evidence_at(site, direction, history, now - age))
+  spec oldest = site.calm_minutes - 1
+  prove minutes[oldest] == evidence_at(site, direction, history, now - oldest)
   Window { minutes, quorum: site.quorum }
 }
 
@@ -35,6 +38,10 @@ pub fn evidence_at(
   // The minute's verdict is the one that its readings and the operator's limits call for.
   spec readings = readings_at(site, direction, history, minute)
   claim reflects(result, site, readings)
+  claim result.is_complete(site.quorum) == readings.are_complete(site) by {
+    verdict_follows_readings(result, site, readings, site.classes[0])
+  }
+
   claim every class: Class {
     result.closes(class, site.quorum) == readings.are_windy(site, class)
       and result.is_calm(class, site.quorum) == readings.are_calm(site, class)
