@@ -1,13 +1,13 @@
 // Compares `advise` with a plain model on generated weather, and tries the rules on that weather.
 // The model works in half meters per second, and calls none of the library.
-import ./advice { ClassAdvice, Restrictions, advise }
+import ./advice { Advice, ClassAdvice, Restrictions, advise }
 import ./fixtures { class, noon }
 import ./history { History }
 import ./site { Direction, Sensor, Site }
 import ./vehicles { Pavement }
 import ./wind { Bearing, Reading, Sector, Speed, Wind }
 
-const sensor_names: List<Text> = ["tower_1", "tower_2", "mast_1", "mast_2"]
+const sensor_names: List<Text> = ["tower_1", "tower_2", "mast_1", "mast_2", "mast_3", "spare"]
 const class_names: List<Text> = ["motorcycle", "truck", "bus"]
 const calm_minutes = 3
 const minutes_kept = 5
@@ -15,61 +15,88 @@ const minutes_kept = 5
 // Each class's sustained limit for closing, on dry, wet and icy pavement.
 const closing_limits = [[14, 12, 6], [18, 16, 12], [22, 20, 15]]
 
-// The deck runs north and south, and the towers shelter their sensors from a westerly.
-table Angle | from: Bearing | halves_across: Int {
-  east      | 90            | 2
-  west      | 270           | 2
-  oblique   | 150           | 1
-  along     | 0             | 0
+type Way = outbound | inbound
+
+// The two directions share two sensors, in different orders, and neither relies on the spare.
+fn Way.sensors(self) -> List<SensorIndex> {
+  if self == :outbound { [0, 1, 2, 3] } else { [4, 2, 0] }
 }
+
+// Where the wind comes from, in degrees clockwise from the deck, whatever its bearing is.
+table Angle | degrees: Int | halves_across: Int {
+  right     | 90           | 2
+  left      | 270          | 2
+  oblique   | 150          | 1
+  along     | 0            | 0
+}
+
+// The angles from which each sensor is sheltered.
+const shelter: List<List<Angle>> = [[:oblique, :left], [:left], [], [], [], []]
 
 type Mean = Int where 0 <= it <= 24
 type Gustiness = Int where 0 <= it <= 7
 type Age = Int where 0 <= it < minutes_kept
-type SensorIndex = Int where 0 <= it < 4
+type SensorIndex = Int where 0 <= it < 6
 type SmallQuorum = Int where 1 <= it <= 3
 
 data Blow { mean: Mean, gustiness: Gustiness, angle: Angle }
-data Minute { blows: [Blow?; 4], pavement: Pavement? }
+data Minute { blows: [Blow?; 6], pavements: [Pavement?; 2] }
 
-type Change = sensor(Age, SensorIndex, Blow?) | all_sensors(Age, Blow) | pavement(Age, Pavement?)
+type Change =
+  | sensor(Age, SensorIndex, Blow?)
+  | all_sensors(Age, Blow)
+  | pavement(Age, Way, Pavement?)
 
 // Steady weather with a few changes, since readings that are all random would never be calm.
 data Scene {
+  deck: Bearing,
   usual: Blow,
-  pavement: Pavement,
+  pavements: [Pavement; 2],
   changes: [Change?; 4],
-  in_force: [Bool; 3],
+  in_force: [[Bool; 3]; 2],
   quorum: SmallQuorum,
 }
 
 // The latest minute is first.
 fn Scene.minutes(self) -> List<Minute> {
-  var minutes = List.filled(minutes_kept, Minute { blows: [some(@usual); 4], pavement: @pavement })
+  usual = Minute { blows: [some(@usual); 6], pavements: [@pavements[0], @pavements[1]] }
+  var minutes = List.filled(minutes_kept, usual)
   for change in @changes {
     match change else continue {
       :sensor(age, sensor, blow) => minutes[age].blows[sensor] = blow
-      :all_sensors(age, blow) => minutes[age].blows = [some(blow); 4]
-      :pavement(age, pavement) => minutes[age].pavement = pavement
+      :all_sensors(age, blow) => minutes[age].blows = [some(blow); 6]
+      :pavement(age, way, pavement) => minutes[age].pavements[Int(way)] = pavement
     }
   }
 
   minutes
 }
 
+fn Scene.holds(self, way: Way, rank: Int) -> Bool { @in_force[Int(way)][rank..].has(true) }
+
 fn speed(whole: Int) -> Speed { Speed.units(100 * whole) }
 
+fn Scene.bearing(self, degrees_from_deck: Int) -> Bearing {
+  Bearing.units((@deck.units + 100 * degrees_from_deck).floor_mod(36_000))
+}
+
 fn Scene.site(self) -> Site {
-  sheltered_from: List<Sector> = [Sector { from: 260, to: 280 }]
   Site {
-    deck_bearing: 180,
+    deck_bearing: @deck,
     calm_minutes,
     quorum: @quorum,
     peer_tolerance: 4,
-    sensors: sensor_names.map(name => {
-      if name.starts_with("tower") { Sensor { name, sheltered_from } } else { Sensor { name } }
+    sensors: List.filled_by(sensor_names.size, sensor => Sensor {
+      name: sensor_names[sensor],
+      sheltered_from: shelter[sensor].map(angle => Sector {
+        from: @bearing(angle.degrees - 10),
+        to: @bearing(angle.degrees + 10),
+      }),
     }),
-    directions: [Direction { name: "north", sensors: sensor_names }],
+    directions: Way.all.map(way => Direction {
+      name: way.name,
+      sensors: way.sensors().map(sensor => sensor_names[sensor]),
+    }),
     classes: List.filled_by(3, rank => {
       limits = closing_limits[rank]
       class(class_names[rank], speed(limits[0]), speed(limits[1]), speed(limits[2]))
@@ -78,24 +105,37 @@ fn Scene.site(self) -> Site {
 }
 
 // What the library says about these minutes.
-fn Scene.advice(self, minutes: [Minute]) -> List<ClassAdvice> {
-  var history = History(), barred = List<Text>()
+fn Scene.advice(self, minutes: [Minute]) -> Advice {
+  var history = History()
   for age, minute in minutes {
     time = noon() - 1m * age
-    if minute.pavement is some(pavement) { history.add_pavement("north", time, pavement) }
+    for way in Way.all {
+      history.add_pavement(way.name, time, minute.pavements[Int(way)] else continue)
+    }
+
     for sensor, reported in minute.blows {
       blow = reported else continue
       wind = Wind { sustained: speed(blow.mean), gust: speed(blow.mean + blow.gustiness) }
-      history.add_wind(sensor_names[sensor], time, Reading { wind, from: blow.angle.from })
+      from = @bearing(blow.angle.degrees)
+      history.add_wind(sensor_names[sensor], time, Reading { wind, from })
     }
   }
 
-  for rank, name in class_names {
-    if @in_force[rank] { barred.push(name) }
+  var restrictions: Restrictions = Map()
+  for way in Way.all {
+    var barred = List<Text>()
+    for rank, name in class_names {
+      if @in_force[Int(way)][rank] { barred.push(name) }
+    }
+
+    restrictions[way.name] = barred
   }
 
-  restrictions: Restrictions = Map.of_pairs([("north", barred)])
-  advise(@site(), history, restrictions, noon()).directions[0].classes
+  advise(@site(), history, restrictions, noon())
+}
+
+fn Scene.classes(self, way: Way, minutes: [Minute]) -> List<ClassAdvice> {
+  @advice(minutes).directions[Int(way)].classes
 }
 
 fn Blow.mean_across(self) -> Int { @mean * @angle.halves_across }
@@ -103,22 +143,24 @@ fn Blow.gust_across(self) -> Int { (@mean + @gustiness) * @angle.halves_across }
 
 type Verdict = windy | undecided | calm
 
-fn model_verdict(minute: Minute, rank: Int, quorum: Int) -> Verdict {
+fn model_verdict(minute: Minute, way: Way, rank: Int, quorum: Int) -> Verdict {
   var exposed = List<Blow>(), sheltered = List<Blow>()
-  for sensor, reported in minute.blows {
-    blow = reported else continue
-    if sensor < 2 and blow.angle == :west { sheltered.push(blow) } else { exposed.push(blow) }
+  for sensor in way.sensors() {
+    blow = minute.blows[sensor] else continue
+    if shelter[sensor].has(blow.angle) { sheltered.push(blow) } else { exposed.push(blow) }
   }
 
-  trusted = exposed.filter(blow => not model_is_outvoted(blow, exposed, seats: 4 - sheltered.size))
+  seats = way.sensors().size - sheltered.size
+  trusted = exposed.filter(blow => not model_is_outvoted(blow, exposed, seats))
   heeded = if exposed.size < quorum { trusted + sheltered } else { trusted }
-  limit = closing_limits[rank][Int(minute.pavement else :icy)]
+  pavement = minute.pavements[Int(way)]
+  limit = closing_limits[rank][Int(pavement else :icy)]
   if heeded.any(blow => blow.mean_across() >= 2 * limit or blow.gust_across() >= 2 * (limit + 5)) {
     return :windy
   }
 
-  is_calm = minute.pavement is not none
-    and exposed.size + sheltered.size == 4
+  is_calm = pavement is not none
+    and exposed.size == seats
     and trusted.size >= quorum
     and trusted.all(
       blow => blow.mean_across() < 2 * (limit - 3) and blow.gust_across() < 2 * (limit + 2)
@@ -143,10 +185,10 @@ fn model_is_outvoted(blow: Blow, exposed: [Blow], seats: Int) -> Bool {
 }
 
 // Lives through the minutes in order. Returns how many calm ones are still to go, if it's barred.
-fn Scene.model_wait(self, rank: Int) -> Int? {
-  var is_barred = @in_force[rank..].has(true), run = 0
+fn Scene.model_wait(self, way: Way, rank: Int) -> Int? {
+  var is_barred = @holds(way, rank), run = 0
   for minute in reverse @minutes()[..calm_minutes] {
-    verdict = model_verdict(minute, rank, @quorum)
+    verdict = model_verdict(minute, way, rank, @quorum)
     run = if verdict == :calm { run + 1 } else { 0 }
     if verdict == :windy { is_barred = true }
     if run == calm_minutes { is_barred = false }
@@ -156,14 +198,34 @@ fn Scene.model_wait(self, rank: Int) -> Int? {
 }
 
 fn expect_model(scene: Scene) {
-  for rank, advised in scene.advice(scene.minutes()) {
-    expect advised.action.is_barred == (scene.model_wait(rank) is not none)
-    expect advised.reopening?.minutes_to_go == scene.model_wait(rank)
+  advice = scene.advice(scene.minutes())
+  for way in Way.all {
+    for rank, advised in advice.directions[Int(way)].classes {
+      expect advised.action.is_barred == (scene.model_wait(way, rank) is not none)
+      expect advised.reopening?.minutes_to_go == scene.model_wait(way, rank)
+    }
   }
 }
 
 test "the advice matches the model" (scenes: [Scene; 20]) {
   for scene in scenes { expect_model(scene) }
+}
+
+// The towers' sectors turn with the deck, so on the way round they meet north and pass through it.
+test "the advice matches the model at every bearing of the deck" {
+  usual = Blow { mean: 18, gustiness: 4, angle: each(Angle.all) }
+  in_force = [[false, false, true], [false; 3]]
+  for degrees in 0..=360 by 5 {
+    deck = Bearing.units(100 * degrees)
+    expect_model(Scene {
+      deck,
+      usual,
+      pavements: [:dry, :icy],
+      changes: [none; 4],
+      in_force,
+      quorum: 3,
+    })
+  }
 }
 
 fn any_change(sensor: SensorIndex, choices: [Blow?]) -> Change? {
@@ -173,7 +235,7 @@ fn any_change(sensor: SensorIndex, choices: [Blow?]) -> Change? {
 // Generated weather seldom has several sensors lost, sheltered and outvoted at once.
 test "the advice matches the model for every mix of lost, sheltered and disagreeing sensors" {
   var choices: List<Blow?> = [none]
-  for angle in [Angle.east, Angle.west] {
+  for angle in [Angle.right, Angle.left] {
     for mean in [0, 24] { choices.push(Blow { mean, gustiness: 0, angle }) }
   }
 
@@ -183,60 +245,72 @@ test "the advice matches the model for every mix of lost, sheltered and disagree
     any_change(2, choices),
     any_change(3, choices),
   ]
-  usual = Blow { mean: 0, gustiness: 0, angle: :east }
+  usual = Blow { mean: 0, gustiness: 0, angle: :right }
+  in_force = [[true, false, false]; 2]
   for quorum in 1..=3 {
-    expect_model(Scene { usual, pavement: :dry, changes, in_force: [true, false, false], quorum })
+    expect_model(Scene { deck: 180, usual, pavements: [:dry, :dry], changes, in_force, quorum })
   }
 }
 
 test "losing a reading never lifts a restriction" (scene: Scene, age: Age, sensor: SensorIndex?) {
-  var fewer = scene.minutes()
-  if sensor is some(lost) { fewer[age].blows[lost] = none } else { fewer[age].pavement = none }
+  for way in Way.all {
+    var fewer = scene.minutes()
+    match sensor {
+      some(lost) => fewer[age].blows[lost] = none
+      none => fewer[age].pavements[Int(way)] = none
+    }
 
-  before = scene.advice(scene.minutes())
-  for rank, after in scene.advice(fewer) {
-    if before[rank].action == :stay_closed { expect after.action == :stay_closed }
-    if before[rank].action == :close and (sensor is none or scene.in_force[rank..].has(true)) {
-      expect after.action == :close
+    before = scene.classes(way, scene.minutes())
+    for rank, after in scene.classes(way, fewer) {
+      if before[rank].action == :stay_closed { expect after.action == :stay_closed }
+      if before[rank].action == :close and (sensor is none or scene.holds(way, rank)) {
+        expect after.action == :close
+      }
     }
   }
 }
 
-test "worse pavement never relaxes the advice" (scene: Scene, age: Age) {
+test "worse pavement never relaxes the advice" (scene: Scene, way: Way, age: Age) {
   var worse = scene.minutes()
-  worse[age].pavement = worse[age].pavement.map(it => if it == :dry { Pavement.wet } else { :icy })
+  edit pavement = worse[age].pavements[Int(way)]
+  pavement = pavement.map(it => if it == :dry { Pavement.wet } else { :icy })
 
-  before = scene.advice(scene.minutes())
-  for rank, after in scene.advice(worse) {
+  before = scene.classes(way, scene.minutes())
+  for rank, after in scene.classes(way, worse) {
     expect after.action.is_barred or not before[rank].action.is_barred
   }
 }
 
 test "when every sensor that still works shows a gale, everything is barred" (
   scene: Scene,
-  gales: [Bool?; 4],
+  way: Way,
+  gales: [Bool?; 6],
 ) {
   var minutes = scene.minutes()
-  for sensor, is_westerly in gales {
-    minutes[0].blows[sensor] =
-      is_westerly.map(it => Blow { mean: 24, gustiness: 0, angle: if it { :west } else { :east } })
+  for sensor, is_from_left in gales {
+    minutes[0].blows[sensor] = is_from_left.map(it => Blow {
+      mean: 24,
+      gustiness: 0,
+      angle: if it { :left } else { :right },
+    })
   }
 
-  if gales.any(gale => gale is not none) {
-    expect scene.advice(minutes).all(advised => advised.action.is_barred)
+  if way.sensors().any(sensor => gales[sensor] is not none) {
+    expect scene.classes(way, minutes).all(advised => advised.action.is_barred)
   }
 }
 
-test "a barred class reopens after just the minutes that it was told" (scene: Scene) {
-  still = Minute { blows: [some(Blow { mean: 0, gustiness: 0, angle: :east }); 4], pavement: :dry }
-  advice = scene.advice(scene.minutes())
+test "a barred class reopens after just the minutes that it was told" (scene: Scene, way: Way) {
+  no_wind = Blow { mean: 0, gustiness: 0, angle: :right }
+  still = Minute { blows: [some(no_wind); 6], pavements: [some(Pavement.dry); 2] }
+  advice = scene.classes(way, scene.minutes())
   var followed = copy scene
-  for rank, advised in advice { followed.in_force[rank] = advised.action.is_barred }
+  for rank, advised in advice { followed.in_force[Int(way)][rank] = advised.action.is_barred }
 
   for rank, advised in advice {
     wait = advised.reopening?.minutes_to_go else continue
-    expect followed.advice(List.filled(wait - 1, still) + scene.minutes())[rank].action
+    expect followed.classes(way, List.filled(wait - 1, still) + scene.minutes())[rank].action
       == :stay_closed
-    expect followed.advice(List.filled(wait, still) + scene.minutes())[rank].action == :reopen
+    expect followed.classes(way, List.filled(wait, still) + scene.minutes())[rank].action == :reopen
   }
 }
