@@ -1,8 +1,10 @@
 // Compares `advise` with a plain model on generated weather, and tries the rules on that weather.
 // The model works in half meters per second, and calls none of the library.
-import ./advice { Advice, ClassAdvice, Restrictions, advise }
+import ./advice { Action, Advice, ClassAdvice, DirectionAdvice, Restrictions, SensorStatus, advise }
 import ./fixtures { class, noon }
 import ./history { History }
+import ./reopening { Need, Reopening }
+import ./screening { Standing }
 import ./site { Direction, Sensor, Site }
 import ./vehicles { Pavement }
 import ./wind { Bearing, Reading, Sector, Speed, Wind }
@@ -141,31 +143,73 @@ fn Scene.classes(self, way: Way, minutes: [Minute]) -> List<ClassAdvice> {
 fn Blow.mean_across(self) -> Int { @mean * @angle.halves_across }
 fn Blow.gust_across(self) -> Int { (@mean + @gustiness) * @angle.halves_across }
 
-type Verdict = windy | undecided | calm
+fn halves(mean: Int, gust: Int) -> Wind {
+  Wind { sustained: Speed.units(50 * mean), gust: Speed.units(50 * gust) }
+}
 
-fn model_verdict(minute: Minute, way: Way, rank: Int, quorum: Int) -> Verdict {
+// What one direction saw in one minute.
+data View {
+  silent: List<SensorIndex>,
+  trusted: List<Blow>,
+  heeded: List<Blow>,
+  pavement: Pavement?,
+  quorum: Int,
+}
+
+fn model_view(minute: Minute, way: Way, quorum: Int) -> View {
   var exposed = List<Blow>(), sheltered = List<Blow>()
   for sensor in way.sensors() {
     blow = minute.blows[sensor] else continue
     if shelter[sensor].has(blow.angle) { sheltered.push(blow) } else { exposed.push(blow) }
   }
 
-  seats = way.sensors().size - sheltered.size
+  silent = way.sensors().filter(sensor => minute.blows[sensor] is none)
+  seats = exposed.size + silent.size
   trusted = exposed.filter(blow => not model_is_outvoted(blow, exposed, seats))
   heeded = if exposed.size < quorum { trusted + sheltered } else { trusted }
-  pavement = minute.pavements[Int(way)]
-  limit = closing_limits[rank][Int(pavement else :icy)]
-  if heeded.any(blow => blow.mean_across() >= 2 * limit or blow.gust_across() >= 2 * (limit + 5)) {
-    return :windy
-  }
+  View { silent, trusted, heeded, pavement: minute.pavements[Int(way)], quorum }
+}
 
-  is_calm = pavement is not none
-    and exposed.size == seats
-    and trusted.size >= quorum
-    and trusted.all(
-      blow => blow.mean_across() < 2 * (limit - 3) and blow.gust_across() < 2 * (limit + 2)
-    )
-  if is_calm { :calm } else { :undecided }
+fn View.closing_limit(self, rank: Int) -> Int { 2 * closing_limits[rank][Int(@pavement else :icy)] }
+
+fn View.is_windy(self, rank: Int) -> Bool {
+  limit = @closing_limit(rank)
+  @heeded.any(blow => blow.mean_across() >= limit or blow.gust_across() >= limit + 10)
+}
+
+fn View.is_complete(self) -> Bool {
+  @pavement is not none and @silent.is_empty() and @trusted.size >= @quorum
+}
+
+fn View.is_calm(self, rank: Int) -> Bool {
+  limit = @closing_limit(rank)
+  @is_complete()
+    and @trusted.all(blow => blow.mean_across() < limit - 6 and blow.gust_across() < limit + 4)
+}
+
+fn View.reopening(self, rank: Int, wait: Int) -> Reopening {
+  limit = @closing_limit(rank)
+  var needs = @silent.map(sensor => Need.reading_from(sensor_names[sensor]))
+  if @pavement is none { needs.push(:pavement_reading) }
+  if @trusted.size < @quorum { needs.push(:more_trusted_sensors(@quorum - @trusted.size)) }
+  if @heeded.any(blow => blow.mean_across() >= limit - 6) { needs.push(:lower_sustained_wind) }
+  if @heeded.any(blow => blow.gust_across() >= limit + 4) { needs.push(:lower_gusts) }
+
+  below = halves(limit - 6, limit + 4)
+  Reopening { below, calm_minutes: calm_minutes - wait, minutes_to_go: wait, needs }
+}
+
+fn View.crosswind(self) -> Wind? {
+  mean = try @heeded.map(blow => blow.mean_across()).max()
+  gust = try @heeded.map(blow => blow.gust_across()).max()
+  halves(mean, gust)
+}
+
+fn View.standing(self, sensor: SensorIndex, reported: Blow?) -> Standing {
+  blow = reported else return :silent
+  wind = halves(blow.mean_across(), blow.gust_across())
+  if shelter[sensor].has(blow.angle) { return :sheltered(wind) }
+  if @trusted.has(blow) { :trusted(wind) } else { :outvoted(wind) }
 }
 
 // Tries every group of the exposed sensors.
@@ -188,23 +232,47 @@ fn model_is_outvoted(blow: Blow, exposed: [Blow], seats: Int) -> Bool {
 fn Scene.model_wait(self, way: Way, rank: Int) -> Int? {
   var is_barred = @holds(way, rank), run = 0
   for minute in reverse @minutes()[..calm_minutes] {
-    verdict = model_verdict(minute, way, rank, @quorum)
-    run = if verdict == :calm { run + 1 } else { 0 }
-    if verdict == :windy { is_barred = true }
+    view = model_view(minute, way, @quorum)
+    run = if view.is_calm(rank) { run + 1 } else { 0 }
+    if view.is_windy(rank) { is_barred = true }
     if run == calm_minutes { is_barred = false }
   }
 
   if is_barred { calm_minutes - run } else { none }
 }
 
-fn expect_model(scene: Scene) {
-  advice = scene.advice(scene.minutes())
-  for way in Way.all {
-    for rank, advised in advice.directions[Int(way)].classes {
-      expect advised.action.is_barred == (scene.model_wait(way, rank) is not none)
-      expect advised.reopening?.minutes_to_go == scene.model_wait(way, rank)
-    }
+fn Scene.model_class(self, way: Way, rank: Int, latest: View) -> ClassAdvice {
+  wait = @model_wait(way, rank)
+  action: Action = if @in_force[Int(way)][rank] {
+    if wait is none { :reopen } else { :stay_closed }
+  } else if wait is none {
+    if latest.is_complete() { :stay_open } else { :stay_open_unconfirmed }
+  } else {
+    :close
   }
+
+  reopening = wait.map(minutes => latest.reopening(rank, minutes))
+  ClassAdvice { name: class_names[rank], action, reopening }
+}
+
+fn Scene.model_direction(self, way: Way) -> DirectionAdvice {
+  minute = @minutes()[0]
+  latest = model_view(minute, way, @quorum)
+  DirectionAdvice {
+    name: way.name,
+    pavement: latest.pavement,
+    crosswind: latest.crosswind(),
+    sensors: way.sensors().map(sensor => SensorStatus {
+      name: sensor_names[sensor],
+      standing: latest.standing(sensor, minute.blows[sensor]),
+    }),
+    classes: List.filled_by(3, rank => @model_class(way, rank, latest)),
+  }
+}
+
+fn expect_model(scene: Scene) {
+  directions = Way.all.map(way => scene.model_direction(way))
+  expect scene.advice(scene.minutes()) == Advice { at: noon(), later_readings: 0, directions }
 }
 
 test "the advice matches the model" (scenes: [Scene; 20]) {
@@ -225,6 +293,25 @@ test "the advice matches the model at every bearing of the deck" {
       in_force,
       quorum: 3,
     })
+  }
+}
+
+// Generated weather seldom lands on a limit just as the pavement changes.
+test "the advice matches the model at every speed, as the pavement changes" {
+  before = each(Pavement.all)
+  change =
+    Change.pavement(each(0, 2), each(Way.all), each(none, some(:dry), some(:wet), some(:icy)))
+  for mean in 0..=24 {
+    for gustiness in [0, 7] {
+      expect_model(Scene {
+        deck: 120,
+        usual: Blow { mean, gustiness, angle: :right },
+        pavements: [before; 2],
+        changes: [change, none, none, none],
+        in_force: [[false, true, false], [false; 3]],
+        quorum: 2,
+      })
+    }
   }
 }
 
