@@ -1,0 +1,46 @@
+import ./fixtures { noon }
+import ./reopening { Reopening }
+
+fn line(action: Action) -> Text {
+  describe_class(ClassAdvice { name: "bus", action, reopening: none })
+}
+
+test line {
+  :stay_open             => "  bus: stay open\n"
+  :stay_open_unconfirmed => "  bus: stay open (UNCONFIRMED: too little evidence)\n"
+  :reopen                => "  bus: REOPEN\n"
+  :close                 => "  bus: CLOSE\n"
+  :stay_closed           => "  bus: stay closed\n"
+}
+
+test "every need is printed" {
+  reopening = Reopening {
+    below: Wind { sustained: 12, gust: 17.5 },
+    calm_minutes: 0,
+    minutes_to_go: 10,
+    needs: [
+      :reading_from("a"),
+      :reading_from("b"),
+      :pavement_reading,
+      :more_trusted_sensors(2),
+      :lower_sustained_wind,
+      :lower_gusts,
+    ],
+  }
+
+  expect describe_class(ClassAdvice { name: "bus", action: :close, reopening }).lines() == [
+    "  bus: CLOSE",
+    "    needs 10 more calm minutes (has 0), below 12.00 gusting 17.50",
+    "    needs a reading from a",
+    "    needs a reading from b",
+    "    needs a pavement reading",
+    "    needs 2 more trusted sensors",
+    "    needs the sustained wind to drop",
+    "    needs the gusts to drop",
+  ]
+}
+
+test "a single reading from later than the advice gets a warning" {
+  expect report(Advice { at: noon(), later_readings: 1, directions: [] }).lines()[1]
+    == "Warning: ignored 1 reading from after that time."
+}
