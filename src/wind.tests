@@ -31,6 +31,21 @@ test "a crosswind is the wind's projection on the deck's normal" (from: Bearing,
   expect -0.000001 < excess < 0.010001
 }
 
+test "a wind of any strength counts in full across the deck, and for half at 30 degrees" (
+  wind: Wind,
+) {
+  expect Reading { wind, from: 90 }.across(0) == wind
+
+  half = Reading { wind, from: 30 }.across(0)
+  expect half.sustained.units == wind.sustained.units.ceil_div(2)
+  expect half.gust.units == wind.gust.units.ceil_div(2)
+}
+
+test "a gust is resolved just as a mean is" (speed: Speed, from: Bearing, deck: Bearing) {
+  resolved = Reading { wind: Wind { sustained: speed, gust: speed }, from }.across(deck)
+  expect resolved.gust == resolved.sustained
+}
+
 test "a wind is below a limit only if its mean and its gust both are" {
   limit = Wind { sustained: 10, gust: 15 }
   expect Wind { sustained: 9.99, gust: 14.99 }.is_below(limit)
