@@ -42,6 +42,12 @@ test "a blank measurement is a lost reading, and not a zero" {
   expect winds("2027-01-07T12:00:00Z,a,{cells}").wind("a", minute_number(noon())) is none
 }
 
+test "a blank row is skipped whatever it names, and the rows after it are read" {
+  blank = "2027-01-07T11:59:30Z,stray"
+  expect winds("{blank},,,\n2027-01-07T12:00:00Z,a,7,8,90").winds.keys() == ["a"]
+  expect pavements("{blank},\n2027-01-07T12:00:00Z,east,icy").pavements.keys() == ["east"]
+}
+
 test "a reading may be repeated, but not contradicted" {
   row = "2027-01-07T12:00:00Z,a,7,8,90\n"
   expect refusal("{row}{row}") == "accepted"

@@ -37,6 +37,7 @@ test "the example gives its advice" with scenarios {
 test "without --at the advice is for the present, so the example reopens nothing" with scenarios {
   with_example(() => {
     output = run_command(inputs).stdout
+    expect output == run_command("{inputs} --at {Clock.now()}").stdout
     expect output.contains("to_asia: wind unknown, pavement unknown (taken as icy)")
     expect output.contains("needs a pavement reading")
     expect not output.contains("REOPEN")

@@ -53,3 +53,41 @@ test "a quorum that can never be met is refused" {
   expect refusal(`"quorum": 2`, `"quorum": 3`) == "accepted"
   expect refusal(`"quorum": 2`, `"quorum": 4`).contains("fewer sensors than the quorum")
 }
+
+test "the last direction is checked as the first is" {
+  sensors = `["west_tower", "midspan_north", "east_tower"]`
+  expect refusal(sensors, `["west_tower"]`).contains("fewer sensors than the quorum")
+  expect refusal(sensors, `["west_tower", "midspan"]`).contains("isn't in `sensors`")
+}
+
+test "a calm may last a week, and no longer" {
+  expect refusal(`"calm_minutes": 10`, `"calm_minutes": 10080`) == "accepted"
+  expect refusal(`"calm_minutes": 10`, `"calm_minutes": 10081`).contains("calm_minutes")
+}
+
+test "limits on gusts may tie, but not cross" {
+  // These raise a motorcycle's limit for reopening on ice to its limit for closing,
+  expect refusal(`"gust": 8 `, `"gust": 11 `) == "accepted"
+  expect refusal(`"gust": 8 `, `"gust": 11.01 `).contains("limit for reopening")
+
+  // a bus's limit on ice to its limit in the wet,
+  icy_bus = `"close": { "sustained": 15, "gust": `
+  expect refusal("{icy_bus}20", "{icy_bus}25") == "accepted"
+  expect refusal("{icy_bus}20", "{icy_bus}25.01").contains("from dry to wet to icy")
+
+  // and a truck's limit on ice to a bus's.
+  icy_truck = `"icy": { "close": { "sustained": 12, "gust": `
+  expect refusal("{icy_truck}17", "{icy_truck}20") == "accepted"
+  expect refusal("{icy_truck}17", "{icy_truck}20.01").contains("most to least vulnerable")
+}
+
+// The text of the items in one of the example's lists.
+fn items_of(field: Str) -> Text {
+  rest = example_site_json.cut_text("\"{field}\": [").1 else panic("the example has that field")
+  rest.cut_text("\n  ]").0
+}
+
+test "a site needs a direction and a class" {
+  expect refusal(items_of("directions"), "").contains("there has to be a direction")
+  expect refusal(items_of("classes"), "").contains("can't be empty")
+}
