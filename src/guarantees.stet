@@ -42,6 +42,14 @@ pub proof fn losing_readings_lifts_nothing(
   } by {
     calm_minute_lost_nothing(site, direction, full, partial, now - age, site.classes[rank])
   }
+
+  // So the run of calm minutes can only be shorter.
+  prove every informed: Reopening, deprived: Reopening {
+    if informed.is_accurate(site, direction, full, now, site.classes[rank])
+        and deprived.is_accurate(site, direction, partial, now, site.classes[rank]) {
+      deprived.minutes_to_go >= informed.minutes_to_go
+    }
+  }
 }
 
 // How many more calm minutes a class is told that it needs.
@@ -199,21 +207,13 @@ pub proof fn reopens_when_told(
   }
 
   past_is_unchanged(site, direction, history, later, now)
+
+  // The new minutes and the calm ones that it already had fill the later window.
   prove if told.is_accurate(site, direction, history, now, site.classes[rank])
       and has_had(told, site, direction, later, now) {
     every age in 0..site.calm_minutes {
       readings_at(site, direction, later, now + told.minutes_to_go - age)
         .are_calm(site, site.classes[rank])
-    }
-  } by {
-    prove every age in 0..site.calm_minutes {
-      readings_at(site, direction, later, now + told.minutes_to_go - age)
-        .are_calm(site, site.classes[rank])
-    } by {
-      if age >= told.minutes_to_go {
-        prove readings_at(site, direction, history, now - (age - told.minutes_to_go))
-          .are_calm(site, site.classes[rank])
-      }
     }
   }
 }
@@ -241,10 +241,6 @@ pub proof fn never_reopens_early(
   }
 
   past_is_unchanged(site, direction, history, later, now)
-  prove every age in 0..site.calm_minutes {
-    readings_at(site, direction, history, now - age)
-      == readings_at(site, direction, later, now + waited - (age + waited))
-  }
 }
 
 // Whether `later` has just the readings of `history` up to `now`.

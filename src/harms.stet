@@ -1,5 +1,6 @@
 // What must never happen to someone who crosses the bridge, in terms of the readings themselves.
-// These would still catch a slip that was made in both the code and src/rules.stet.
+// These don't use `are_windy` or `are_calm`, so they'd catch a slip made in both those and the
+// code.
 import ./advice { advise_direction }
 import ./history { History, minute_number }
 import ./rules { is_held, limits_on, readings_at, sample_of }

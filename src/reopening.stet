@@ -83,7 +83,6 @@ pub fn reopening(class: Class, window: Window, sensors: [Text]) -> Reopening {
     verdict_follows_readings(window.minutes[0], site, readings, class)
     crosswind_follows_readings(window.minutes[0], site, readings, result.below.sustained)
     crosswind_follows_readings(window.minutes[0], site, readings, result.below.gust)
-    cases need
   }
 
   latest = window.minutes[0]

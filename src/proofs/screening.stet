@@ -41,15 +41,11 @@ proof fn band_can_start_at_a_sensor(speed: Speed, peers: [Sample], low: Speed, t
   objectors = peers.filter(peer => objects_from_band(peer, speed, low, tolerance))
   if objectors.min_by(peer => if peer is :exposed(vote) { vote.sustained.units } else { 0 })
       is some(lowest) {
-    prove peers.has(lowest)
     prove every peer in peers {
       if objects_from_band(peer, speed, low, tolerance) {
         votes_against(speed, peer, lowest, tolerance)
       }
     }
-
-    prove peers.count(peer => votes_against(speed, peer, lowest, tolerance))
-      >= peers.count(peer => objects_from_band(peer, speed, low, tolerance))
   }
 }
 
