@@ -75,22 +75,46 @@ fn main() {
 ```
 
 ## What's proved, and what's only tested
-Whenever `advise` gives advice, it's **proved** that:
+It's **proved** that `advise` refuses only a name that the site doesn't have, or restrictions that
+leave out a direction. A class is *held* if it, or a less vulnerable one, is listed as barred. Of
+the advice, it's proved that:
 - A more vulnerable class is never allowed where a less vulnerable one is barred.
-- A restriction is lifted exactly when each of the last `calm_minutes` minutes is judged calm, and
-  never if one wind or pavement reading for that direction is missing from them.
-- If a history keeps a restriction in force, so does that history with any of its readings lost.
-- A class that no restriction covers is barred exactly when one of those minutes is judged to reach
-  its closing limit.
+- Classes close and reopen exactly as "How it decides" says, in terms of the crosswinds and the
+  operator's limits. So one trusted crosswind or gust at the closing limit, in the last
+  `calm_minutes` minutes, bars the class. A held class stays barred if one of those minutes has a
+  trusted crosswind or gust at the limit for reopening, lacks a quorum or lacks a reading.
+- A sensor is sheltered in each of its sectors and nowhere else. Out of them, it's set aside exactly
+  when a majority agree with each other and disagree with it. If, in one of those minutes, most
+  exposed sensors reach a class's sustained closing limit for dry pavement, it's barred.
+- If a history keeps a held class barred, so does that history with any of its readings lost, and
+  the wait is no shorter. That doesn't cover a class that isn't held: if the only windy reading is
+  lost, it isn't closed.
+- Worse or unknown pavement, in any minutes, never frees a class, shortens its wait or raises the
+  limit that it's told.
+- A barred class is told the limit for reopening on the latest pavement, the calm minutes that it
+  has and lacks, and just the needs that the latest minute leaves unmet.
+- If the earlier readings stand, it's allowed after that many more minutes with every reading, a
+  quorum, pavement that's no worse and every trusted crosswind below that limit. While it's held,
+  it's never allowed sooner.
+- The action is `stay_closed` or `reopen` just for a listed class. One that stays open is unconfirmed
+  exactly when the latest minute lacks a reading or a quorum.
 
-Of a single minute, it's **proved** that it can't both be calm and close a class, that worse or
-unknown pavement never makes it calm or stops it from closing one, and that losing a sensor never
-gets another outvoted.
+It's also **proved** that a reading that's added to a history is filed under its own sensor or
+direction and its own minute, and changes no other. It's refused, and changes nothing, exactly when
+it's off the minute, has a gust below its mean or contradicts an earlier one.
 
-**Only tested:** resolving the wind across the deck, which sensors are set aside, how a minute is
-judged against the limits, the conditions that are listed for reopening, reading the inputs and
-filing them under the right minute, accepting those that are valid, and printing the advice. The
-decisions and the minutes to go are compared with a separate model on generated weather.
+The claims on the advice are in src/advice.stet, src/guarantees.stet and src/harms.stet, and
+src/rules.stet defines their terms. They cover calls that return, and don't rule out a panic.
+
+**Only tested:**
+- Resolving the wind across the deck. The proofs take the crosswind that `Reading.across` gives.
+- Reading the files into a site, restrictions and a history, the default time, and printing.
+- The order of the needs, and that none is listed twice.
+- What's shown beside the classes: the time, the count of later readings, and each direction's
+  pavement, crosswind and sensors.
+
+All of the advice is also compared with a separate model on generated weather, with two directions
+and any deck bearing. Its winds come from four angles to the deck, and reopening takes three minutes.
 
 **Checked at run time:** a site's limits have to be in order, by class and by pavement, and a limit
 for reopening can't be above the one for closing. The proofs rely on that.
