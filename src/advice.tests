@@ -99,6 +99,15 @@ test "losing a sensor doesn't free a class that's held by a restriction on buses
   expect advice_for(history, ["bus"]).actions() == [:close, :close, :stay_closed]
 }
 
+test "losing the reading that would close a class doesn't give an all clear" {
+  lost_at = each(0, 3, 9)
+  full = weather((name, age) => if name == "east_tower" and age == lost_at { 15 } else { 12 })
+  expect advice_for(full, []).actions()[0] == :close
+
+  lost = weather((name, age) => if name == "east_tower" and age == lost_at { none } else { 12 })
+  expect advice_for(lost, []).actions()[0] == :stay_open_unconfirmed
+}
+
 test "calm that's stale, or still to come, reopens nothing" {
   calm = weather((_, _) => 5)
   expect advice_for(calm, ["motorcycle"], noon() + 59s).actions()[0] == :reopen
