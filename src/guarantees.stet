@@ -40,7 +40,7 @@ pub proof fn losing_readings_lifts_nothing(
       readings_at(site, direction, full, now - age).are_calm(site, site.classes[rank])
     }
   } by {
-    calm_minute_lost_nothing(site, direction, full, partial, now - age, site.classes[rank])
+    complete_minute_lost_nothing(site, direction, full, partial, now - age)
   }
 
   // So the run of calm minutes can only be shorter.
@@ -49,6 +49,35 @@ pub proof fn losing_readings_lifts_nothing(
         and deprived.is_accurate(site, direction, partial, now, site.classes[rank]) {
       deprived.minutes_to_go >= informed.minutes_to_go
     }
+  }
+}
+
+// Lost readings may hide the wind that would have closed a class, but never without a warning.
+pub proof fn losing_readings_gives_no_all_clear(
+  site: Site,
+  direction: Direction,
+  full: History,
+  partial: History,
+  in_force: [Text],
+  at: Moment,
+  rank: Size,
+) {
+  require rank < site.classes.size and is_part_of(partial, full)
+
+  spec now = minute_number(at)
+  claim if advise_direction(site, direction, full, in_force, now) returns informed {
+    if advise_direction(site, direction, partial, in_force, now) returns deprived {
+      if informed.bars(rank) { deprived.classes[rank].action is not :stay_open | :reopen }
+    }
+  }
+
+  prove every age in 0..site.calm_minutes {
+    if readings_at(site, direction, partial, now - age).are_complete(site) {
+      readings_at(site, direction, partial, now - age)
+        == readings_at(site, direction, full, now - age)
+    }
+  } by {
+    complete_minute_lost_nothing(site, direction, full, partial, now - age)
   }
 }
 
@@ -65,18 +94,17 @@ spec fn is_part_of(partial: History, full: History) -> Bool {
   }
 }
 
-proof fn calm_minute_lost_nothing(
+proof fn complete_minute_lost_nothing(
   site: Site,
   direction: Direction,
   full: History,
   partial: History,
   minute: MinuteNumber,
-  class: Class,
 ) {
   require is_part_of(partial, full)
 
   spec deprived = readings_at(site, direction, partial, minute)
-  claim if deprived.are_calm(site, class) { deprived == readings_at(site, direction, full, minute) }
+  claim if deprived.are_complete(site) { deprived == readings_at(site, direction, full, minute) }
 }
 
 // Worse pavement never relaxes a restriction. In the same wind, whichever minutes it's worse in,
