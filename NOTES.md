@@ -21,7 +21,7 @@
 - A gust is taken to come from the same bearing as its minute's mean wind.
 - A sector includes both its ends, and shelter goes by the sensor's own vane.
 - Only sustained crosswinds are compared between sensors. The majority is of all the direction's sensors that aren't known to be sheltered, including the silent ones.
-- An open class is called unconfirmed if the latest minute lacks a sensor, the pavement or a quorum.
+- An open class is called unconfirmed if any of the last `calm_minutes` minutes lacks a sensor, the pavement or a quorum.
 - The advice is for the last whole minute. If that minute's readings haven't arrived yet, that's a gap. Later readings are ignored, with a warning. Times are printed in UTC.
 - Readings may be in any order, and may be repeated exactly.
 - One bad row means no advice: a time that's not on a whole minute, a number out of range, a gust below its mean, or two different readings for one minute. So does a sensor, direction or class that the site doesn't have.

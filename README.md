@@ -87,8 +87,8 @@ the advice, it's proved that:
   when a majority agree with each other and disagree with it. If, in one of those minutes, most
   exposed sensors reach a class's sustained closing limit for dry pavement, it's barred.
 - If a history keeps a held class barred, so does that history with any of its readings lost, and
-  the wait is no shorter. That doesn't cover a class that isn't held: if the only windy reading is
-  lost, it isn't closed.
+  the wait is no shorter. A class that isn't held may stay open if the only windy reading is lost,
+  but then it's always called unconfirmed.
 - Worse or unknown pavement, in any minutes, never frees a class, shortens its wait or raises the
   limit that it's told.
 - A barred class is told the limit for reopening on the latest pavement, the calm minutes that it
@@ -97,7 +97,7 @@ the advice, it's proved that:
   quorum, pavement that's no worse and every trusted crosswind below that limit. While it's held,
   it's never allowed sooner.
 - The action is `stay_closed` or `reopen` just for a listed class. One that stays open is unconfirmed
-  exactly when the latest minute lacks a reading or a quorum.
+  exactly when one of the last `calm_minutes` minutes lacks a reading or a quorum.
 
 It's also **proved** that a reading that's added to a history is filed under its own sensor or
 direction and its own minute, and changes no other. It's refused, and changes nothing, exactly when

@@ -45,7 +45,7 @@ pub data ClassAdvice { name: Text, action: Action, reopening: Reopening? }
 
 pub table Action        | is_barred: Bool {
   stay_open             | false
-  // Nothing has shown a reason to close, but the latest minute's readings are incomplete.
+  // Nothing has shown a reason to close, but a minute that could have is incomplete.
   stay_open_unconfirmed | false
   reopen                | false
   close                 | true
@@ -180,15 +180,16 @@ internal fn advise_direction(
   }
 
   // The action says whether that's a change from the listed restrictions. A class that stays open
-  // is unconfirmed exactly when the latest minute lacks a sensor, the pavement or a quorum.
+  // is unconfirmed exactly when one of those minutes lacks a sensor, the pavement or a quorum.
   claim every rank, class in site.classes {
     (result.classes[rank].action is :stay_closed | :reopen) == in_force.has(class.name)
   }
 
   claim every advised in result.classes {
     if advised.action is :stay_open | :stay_open_unconfirmed {
-      (advised.action is :stay_open)
-        == readings_at(site, direction, history, now).are_complete(site)
+      (advised.action is :stay_open) == every age in 0..site.calm_minutes {
+        readings_at(site, direction, history, now - age).are_complete(site)
+      }
     }
   }
 
@@ -242,7 +243,7 @@ fn advise_class(
     == window.bars(classes[rank], is_restricted(classes, rank, in_force))
   claim (result.action is :stay_closed | :reopen) == in_force.has(classes[rank].name)
   claim if result.action is :stay_open | :stay_open_unconfirmed {
-    (result.action is :stay_open) == window.minutes[0].is_complete(window.quorum)
+    (result.action is :stay_open) == window.is_complete()
   }
 
   claim (result.reopening is not none) == result.action.is_barred
@@ -254,7 +255,7 @@ fn advise_class(
   action = choose_action(
     was_barred: in_force.has(class.name),
     is_barred: window.bars(class, is_restricted(classes, rank, in_force)),
-    is_confirmed: window.minutes[0].is_complete(window.quorum),
+    is_confirmed: window.is_complete(),
   )
   ClassAdvice {
     name: class.name,

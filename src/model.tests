@@ -246,7 +246,8 @@ fn Scene.model_class(self, way: Way, rank: Int, latest: View) -> ClassAdvice {
   action: Action = if @in_force[Int(way)][rank] {
     if wait is none { :reopen } else { :stay_closed }
   } else if wait is none {
-    if latest.is_complete() { :stay_open } else { :stay_open_unconfirmed }
+    views = @minutes()[..calm_minutes].map(minute => model_view(minute, way, @quorum))
+    if views.all(view => view.is_complete()) { :stay_open } else { :stay_open_unconfirmed }
   } else {
     :close
   }
