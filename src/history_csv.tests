@@ -58,6 +58,12 @@ test "a reading may be repeated, but not contradicted" {
   ) fails RefusedRow { line: 3, refusal: :conflicting }
 }
 
+test "a gale that lacks a measurement still contradicts a calm" {
+  row = "2027-01-07T12:00:00Z,a"
+  expect refusal("{row},3,4,90\n{row},{each("35,,90", ",45,90", "35,45,")}")
+    == "line 3: there's already a different reading for this minute"
+}
+
 test "an impossible reading is refused" {
   expect refusal("2027-01-07T12:00:00Z,a,7,6.99,90") == "line 2: the gust is below the mean speed"
   expect refusal("2027-01-07T12:00:00Z,a,-9999,8,90").contains("can't be negative")
