@@ -64,6 +64,24 @@ test "a gale that lacks a measurement still contradicts a calm" {
     == "line 3: there's already a different reading for this minute"
 }
 
+test "two rows for a minute are accepted just when one reading could account for both" {
+  speeds = [each("", "3", "35"), each("", "3", "35")]
+  gusts = [each("", "4", "45"), each("", "4", "45")]
+  bearings = [each("", "0", "90"), each("", "0", "90")]
+  rows = [0, 1].map(at => "2027-01-07T12:00:00Z,a,{speeds[at]},{gusts[at]},{bearings[at]}\n")
+
+  agree = [speeds, gusts, bearings].all(cells => cells.has("") or cells[0] == cells[1])
+  is_possible = not (speeds.has("35") and gusts.has("4"))
+  expect (refusal(rows.join("")) == "accepted") == (agree and is_possible)
+}
+
+test "a row with any measurement has its time checked and its sensor recorded" {
+  cells = "{each("", "7")},{each("", "8")},{each("", "90")}"
+  is_blank = cells == ",,"
+  expect (refusal("2027-01-07T11:59:30Z,a,{cells}") == "accepted") == is_blank
+  expect winds("2027-01-07T12:00:00Z,a,{cells}").winds.has("a") != is_blank
+}
+
 test "an impossible reading is refused" {
   expect refusal("2027-01-07T12:00:00Z,a,7,6.99,90") == "line 2: the gust is below the mean speed"
   expect refusal("2027-01-07T12:00:00Z,a,-9999,8,90").contains("can't be negative")
