@@ -23,8 +23,8 @@
 - Only sustained crosswinds are compared between sensors. The majority is of all the direction's sensors that aren't known to be sheltered, including the silent ones.
 - An open class is called unconfirmed if any of the last `calm_minutes` minutes lacks a sensor, the pavement or a quorum.
 - The advice is for the last whole minute. If that minute's readings haven't arrived yet, that's a gap. Later readings are ignored, with a warning. Times are printed in UTC.
-- Readings may be in any order, and may be repeated exactly.
+- Readings may be in any order, and may be repeated. One row may supply measurements that another for the same minute left blank.
 - One bad row means no advice: a time that's not on a whole minute, a number out of range, a gust below its mean, or two different readings for one minute. So does a sensor, direction or class that the site doesn't have.
-- A row with a blank measurement is skipped as if it were missing, even if it's off the minute or names something that the site doesn't have.
+- A row whose measurements are all blank is skipped as if it were missing, even if it's off the minute or names something that the site doesn't have.
 - The limit that a barred class is told is for the latest minute's pavement. If the pavement gets worse, the wind has to be lower still.
 - A sensor that's in the site but on no direction's list is ignored.

@@ -53,8 +53,8 @@ Start at `advise` in src/advice.stet. It reads no files and no clock. In a modul
 ```stet
 import ./advice { Restrictions, advise }
 import ./history { History }
+import ./reading { Reading }
 import ./site { Site }
-import ./wind { Reading, Wind }
 
 const site_json: Str = embed "../example/site.json"
 
@@ -63,7 +63,7 @@ fn main() {
   now = Clock.now().round_down(1m)
 
   var history = History()
-  gale = Reading { wind: Wind { sustained: 19, gust: 24 }, from: 30 }
+  gale = Reading { sustained: 19, gust: 24, from: 30 }
   history.add_wind("midspan_south", now, gale)
   history.add_pavement("to_asia", now, :wet)
 
@@ -107,7 +107,7 @@ The claims on the advice are in src/advice.stet, src/guarantees.stet and src/har
 src/rules.stet defines their terms. They cover calls that return, and don't rule out a panic.
 
 **Only tested:**
-- Resolving the wind across the deck. The proofs take the crosswind that `Reading.across` gives.
+- Resolving the wind across the deck. The proofs take the crosswind that `Wind.across` gives.
 - Reading the files into a site, restrictions and a history, the default time, and printing.
 - The order of the needs, and that none is listed twice.
 - What's shown beside the classes: the time, the count of later readings, and each direction's

@@ -169,12 +169,14 @@ internal fn advise_direction(
     }
   }
 
-  // However calm the others are, nothing reopens if one reading is missing from those minutes.
+  // However calm the others are, nothing reopens if one measurement is missing from those minutes.
   claim every rank in 0..site.classes.size {
     if is_held(site.classes, rank, in_force) and not result.bars(rank) {
       every age in 0..site.calm_minutes {
         history.pavement(direction.name, now - age) is not none
-          and every sensor in direction.sensors { history.wind(sensor, now - age) is not none }
+          and every sensor in direction.sensors {
+            history.wind(sensor, now - age) is some(reading) and reading.is_whole()
+          }
       }
     }
   }

@@ -1,6 +1,7 @@
 // These use the example site. Its deck is at 120 degrees, and reopening takes 10 minutes.
-import ./fixtures { example_site, noon, steady }
-import ./wind { Bearing, Reading, Speed }
+import ./fixtures { example_site, noon, steady, steady_from }
+import ./reading { Reading }
+import ./wind { Bearing, Speed }
 
 const all_classes: List<Text> = ["motorcycle", "truck", "bus"]
 
@@ -16,8 +17,7 @@ fn weather(
     history.add_pavement("to_asia", time, pavement_to_asia)
     history.add_pavement("to_europe", time, :dry)
     for sensor in example_site().sensors {
-      wind = steady(speed(sensor.name, age) else continue)
-      history.add_wind(sensor.name, time, Reading { wind, from })
+      history.add_wind(sensor.name, time, steady_from(from, speed(sensor.name, age) else continue))
     }
   }
 
@@ -48,7 +48,7 @@ test "classes reopen from the least vulnerable, at lower limits" {
 
 test "one gust at one sensor closes a class, with nothing else known" {
   var history = History()
-  gust = Reading { wind: Wind { sustained: 1, gust: 17 }, from: 30 }
+  gust = Reading { sustained: 1, gust: 17, from: 30 }
   history.add_wind("midspan_south", noon() - 1m * each(0, 9), gust)
   expect advice_for(history, []).actions() == [:close, :close, :stay_open_unconfirmed]
 }
@@ -108,6 +108,24 @@ test "losing the reading that would close a class doesn't give an all clear" {
   expect advice_for(lost, []).actions()[0] == :stay_open_unconfirmed
 }
 
+test "a reading that lacks a measurement is a gap, until that's supplied" {
+  var history = weather((name, age) => if name == "east_tower" and age == 3 { none } else { 5 })
+  whole = steady_from(30, 5)
+  history.add_wind(
+    "east_tower",
+    noon() - 3m,
+    each(
+      Reading { ..whole, sustained: none },
+      Reading { ..whole, gust: none },
+      Reading { ..whole, from: none },
+    ),
+  )
+  expect advice_for(history, ["motorcycle"]).directions[0].classes[0].reopening?.minutes_to_go == 7
+
+  history.add_wind("east_tower", noon() - 3m, whole)
+  expect advice_for(history, ["motorcycle"]).actions()[0] == :reopen
+}
+
 test "calm that's stale, or still to come, reopens nothing" {
   calm = weather((_, _) => 5)
   expect advice_for(calm, ["motorcycle"], noon() + 59s).actions()[0] == :reopen
@@ -121,7 +139,7 @@ test "calm that's stale, or still to come, reopens nothing" {
 
 test "names that don't match the site are refused" {
   var stray_wind = History(), stray_pavement = History()
-  stray_wind.add_wind("mast", noon(), Reading { wind: steady(30), from: 30 })
+  stray_wind.add_wind("mast", noon(), steady_from(30, 30))
   stray_pavement.add_pavement("north", noon(), :icy)
   expect advice_for(stray_wind, []) fails Mismatch.unknown_sensor("mast")
   expect advice_for(stray_pavement, []) fails Mismatch.unknown_direction("north")

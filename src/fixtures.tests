@@ -1,10 +1,15 @@
 // Values that several modules' tests share.
 import time
+import ./reading { Reading }
 import ./site { Site }
 import ./vehicles { Class, Limits }
-import ./wind { Speed, Wind }
+import ./wind { Bearing, Speed, Wind }
 
 pub fn steady(speed: Speed) -> Wind { Wind { sustained: speed, gust: speed } }
+
+pub fn steady_from(from: Bearing, speed: Speed) -> Reading {
+  Reading { sustained: speed, gust: speed, from }
+}
 
 // The limits for reopening are 3 lower than those for closing, and for gusts 5 higher.
 fn limits(close: Speed) -> Limits {

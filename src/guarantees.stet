@@ -88,7 +88,10 @@ spec fn wait(advice: DirectionAdvice, rank: Size) -> Int {
 
 spec fn is_part_of(partial: History, full: History) -> Bool {
   every name: Text, minute: MinuteNumber {
-    (partial.wind(name, minute) is none or partial.wind(name, minute) == full.wind(name, minute))
+    (partial.wind(name, minute) is none
+        or (partial.wind(name, minute) is some(kept)
+          and full.wind(name, minute) is some(whole)
+          and kept.is_part_of(whole)))
       and (partial.pavement(name, minute) is none
         or partial.pavement(name, minute) == full.pavement(name, minute))
   }

@@ -3,10 +3,11 @@
 // code.
 import ./advice { advise_direction }
 import ./history { History, minute_number }
+import ./reading { Reading }
 import ./rules { is_held, limits_on, readings_at, sample_of }
 import ./screening { common_wind_is_trusted, has_majority_against, most_reach }
 import ./site { Direction, Site }
-import ./wind { Reading }
+import ./wind { Bearing, Wind }
 
 // One reading that's neither sheltered nor outvoted is enough, whatever else is missing.
 pub proof fn trusted_wind_is_never_ignored(
@@ -18,11 +19,13 @@ pub proof fn trusted_wind_is_never_ignored(
   rank: Size,
   age: Size,
   sensor: Text,
-  reading: Reading,
+  measured: Wind,
+  from: Bearing,
 ) {
   require rank < site.classes.size and age < site.calm_minutes and direction.sensors.has(sensor)
-  require history.wind(sensor, minute_number(at) - age) == reading
-  require not site.shelters(sensor, reading.from)
+  require history.wind(sensor, minute_number(at) - age)
+    == Reading { sustained: measured.sustained, gust: measured.gust, from }
+  require not site.shelters(sensor, from)
 
   spec now = minute_number(at)
   spec peers = readings_at(site, direction, history, now - age).samples
@@ -32,7 +35,7 @@ pub proof fn trusted_wind_is_never_ignored(
   // one at its limit for reopening.
   spec limit = if is_held(site.classes, rank, in_force) { limits.reopen } else { limits.close }
   claim if advise_direction(site, direction, history, in_force, now) returns advice {
-    if reading.across(site.deck_bearing) returns wind {
+    if measured.across(from, site.deck_bearing) returns wind {
       advice.bars(rank)
         or has_majority_against(wind.sustained, peers, site.peer_tolerance)
         or (wind.sustained < limit.sustained and wind.gust < limit.gust)

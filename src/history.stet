@@ -1,6 +1,6 @@
 // The readings that sensors gave, by minute. They may be added in any order.
+import ./reading { Reading }
 import ./vehicles { Pavement }
-import ./wind { Reading }
 
 // Minutes since the start of 1970.
 pub type MinuteNumber = Int
@@ -39,17 +39,18 @@ pub fn History.new() -> History {
   History {}
 }
 
-// Records a sensor's reading of the minute that ends at `time`.
+// Records a sensor's reading of the minute that ends at `time`. It may supply measurements that an
+// earlier one lacked.
 pub fn History.add_wind(edit self, sensor: Str, time: Moment, reading: Reading) {
   // A reading is accepted unless it's off the minute, impossible or contradicts an earlier one.
-  spec earlier = (old self).wind(sensor, minute_number(time))
+  spec combined = reading.merged((old self).wind(sensor, minute_number(time)) else reading)
   claim succeeds
     == (is_on_minute(time)
-      and reading.wind.gust >= reading.wind.sustained
-      and (earlier is none or earlier == reading))
+      and combined is some(all)
+      and not (all.gust is some(peak) and all.sustained is some(mean) and peak < mean))
 
   // It's filed under its own sensor and minute, and nothing else changes.
-  claim if succeeds { @wind(sensor, minute_number(time)) == reading }
+  claim if succeeds { @wind(sensor, minute_number(time)) == combined }
   claim every name: Text, other: MinuteNumber {
     (name == sensor and other == minute_number(time))
       or @wind(name, other) == (old self).wind(name, other)
@@ -59,9 +60,12 @@ pub fn History.add_wind(edit self, sensor: Str, time: Moment, reading: Reading) 
   claim if fails { identical(self, old self) }
 
   minute = whole_minute(time)
-  if reading.wind.gust < reading.wind.sustained { fail Refusal.gust_below_mean }
-  if @wind(sensor, minute) is some(known) and known != reading { fail Refusal.conflicting }
-  @winds.get_or_insert(sensor, Map()).put(minute, reading)
+  known = reading.merged(@wind(sensor, minute) else reading) else fail Refusal.conflicting
+  if known.gust is some(gust) and known.sustained is some(sustained) and gust < sustained {
+    fail Refusal.gust_below_mean
+  }
+
+  @winds.get_or_insert(sensor, Map()).put(minute, known)
 }
 
 // Records a direction's pavement in the minute that ends at `time`.

@@ -1,7 +1,7 @@
-import ./fixtures { noon, steady }
+import ./fixtures { noon, steady_from }
 import ./wind { Speed }
 
-fn northerly(speed: Speed) -> Reading { Reading { wind: steady(speed), from: 0 } }
+fn northerly(speed: Speed) -> Reading { steady_from(0, speed) }
 
 test "a minute lasts until the next begins, before 1970 too" {
   expect minute_number(Moment.epoch() + each(0s, 1m - 1us)) == 0

@@ -1,8 +1,9 @@
-// Reads sensor histories from CSV. A row with a blank measurement is a reading that was lost.
+// Reads sensor histories from CSV. A blank measurement was lost, and a row with none is skipped.
 import csv
 import ./history { History, Refusal }
+import ./reading { Reading }
 import ./vehicles { Pavement }
-import ./wind { Bearing, Reading, Speed, Wind }
+import ./wind { Bearing, Speed }
 
 data WindRow { time: Moment, sensor: Text, speed: Speed?, gust: Speed?, from: Bearing? }
 data PavementRow { time: Moment, direction: Text, pavement: Pavement? }
@@ -21,11 +22,9 @@ pub fn add_winds(edit history: History, text: Str) {
   var reader = csv.named_reader(text, ',')
   while reader.next() {
     row = reader.decode<WindRow>()
-    (some(sustained), some(gust), some(from)) = (row.speed, row.gust, row.from) else continue
-    history.add_wind(row.sensor, row.time, Reading {
-      wind: Wind { sustained, gust },
-      from,
-    }) catch refusal {
+    if row.speed is none and row.gust is none and row.from is none { continue }
+    reading = Reading { sustained: row.speed, gust: row.gust, from: row.from }
+    history.add_wind(row.sensor, row.time, reading) catch refusal {
       fail RefusedRow { line: reader.line, refusal }
     }
   }

@@ -13,6 +13,10 @@ fn pavements(rows: Str) -> History {
   history
 }
 
+fn reading_of(cells: Str) -> Reading? {
+  winds("2027-01-07T12:00:00Z,a,{cells}").wind("a", minute_number(noon()))
+}
+
 fn refusal(rows: Str) -> Text {
   _ = winds(rows) catch e { return "{e}" }
   "accepted"
@@ -21,8 +25,8 @@ fn refusal(rows: Str) -> Text {
 test "readings are found by sensor and minute, in any order and with any offset" {
   history = winds("2027-01-07T15:01:00+03:00,a,7,8,90\n2027-01-07T12:00:00Z,a,5.5,6.25,360\n")
   now = minute_number(noon())
-  expect history.wind("a", now) == Reading { wind: Wind { sustained: 5.5, gust: 6.25 }, from: 360 }
-  expect history.wind("a", now + 1) == Reading { wind: Wind { sustained: 7, gust: 8 }, from: 90 }
+  expect history.wind("a", now) == Reading { sustained: 5.5, gust: 6.25, from: 360 }
+  expect history.wind("a", now + 1) == Reading { sustained: 7, gust: 8, from: 90 }
   expect history.wind("a", now - 1) is none
   expect history.wind("b", now) is none
   expect history.count_after(now) == 1
@@ -37,9 +41,11 @@ test "pavement is found by direction and minute" {
   expect history.count_after(now - 1) == 1
 }
 
-test "a blank measurement is a lost reading, and not a zero" {
-  cells = each(",8,90", "7,,90", "7,8,", ",,")
-  expect winds("2027-01-07T12:00:00Z,a,{cells}").wind("a", minute_number(noon())) is none
+test "a blank measurement is lost, and not a zero" {
+  expect reading_of(",8,90") == Reading { sustained: none, gust: 8, from: 90 }
+  expect reading_of("7,,90") == Reading { sustained: 7, gust: none, from: 90 }
+  expect reading_of("7,8,") == Reading { sustained: 7, gust: 8, from: none }
+  expect reading_of(",,") is none
 }
 
 test "a blank row is skipped whatever it names, and the rows after it are read" {

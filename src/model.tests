@@ -3,11 +3,12 @@
 import ./advice { Action, Advice, ClassAdvice, DirectionAdvice, Restrictions, SensorStatus, advise }
 import ./fixtures { class, noon }
 import ./history { History }
+import ./reading { Reading }
 import ./reopening { Need, Reopening }
 import ./screening { Standing }
 import ./site { Direction, Sensor, Site }
 import ./vehicles { Pavement }
-import ./wind { Bearing, Reading, Sector, Speed, Wind }
+import ./wind { Bearing, Sector, Speed, Wind }
 
 const sensor_names: List<Text> = ["tower_1", "tower_2", "mast_1", "mast_2", "mast_3", "spare"]
 const class_names: List<Text> = ["motorcycle", "truck", "bus"]
@@ -117,9 +118,11 @@ fn Scene.advice(self, minutes: [Minute]) -> Advice {
 
     for sensor, reported in minute.blows {
       blow = reported else continue
-      wind = Wind { sustained: speed(blow.mean), gust: speed(blow.mean + blow.gustiness) }
-      from = @bearing(blow.angle.degrees)
-      history.add_wind(sensor_names[sensor], time, Reading { wind, from })
+      history.add_wind(sensor_names[sensor], time, Reading {
+        sustained: speed(blow.mean),
+        gust: speed(blow.mean + blow.gustiness),
+        from: @bearing(blow.angle.degrees),
+      })
     }
   }
 

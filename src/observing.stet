@@ -5,7 +5,7 @@ import ./rules { Readings, readings_at, sample_of }
 import ./screening { Sample, screen }
 import ./site { Direction, Site }
 import ./vehicles { Class }
-import ./wind { Speed }
+import ./wind { Speed, Wind }
 import ./window { Window }
 
 // The window goes by the clock and not by the readings, so a minute that has none is a gap in it.
@@ -32,7 +32,8 @@ pub fn evidence_at(
   claim result.pavement == history.pavement(direction.name, minute)
   claim result.sensors.size == direction.sensors.size
   claim every index, name in direction.sensors {
-    (result.sensors[index] is :silent) == (history.wind(name, minute) is none)
+    (result.sensors[index] is not :silent)
+      == (history.wind(name, minute) is some(reading) and reading.is_whole())
   }
 
   // The minute's verdict is the one that its readings and the operator's limits call for.
@@ -61,8 +62,10 @@ fn sample_at(site: Site, sensor: Str, history: History, minute: MinuteNumber) ->
   claim result == sample_of(site, sensor, history, minute)
 
   reading = history.wind(sensor, minute) else return :silent
-  crosswind = reading.across(site.deck_bearing)
-  if site.is_sheltered(sensor, reading.from) { :sheltered(crosswind) } else { :exposed(crosswind) }
+  (some(sustained), some(gust), some(from)) =
+    (reading.sustained, reading.gust, reading.from) else return :silent
+  crosswind = Wind { sustained, gust }.across(from, site.deck_bearing)
+  if site.is_sheltered(sensor, from) { :sheltered(crosswind) } else { :exposed(crosswind) }
 }
 
 // The evidence has each of the readings in its place, and trusts just those that the rules do.

@@ -24,11 +24,14 @@ pub spec fn readings_at(
 
 pub spec fn sample_of(site: Site, sensor: Str, history: History, minute: MinuteNumber) -> Sample {
   reading = history.wind(sensor, minute) else return :silent
+  (some(sustained), some(gust), some(from)) =
+    (reading.sustained, reading.gust, reading.from) else return :silent
+  measured = Wind { sustained, gust }
 
   // The prover can't follow the trigonometry. If that didn't return, there would be no advice.
-  if not (reading.across(site.deck_bearing) returns _) { return :silent }
-  wind = reading.across(site.deck_bearing)
-  if site.shelters(sensor, reading.from) { :sheltered(wind) } else { :exposed(wind) }
+  if not (measured.across(from, site.deck_bearing) returns _) { return :silent }
+  wind = measured.across(from, site.deck_bearing)
+  if site.shelters(sensor, from) { :sheltered(wind) } else { :exposed(wind) }
 }
 
 pub spec fn Readings.trusts(self, site: Site, sample: Sample) -> Bool {

@@ -23,17 +23,14 @@ pub fn Wind.is_at_most(self, other: Wind) -> Bool {
   @sustained <= other.sustained and @gust <= other.gust
 }
 
-// What one anemometer measured in one minute.
-pub data Reading { wind: Wind, from: Bearing }
-
 // Returns the crosswind, whichever side it comes from.
-pub fn Reading.across(self, deck: Bearing) -> Wind {
-  degrees = F64(@from.units - deck.units) / 100.0
+pub fn Wind.across(self, from: Bearing, deck: Bearing) -> Wind {
+  degrees = F64(from.units - deck.units) / 100.0
 
   // Nine places drop the float's error, so that the sine of 30 degrees is exactly a half.
   sine =
     Sine.from_float(degrees.to_radians().sin().abs(), :half_even) else panic("a sine is at most 1")
-  Wind { sustained: scaled(@wind.sustained, sine), gust: scaled(@wind.gust, sine) }
+  Wind { sustained: scaled(@sustained, sine), gust: scaled(@gust, sine) }
 }
 
 type Sine = Decimal(9)

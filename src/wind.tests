@@ -1,5 +1,5 @@
 fn crosswind(from: Bearing, deck: Bearing) -> Wind {
-  Reading { wind: Wind { sustained: 20, gust: 30 }, from }.across(deck)
+  Wind { sustained: 20, gust: 30 }.across(from, deck)
 }
 
 test "a wind that's square to the deck counts in full, from either side" {
@@ -19,8 +19,8 @@ test "a crosswind is rounded up" {
   expect crosswind(45, deck: 0) == Wind { sustained: 14.15, gust: 21.22 }
 }
 
-test "a crosswind is never more than the wind" (reading: Reading, deck: Bearing) {
-  expect reading.across(deck).is_at_most(reading.wind)
+test "a crosswind is never more than the wind" (wind: Wind, from: Bearing, deck: Bearing) {
+  expect wind.across(from, deck).is_at_most(wind)
 }
 
 test "a crosswind is the wind's projection on the deck's normal" (from: Bearing, deck: Bearing) {
@@ -34,15 +34,15 @@ test "a crosswind is the wind's projection on the deck's normal" (from: Bearing,
 test "a wind of any strength counts in full across the deck, and for half at 30 degrees" (
   wind: Wind,
 ) {
-  expect Reading { wind, from: 90 }.across(0) == wind
+  expect wind.across(90, deck: 0) == wind
 
-  half = Reading { wind, from: 30 }.across(0)
+  half = wind.across(30, deck: 0)
   expect half.sustained.units == wind.sustained.units.ceil_div(2)
   expect half.gust.units == wind.gust.units.ceil_div(2)
 }
 
 test "a gust is resolved just as a mean is" (speed: Speed, from: Bearing, deck: Bearing) {
-  resolved = Reading { wind: Wind { sustained: speed, gust: speed }, from }.across(deck)
+  resolved = Wind { sustained: speed, gust: speed }.across(from, deck)
   expect resolved.gust == resolved.sustained
 }
 
