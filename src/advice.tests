@@ -126,6 +126,18 @@ test "a reading that lacks a measurement is a gap, until that's supplied" {
   expect advice_for(history, ["motorcycle"]).actions()[0] == :reopen
 }
 
+test "a gale closes the bridge even if one of its measurements is lost" {
+  gale = steady_from(30, 35)
+  reading = each(
+    Reading { ..gale, gust: none },
+    Reading { ..gale, sustained: none },
+    Reading { ..gale, from: none },
+  )
+  var history = weather((_, age) => if age == 0 { none } else { 5 })
+  for sensor in example_site().sensors { history.add_wind(sensor.name, noon(), reading) }
+  expect advice_for(history, []).actions() == [:close, :close, :close]
+}
+
 test "calm that's stale, or still to come, reopens nothing" {
   calm = weather((_, _) => 5)
   expect advice_for(calm, ["motorcycle"], noon() + 59s).actions()[0] == :reopen
