@@ -4,12 +4,12 @@
 import ./advice { advise_direction }
 import ./history { History, minute_number }
 import ./reading { Reading }
-import ./rules { is_held, limits_on, readings_at, sample_of }
+import ./rules { crosswind_of, is_held, limits_on, readings_at, sample_of }
 import ./screening { common_wind_is_trusted, has_majority_against, most_reach }
 import ./site { Direction, Site }
-import ./wind { Bearing, Wind }
 
-// One reading that's neither sheltered nor outvoted is enough, whatever else is missing.
+// One reading that's neither sheltered nor outvoted is enough, whatever else is missing, and even
+// if it lacks a measurement itself.
 pub proof fn trusted_wind_is_never_ignored(
   site: Site,
   direction: Direction,
@@ -19,13 +19,11 @@ pub proof fn trusted_wind_is_never_ignored(
   rank: Size,
   age: Size,
   sensor: Text,
-  measured: Wind,
-  from: Bearing,
+  reading: Reading,
 ) {
   require rank < site.classes.size and age < site.calm_minutes and direction.sensors.has(sensor)
-  require history.wind(sensor, minute_number(at) - age)
-    == Reading { sustained: measured.sustained, gust: measured.gust, from }
-  require not site.shelters(sensor, from)
+  require history.wind(sensor, minute_number(at) - age) == reading
+  require not (reading.from is some(from) and site.shelters(sensor, from))
 
   spec now = minute_number(at)
   spec peers = readings_at(site, direction, history, now - age).samples
@@ -35,9 +33,10 @@ pub proof fn trusted_wind_is_never_ignored(
   // one at its limit for reopening.
   spec limit = if is_held(site.classes, rank, in_force) { limits.reopen } else { limits.close }
   claim if advise_direction(site, direction, history, in_force, now) returns advice {
-    if measured.across(from, site.deck_bearing) returns wind {
+    if crosswind_of(site, reading) is some(wind) {
       advice.bars(rank)
-        or has_majority_against(wind.sustained, peers, site.peer_tolerance)
+        or (reading.sustained is not none
+          and has_majority_against(wind.sustained, peers, site.peer_tolerance))
         or (wind.sustained < limit.sustained and wind.gust < limit.gust)
     }
   }

@@ -2,6 +2,7 @@
 // Nothing here is built. Apart from looking a reading up and resolving it across the deck, it must
 // call none of the code that it judges, or one slip would change both.
 import ./history { History, MinuteNumber }
+import ./reading { Reading }
 import ./screening { Sample, has_majority_against }
 import ./site { Direction, Site }
 import ./vehicles { Class, Limits, Pavement }
@@ -32,6 +33,18 @@ pub spec fn sample_of(site: Site, sensor: Str, history: History, minute: MinuteN
   if not (measured.across(from, site.deck_bearing) returns _) { return :silent }
   wind = measured.across(from, site.deck_bearing)
   if site.shelters(sensor, from) { :sheltered(wind) } else { :exposed(wind) }
+}
+
+// The crosswind that a reading shows, if it has either speed. A gust is at least its mean, and a
+// wind with no bearing may be square to the deck.
+pub spec fn crosswind_of(site: Site, reading: Reading) -> Wind? {
+  gust = try (reading.gust else reading.sustained)
+  measured = Wind { sustained: reading.sustained else 0, gust }
+  from = reading.from else return measured
+
+  // The prover can't follow the trigonometry. If that didn't return, there would be no advice.
+  if not (measured.across(from, site.deck_bearing) returns _) { return none }
+  measured.across(from, site.deck_bearing)
 }
 
 pub spec fn Readings.trusts(self, site: Site, sample: Sample) -> Bool {
