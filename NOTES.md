@@ -3,6 +3,7 @@
 ## Open questions
 - **Should a bridge reopen while a sensor is dead?** Not here. The lost sensor might have been the windy one, so every sensor of a direction has to report. To do without one, the operator takes it off that direction's list.
 - **Should losing sensors close a class that's open?** Not here. The class stays open, and the advice calls that unconfirmed. So wind that only a lost sensor would have seen closes nothing.
+- **What should a speed with no bearing count for?** Here it's taken as square to the deck, as unknown pavement is taken as icy. So if too few peers are left to outvote it, an iced vane can close a class in a wind along the deck. It's also a gap, so a logger that leaves the bearing blank in still air delays reopening. The alternatives are to ignore it, or to let it count as calm when it's below the limit.
 - **Is a lone high reading a fault, or a local wind?** The spec sets aside sensors that disagree, so once a majority outvotes it, it neither closes a class nor delays reopening. The advice names the sensor.
 - **Which class is the more vulnerable, a truck or a bus?** The operator says, by the order of the classes.
 
@@ -19,6 +20,7 @@
 - A restriction has no start time, so calm minutes from before it was imposed count toward lifting it.
 - A wind that equals a limit has reached it. Crosswinds are rounded up to 0.01 m/s.
 - A gust is taken to come from the same bearing as its minute's mean wind.
+- A lost gust is taken to equal the mean. A lost mean is taken as 0, and that reading can't be outvoted. A partial reading that's sheltered, is outvoted or has neither speed is shown as no reading.
 - A sector includes both its ends, and shelter goes by the sensor's own vane.
 - Only sustained crosswinds are compared between sensors. The majority is of all the direction's sensors that aren't known to be sheltered, including the silent ones.
 - An open class is called unconfirmed if any of the last `calm_minutes` minutes lacks a sensor, the pavement or a quorum.

@@ -34,7 +34,7 @@ bearings in degrees from north, with at most two decimal places.
 - **The restrictions** list the classes that are barred now, for every direction.
 - **The wind** has a row for each sensor and minute, with the mean `speed`, the highest `gust` and
   the bearing that it came `from`. The `time` is the end of that minute, with its offset. A row that's
-  missing or has a blank measurement is a lost reading.
+  missing is a lost reading, and one with a blank measurement is *partial*.
 - **The pavement** has a row for each direction and minute: `dry`, `wet` or `icy`.
 
 ## How it decides
@@ -44,8 +44,10 @@ For each direction, it looks at each of the last `calm_minutes` minutes.
 - **An open class closes** if, in any of those minutes, one trusted sensor's sustained crosswind or
   gust reached the closing limit for that minute's pavement. Unknown pavement is taken as icy. If
   fewer than a quorum are out of the towers' shelter, a sheltered sensor can close it too.
+- **A partial reading** is a gap, and has no vote. But it can close a class by what it does have,
+  unless it's sheltered or outvoted. A lost bearing is taken as square to the deck.
 - **A barred class reopens** only if all of those minutes were calm: every sensor and the pavement
-  reported, a quorum was trusted, and every trusted reading was below the limits for reopening.
+  reported in full, a quorum was trusted, and every trusted reading was below the reopening limits.
 
 ## The library
 Start at `advise` in src/advice.stet. It reads no files and no clock. In a module in src/:

@@ -138,6 +138,21 @@ test "a gale closes the bridge even if one of its measurements is lost" {
   expect advice_for(history, []).actions() == [:close, :close, :close]
 }
 
+test "a partial reading that's sheltered or outvoted closes nothing, and is still a gap" {
+  var history = weather((name, age) => if name == "west_tower" and age == 0 { none } else { 5 })
+  history.add_wind(
+    "west_tower",
+    noon(),
+    each(
+      Reading { sustained: none, gust: 35, from: 30 },
+      Reading { sustained: 35, gust: none, from: 210 },
+      Reading { sustained: 35, gust: 35, from: none },
+    ),
+  )
+  expect advice_for(history, ["motorcycle"]).actions()
+    == [:stay_closed, :stay_open_unconfirmed, :stay_open_unconfirmed]
+}
+
 test "calm that's stale, or still to come, reopens nothing" {
   calm = weather((_, _) => 5)
   expect advice_for(calm, ["motorcycle"], noon() + 59s).actions()[0] == :reopen

@@ -25,7 +25,9 @@ pub fn Evidence.is_calm(self, class: Class, quorum: Quorum) -> Bool {
 
 // A quorum of the others can't stand in for a silent sensor, which may have been the windy one.
 pub fn Evidence.is_complete(self, quorum: Quorum) -> Bool {
-  @pavement is not none and not @sensors.has(:silent) and @trusted_count() >= quorum
+  @pavement is not none
+    and not @sensors.any(sensor => sensor is :silent | :partial(_))
+    and @trusted_count() >= quorum
 }
 
 pub fn Evidence.trusted_count(self) -> Int { @sensors.count(sensor => sensor is :trusted(_)) }
@@ -54,7 +56,7 @@ pub fn Evidence.crosswind(self, quorum: Quorum) -> Wind? {
 // sensors are exposed, a sheltered one still shows that there's at least this much.
 fn Evidence.heeded(self, sensor: Standing, quorum: Quorum) -> Wind? {
   match sensor {
-    :trusted(wind) => wind
+    :trusted(wind) | :partial(wind) => wind
     :sheltered(wind) if @exposed_count() < quorum => wind
     :sheltered(_) | :outvoted(_) | :silent => none
   }

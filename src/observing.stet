@@ -5,7 +5,7 @@ import ./rules { Readings, readings_at, sample_of }
 import ./screening { Sample, screen }
 import ./site { Direction, Site }
 import ./vehicles { Class }
-import ./wind { Speed, Wind }
+import ./wind { Speed }
 import ./window { Window }
 
 // The window goes by the clock and not by the readings, so a minute that has none is a gap in it.
@@ -32,7 +32,7 @@ pub fn evidence_at(
   claim result.pavement == history.pavement(direction.name, minute)
   claim result.sensors.size == direction.sensors.size
   claim every index, name in direction.sensors {
-    (result.sensors[index] is not :silent)
+    (result.sensors[index] is not :silent | :partial(_))
       == (history.wind(name, minute) is some(reading) and reading.is_whole())
   }
 
@@ -62,10 +62,13 @@ fn sample_at(site: Site, sensor: Str, history: History, minute: MinuteNumber) ->
   claim result == sample_of(site, sensor, history, minute)
 
   reading = history.wind(sensor, minute) else return :silent
-  (some(sustained), some(gust), some(from)) =
-    (reading.sustained, reading.gust, reading.from) else return :silent
-  crosswind = Wind { sustained, gust }.across(from, site.deck_bearing)
-  if site.is_sheltered(sensor, from) { :sheltered(crosswind) } else { :exposed(crosswind) }
+  crosswind = reading.across(site.deck_bearing) else return :silent
+  is_sheltered = reading.from is some(from) and site.is_sheltered(sensor, from)
+  if reading.sustained is none or reading.gust is none or reading.from is none {
+    return if is_sheltered { :silent } else { :partial(crosswind, reading.sustained is not none) }
+  }
+
+  if is_sheltered { :sheltered(crosswind) } else { :exposed(crosswind) }
 }
 
 // The evidence has each of the readings in its place, and trusts just those that the rules do.
@@ -74,7 +77,9 @@ pub spec fn reflects(evidence: Evidence, site: Site, readings: Readings) -> Bool
     and evidence.sensors.size == readings.samples.size
     and every at, sample in readings.samples {
       match evidence.sensors[at] {
-        :silent => sample is :silent
+        :silent => sample is :silent | :partial(_, _) and not readings.heeds(site, sample)
+        :partial(wind) =>
+          sample is :partial(given, _) and given == wind and readings.heeds(site, sample)
         :sheltered(wind) => sample == :sheltered(wind)
         :outvoted(wind) => sample == :exposed(wind) and not readings.trusts(site, sample)
         :trusted(wind) => sample == :exposed(wind) and readings.trusts(site, sample)

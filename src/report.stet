@@ -62,6 +62,7 @@ fn describe_sensor(sensor: SensorStatus) -> Text {
     :trusted(wind) => describe_wind(wind)
     :sheltered(wind) => "sheltered by a tower ({describe_wind(wind)})"
     :outvoted(wind) => "outvoted by its peers ({describe_wind(wind)})"
+    :partial(wind) => "lacks a measurement (taken as {describe_wind(wind)})"
     :silent => "no reading"
   }
 }

@@ -1,5 +1,6 @@
 import ./fixtures { noon }
 import ./reopening { Reopening }
+import ./screening { Standing }
 
 fn line(action: Action) -> Text {
   describe_class(ClassAdvice { name: "bus", action, reopening: none })
@@ -43,4 +44,10 @@ test "every need is printed" {
 test "a single reading from later than the advice gets a warning" {
   expect report(Advice { at: noon(), later_readings: 1, directions: [] }).lines()[1]
     == "Warning: ignored 1 reading from after that time."
+}
+
+test "a partial reading isn't shown as a whole one" {
+  standing: Standing = :partial(Wind { sustained: 0, gust: 45 })
+  expect describe_sensor(SensorStatus { name: "a", standing })
+    == "lacks a measurement (taken as 0.00 gusting 45.00)"
 }

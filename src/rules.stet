@@ -3,7 +3,7 @@
 // call none of the code that it judges, or one slip would change both.
 import ./history { History, MinuteNumber }
 import ./reading { Reading }
-import ./screening { Sample, has_majority_against }
+import ./screening { Sample, has_majority_against, stands_in_part }
 import ./site { Direction, Site }
 import ./vehicles { Class, Limits, Pavement }
 import ./wind { Speed, Wind }
@@ -25,14 +25,12 @@ pub spec fn readings_at(
 
 pub spec fn sample_of(site: Site, sensor: Str, history: History, minute: MinuteNumber) -> Sample {
   reading = history.wind(sensor, minute) else return :silent
-  (some(sustained), some(gust), some(from)) =
-    (reading.sustained, reading.gust, reading.from) else return :silent
-  measured = Wind { sustained, gust }
-
-  // The prover can't follow the trigonometry. If that didn't return, there would be no advice.
-  if not (measured.across(from, site.deck_bearing) returns _) { return :silent }
-  wind = measured.across(from, site.deck_bearing)
-  if site.shelters(sensor, from) { :sheltered(wind) } else { :exposed(wind) }
+  wind = crosswind_of(site, reading) else return :silent
+  if reading.from is some(from) and site.shelters(sensor, from) {
+    if reading.is_whole() { :sheltered(wind) } else { :silent }
+  } else {
+    if reading.is_whole() { :exposed(wind) } else { :partial(wind, reading.sustained is not none) }
+  }
 }
 
 // The crosswind that a reading shows, if it has either speed. A gust is at least its mean, and a
@@ -56,21 +54,30 @@ pub spec fn Readings.trusted_count(self, site: Site) -> Int {
   @samples.count(sample => @trusts(site, sample))
 }
 
-// A trusted reading is heeded, and so is a sheltered one if fewer than a quorum are exposed.
+// A trusted reading is heeded. So is a partial one that isn't outvoted, and a sheltered one if
+// fewer than a quorum are exposed.
 pub spec fn Readings.heeds(self, site: Site, sample: Sample) -> Bool {
   @trusts(site, sample)
+    or stands_in_part(sample, @samples, site.peer_tolerance)
     or (sample is :sheltered(_) and @samples.count(peer => peer is :exposed(_)) < site.quorum)
+}
+
+spec fn wind_of(sample: Sample) -> Wind? {
+  match sample {
+    :exposed(wind) | :sheltered(wind) | :partial(wind, _) => wind
+    :silent => none
+  }
 }
 
 pub spec fn Readings.show_sustained(self, site: Site, speed: Speed) -> Bool {
   any sample in @samples {
-    @heeds(site, sample) and sample is :exposed(wind) | :sheltered(wind) and wind.sustained >= speed
+    @heeds(site, sample) and wind_of(sample) is some(wind) and wind.sustained >= speed
   }
 }
 
 pub spec fn Readings.show_gust(self, site: Site, speed: Speed) -> Bool {
   any sample in @samples {
-    @heeds(site, sample) and sample is :exposed(wind) | :sheltered(wind) and wind.gust >= speed
+    @heeds(site, sample) and wind_of(sample) is some(wind) and wind.gust >= speed
   }
 }
 
@@ -79,8 +86,7 @@ pub spec fn limits_on(class: Class, pavement: Pavement?) -> Limits {
 }
 
 pub spec fn reaches(sample: Sample, limit: Wind) -> Bool {
-  sample is :exposed(wind) | :sheltered(wind)
-    and (wind.sustained >= limit.sustained or wind.gust >= limit.gust)
+  wind_of(sample) is some(wind) and (wind.sustained >= limit.sustained or wind.gust >= limit.gust)
 }
 
 pub spec fn Readings.are_windy(self, site: Site, class: Class) -> Bool {
@@ -89,11 +95,11 @@ pub spec fn Readings.are_windy(self, site: Site, class: Class) -> Bool {
   }
 }
 
-// The pavement and every sensor reported, and a quorum is trusted.
+// The pavement and every sensor reported in full, and a quorum is trusted.
 pub spec fn Readings.are_complete(self, site: Site) -> Bool {
   @pavement is not none
     and @trusted_count(site) >= site.quorum
-    and every sample in @samples { sample is not :silent }
+    and every sample in @samples { sample is not :silent | :partial(_, _) }
 }
 
 // They're complete, and no trusted reading is at the limit for reopening.

@@ -5,10 +5,16 @@ import ./wind { Speed, Wind }
 part proofs/screening
 
 // What a sensor gave, before it's compared with its peers.
-pub type Sample = silent | sheltered(Wind) | exposed(Wind)
+pub type Sample =
+  | silent
+  | sheltered(Wind)
+  | exposed(Wind)
+  // It lacks a measurement, and isn't known to be sheltered. It has no vote.
+  | partial(wind: Wind, has_mean: Bool)
 
-// What a sensor's reading is worth.
-pub type Standing = silent | sheltered(Wind) | outvoted(Wind) | trusted(Wind)
+// What a sensor's reading is worth. A partial one can close a class, but is otherwise a gap, so
+// it's just silent if it's set aside.
+pub type Standing = silent | sheltered(Wind) | outvoted(Wind) | trusted(Wind) | partial(Wind)
 
 // `tolerance` is how far apart two sustained crosswinds may be and still agree. Gusts are local,
 // so they aren't compared.
@@ -17,7 +23,11 @@ pub fn screen(samples: [Sample], tolerance: Speed) -> List<Standing> {
   claim result.size == samples.size
   claim every at, sample in samples {
     match result[at] {
-      :silent => sample is :silent
+      :silent =>
+        sample is :silent | :partial(_, _) and not stands_in_part(sample, samples, tolerance)
+      :partial(wind) => sample is :partial(given, _)
+        and given == wind
+        and stands_in_part(sample, samples, tolerance)
       :sheltered(wind) => sample == :sheltered(wind)
       :outvoted(wind) =>
         sample == :exposed(wind) and has_majority_against(wind.sustained, samples, tolerance)
@@ -33,6 +43,12 @@ pub fn screen(samples: [Sample], tolerance: Speed) -> List<Standing> {
 // speeds, as wide as the tolerance, and are each further than that from `speed`.
 pub spec fn has_majority_against(speed: Speed, samples: [Sample], tolerance: Speed) -> Bool {
   any low: Speed { band_outvotes(speed, samples, low, tolerance) }
+}
+
+// Whether it's a partial reading that isn't outvoted. One with no mean can't be compared.
+pub spec fn stands_in_part(sample: Sample, samples: [Sample], tolerance: Speed) -> Bool {
+  sample is :partial(wind, has_mean)
+    and not (has_mean and has_majority_against(wind.sustained, samples, tolerance))
 }
 
 spec fn band_outvotes(speed: Speed, samples: [Sample], low: Speed, tolerance: Speed) -> Bool {
@@ -52,6 +68,9 @@ fn standing(sample: Sample, peers: [Sample], tolerance: Speed) -> Standing {
     :sheltered(wind) => :sheltered(wind)
     :exposed(wind) if is_outvoted(wind.sustained, peers, tolerance) => :outvoted(wind)
     :exposed(wind) => :trusted(wind)
+    :partial(wind, has_mean) if has_mean and is_outvoted(wind.sustained, peers, tolerance) =>
+      :silent
+    :partial(wind, _) => :partial(wind)
   }
 }
 
@@ -85,7 +104,9 @@ pub proof fn losing_peers_outvotes_nobody(
   tolerance: Speed,
 ) {
   require fewer.size == all.size
-  require every at in 0..all.size { fewer[at] is :silent or fewer[at] == all[at] }
+  require every at in 0..all.size {
+    fewer[at] is :silent | :partial(_, _) or fewer[at] == all[at]
+  }
 
   claim if is_outvoted(speed, fewer, tolerance) { is_outvoted(speed, all, tolerance) }
 }
