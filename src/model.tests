@@ -43,12 +43,14 @@ type SensorIndex = Int where 0 <= it < 6
 type SmallQuorum = Int where 1 <= it <= 3
 
 data Blow { mean: Mean, gustiness: Gustiness, angle: Angle }
-data Minute { blows: [Blow?; 6], pavements: [Pavement?; 2] }
+type Measurement = mean | gust | bearing
+data Minute { blows: [Blow?; 6], pavements: [Pavement?; 2], blanks: [Measurement?; 6] = [none; 6] }
 
 type Change =
   | sensor(Age, SensorIndex, Blow?)
   | all_sensors(Age, Blow)
   | pavement(Age, Way, Pavement?)
+  | blank(Age, SensorIndex, Measurement)
 
 // Steady weather with a few changes, since readings that are all random would never be calm.
 data Scene {
@@ -69,6 +71,7 @@ fn Scene.minutes(self) -> List<Minute> {
       :sensor(age, sensor, blow) => minutes[age].blows[sensor] = blow
       :all_sensors(age, blow) => minutes[age].blows = [some(blow); 6]
       :pavement(age, way, pavement) => minutes[age].pavements[Int(way)] = pavement
+      :blank(age, sensor, measurement) => minutes[age].blanks[sensor] = measurement
     }
   }
 
@@ -118,10 +121,11 @@ fn Scene.advice(self, minutes: [Minute]) -> Advice {
 
     for sensor, reported in minute.blows {
       blow = reported else continue
+      blank = minute.blanks[sensor]
       history.add_wind(sensor_names[sensor], time, Reading {
-        sustained: speed(blow.mean),
-        gust: speed(blow.mean + blow.gustiness),
-        from: @bearing(blow.angle.degrees),
+        sustained: if blank == :mean { none } else { speed(blow.mean) },
+        gust: if blank == :gust { none } else { speed(blow.mean + blow.gustiness) },
+        from: if blank == :bearing { none } else { @bearing(blow.angle.degrees) },
       })
     }
   }
@@ -146,42 +150,67 @@ fn Scene.classes(self, way: Way, minutes: [Minute]) -> List<ClassAdvice> {
 fn Blow.mean_across(self) -> Int { @mean * @angle.halves_across }
 fn Blow.gust_across(self) -> Int { (@mean + @gustiness) * @angle.halves_across }
 
+// A crosswind.
+data Across { mean: Int, gust: Int }
+
+fn Blow.across(self, blank: Measurement? = none) -> Across {
+  match blank {
+    none => Across { mean: @mean_across(), gust: @gust_across() }
+    some(:mean) => Across { mean: 0, gust: @gust_across() }
+    some(:gust) => Across { mean: @mean_across(), gust: @mean_across() }
+    some(:bearing) => Across { mean: 2 * @mean, gust: 2 * (@mean + @gustiness) }
+  }
+}
+
 fn halves(mean: Int, gust: Int) -> Wind {
   Wind { sustained: Speed.units(50 * mean), gust: Speed.units(50 * gust) }
 }
 
 // What one direction saw in one minute.
 data View {
-  silent: List<SensorIndex>,
+  lacking: List<SensorIndex>,
+  partial: Map<SensorIndex, Across>,  // those that are heeded
   trusted: List<Blow>,
-  heeded: List<Blow>,
+  heeded: List<Across>,
   pavement: Pavement?,
   quorum: Int,
 }
 
 fn model_view(minute: Minute, way: Way, quorum: Int) -> View {
+  lacking = way.sensors()
+    .filter(sensor => minute.blows[sensor] is none or minute.blanks[sensor] is not none)
   var exposed = List<Blow>(), sheltered = List<Blow>()
   for sensor in way.sensors() {
+    if lacking.has(sensor) { continue }
     blow = minute.blows[sensor] else continue
     if shelter[sensor].has(blow.angle) { sheltered.push(blow) } else { exposed.push(blow) }
   }
 
-  silent = way.sensors().filter(sensor => minute.blows[sensor] is none)
-  seats = exposed.size + silent.size
-  trusted = exposed.filter(blow => not model_is_outvoted(blow, exposed, seats))
-  heeded = if exposed.size < quorum { trusted + sheltered } else { trusted }
-  View { silent, trusted, heeded, pavement: minute.pavements[Int(way)], quorum }
+  seats = exposed.size + lacking.size
+  var partial = Map<SensorIndex, Across>()
+  for sensor in lacking {
+    blow = minute.blows[sensor] else continue
+    blank = minute.blanks[sensor]
+    if blank != :bearing and shelter[sensor].has(blow.angle) { continue }
+    if blank != :mean and model_is_outvoted(blow.across(blank).mean, exposed, seats) { continue }
+    partial[sensor] = blow.across(blank)
+  }
+
+  trusted = exposed.filter(blow => not model_is_outvoted(blow.mean_across(), exposed, seats))
+  whole = if exposed.size < quorum { trusted + sheltered } else { trusted }
+  heeded = whole.map(blow => blow.across()) + partial.values()
+  View { lacking, partial, trusted, heeded, pavement: minute.pavements[Int(way)], quorum }
 }
 
 fn View.closing_limit(self, rank: Int) -> Int { 2 * closing_limits[rank][Int(@pavement else :icy)] }
 
 fn View.is_windy(self, rank: Int) -> Bool {
   limit = @closing_limit(rank)
-  @heeded.any(blow => blow.mean_across() >= limit or blow.gust_across() >= limit + 10)
+  @heeded.any(wind => wind.mean >= limit or wind.gust >= limit + 10)
 }
 
 fn View.is_complete(self) -> Bool {
-  @pavement is not none and @silent.is_empty() and @trusted.size >= @quorum
+  @pavement is not none and @lacking.is_empty() and @trusted.size >= @quorum
 }
 
 fn View.is_calm(self, rank: Int) -> Bool {
@@ -192,31 +221,33 @@ fn View.is_calm(self, rank: Int) -> Bool {
 
 fn View.reopening(self, rank: Int, wait: Int) -> Reopening {
   limit = @closing_limit(rank)
-  var needs = @silent.map(sensor => Need.reading_from(sensor_names[sensor]))
+  var needs = @lacking.map(sensor => Need.reading_from(sensor_names[sensor]))
   if @pavement is none { needs.push(:pavement_reading) }
   if @trusted.size < @quorum { needs.push(:more_trusted_sensors(@quorum - @trusted.size)) }
-  if @heeded.any(blow => blow.mean_across() >= limit - 6) { needs.push(:lower_sustained_wind) }
-  if @heeded.any(blow => blow.gust_across() >= limit + 4) { needs.push(:lower_gusts) }
+  if @heeded.any(wind => wind.mean >= limit - 6) { needs.push(:lower_sustained_wind) }
+  if @heeded.any(wind => wind.gust >= limit + 4) { needs.push(:lower_gusts) }
 
   below = halves(limit - 6, limit + 4)
   Reopening { below, calm_minutes: calm_minutes - wait, minutes_to_go: wait, needs }
 }
 
 fn View.crosswind(self) -> Wind? {
-  mean = try @heeded.map(blow => blow.mean_across()).max()
-  gust = try @heeded.map(blow => blow.gust_across()).max()
+  mean = try @heeded.map(wind => wind.mean).max()
+  gust = try @heeded.map(wind => wind.gust).max()
   halves(mean, gust)
 }
 
 fn View.standing(self, sensor: SensorIndex, reported: Blow?) -> Standing {
+  if @partial.get(sensor) is some(part) { return :partial(halves(part.mean, part.gust)) }
   blow = reported else return :silent
+  if @lacking.has(sensor) { return :silent }
   wind = halves(blow.mean_across(), blow.gust_across())
   if shelter[sensor].has(blow.angle) { return :sheltered(wind) }
   if @trusted.has(blow) { :trusted(wind) } else { :outvoted(wind) }
 }
 
 // Tries every group of the exposed sensors.
-fn model_is_outvoted(blow: Blow, exposed: [Blow], seats: Int) -> Bool {
+fn model_is_outvoted(mean: Int, exposed: [Blow], seats: Int) -> Bool {
   for members in 0..(1 << exposed.size) {
     var group = List<Int>()
     for at, peer in exposed {
@@ -224,7 +255,7 @@ fn model_is_outvoted(blow: Blow, exposed: [Blow], seats: Int) -> Bool {
     }
 
     agrees = group.all(a => group.all(b => (a - b).abs() <= 8))
-    objects = group.all(vote => (vote - blow.mean_across()).abs() > 8)
+    objects = group.all(vote => (vote - mean).abs() > 8)
     if 2 * group.size > seats and agrees and objects { return true }
   }
 
@@ -340,6 +371,23 @@ test "the advice matches the model for every mix of lost, sheltered and disagree
   in_force = [[true, false, false]; 2]
   for quorum in 1..=3 {
     expect_model(Scene { deck: 180, usual, pavements: [:dry, :dry], changes, in_force, quorum })
+  }
+}
+
+// Generated weather seldom blanks a measurement of the very sensor that differs from the others.
+test "the advice matches the model when the odd sensor out lacks a measurement" {
+  sensor: SensorIndex = each(0, 2)
+  odd = Blow { mean: each(0, 13, 24), gustiness: 7, angle: each(Angle.all) }
+  blank = Change.blank(0, sensor, each(Measurement.all))
+  for peer in [none, some(Change.sensor(0, 4, none))] {
+    expect_model(Scene {
+      deck: 120,
+      usual: Blow { mean: 10, gustiness: 0, angle: :right },
+      pavements: [:dry, :wet],
+      changes: [Change.sensor(0, sensor, odd), blank, peer, none],
+      in_force: [[true, false, false], [false; 3]],
+      quorum: 2,
+    })
   }
 }
 
