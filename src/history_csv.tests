@@ -108,3 +108,11 @@ test "a misspelled column isn't taken for lost readings" {
     "time,sensor,speed,gusts,from\n2027-01-07T12:00:00Z,a,7,8,90",
   ) fails csv.RecordError { column: "gust", .. }
 }
+
+test "a lone reading isn't taken for the header" {
+  var history = History()
+  expect add_winds(edit history, "2027-01-07T12:00:00Z,a,35,45,90\n") fails csv.RecordError {
+    column: "time",
+    ..,
+  }
+}
