@@ -116,3 +116,24 @@ test "a lone reading isn't taken for the header" {
     ..,
   }
 }
+
+fn is_accepted(text: Str, is_wind: Bool) -> Bool {
+  var history = History()
+  {
+    if is_wind { add_winds(edit history, text) } else { add_pavements(edit history, text) }
+  } catch _ {
+    return false
+  }
+
+  true
+}
+
+test "a file with no rows is accepted only if it's empty or has every column" {
+  is_wind = each(true, false)
+  header = if is_wind { "time,sensor,speed,gust,from" } else { "time,direction,pavement" }
+  expect is_accepted("", is_wind) and is_accepted("{header}\n", is_wind)
+  expect is_accepted("battery,{header}", is_wind)
+  for column in header.split(',') {
+    expect not is_accepted(header.replace(column, "other"), is_wind)
+  }
+}
