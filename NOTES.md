@@ -28,5 +28,6 @@
 - Readings may be in any order, and may be repeated. One row may supply measurements that another for the same minute left blank.
 - One bad row means no advice: a time that's not on a whole minute, a number out of range, a gust below its mean, or two different readings for one minute. So does a sensor, direction or class that the site doesn't have.
 - A row whose measurements are all blank is skipped as if it were missing, even if it's off the minute or names something that the site doesn't have.
+- An empty CSV file has no readings. Any other needs a header with every column, and may have more.
 - The limit that a barred class is told is for the latest minute's pavement. If the pavement gets worse, the wind has to be lower still.
 - A sensor that's in the site but on no direction's list is ignored.

@@ -28,6 +28,8 @@ pub fn add_winds(edit history: History, text: Str) {
       fail RefusedRow { line: reader.line, refusal }
     }
   }
+
+  check_header(reader.names, csv.column_names<WindRow>())
 }
 
 // If this fails, the rows before the bad one have been added.
@@ -38,6 +40,19 @@ pub fn add_pavements(edit history: History, text: Str) {
     pavement = row.pavement else continue
     history.add_pavement(row.direction, row.time, pavement) catch refusal {
       fail RefusedRow { line: reader.line, refusal }
+    }
+  }
+
+  check_header(reader.names, csv.column_names<PavementRow>())
+}
+
+// Decoding a row checks the columns too, and gives a better hint. This is for a file of one line,
+// which may be a reading and not a header. An empty file just has no readings.
+fn check_header(names: [Text], columns: [Text]) {
+  if names.is_empty() { return }
+  for column in columns {
+    if not names.has(column) {
+      fail csv.RecordError { column, line: 1, message: "there's no column with this name" }
     }
   }
 }
