@@ -1,0 +1,17 @@
+// Uses the library as another project would, through crosswind.stet alone.
+import crosswind { History, Reading, Restrictions, Site }
+
+const site_json: Str = embed "../example/site.json"
+
+test "another project can get advice" {
+  now = Clock.now().round_down(1m)
+  var history = History()
+  history.add_wind("midspan_south", now, Reading { sustained: 19, gust: 24, from: 30 })
+  crosswind.add_winds(edit history, "time,sensor,speed,gust,from\n{now},midspan_north,30,35,30")
+  crosswind.add_pavements(edit history, "time,direction,pavement\n{now},to_asia,wet")
+
+  barred: Restrictions = Map.of_pairs([("to_asia", ["motorcycle"]), ("to_europe", [])])
+  advice = crosswind.advise(Site.from_json(site_json), history, barred, now)
+  expect advice.directions.map(direction => direction.classes.map(class => class.action))
+    == [[:stay_closed, :close, :stay_open_unconfirmed], [:close, :close, :close]]
+}
