@@ -50,15 +50,13 @@ For each direction, it looks at each of the last `calm_minutes` minutes.
   reported in full, a quorum was trusted, and every trusted reading was below the reopening limits.
 
 ## The library
-Start at `advise` in src/advice.stet. It reads no files and no clock. In a module in src/:
+Add it to your project with `stet add DIR bridge/crosswind`, and start at `advise` in
+crosswind.stet. It reads no files and no clock.
 
 ```stet
-import ./advice { Restrictions, advise }
-import ./history { History }
-import ./reading { Reading }
-import ./site { Site }
+import bridge/crosswind { History, Reading, Restrictions, Site, advise }
 
-const site_json: Str = embed "../example/site.json"
+const site_json: Str = embed "site.json"
 
 fn main() {
   site = Site.from_json(site_json)

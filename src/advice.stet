@@ -1,4 +1,4 @@
-// The library's entry point: `advise` recommends restrictions by direction and class.
+// The library's main function: `advise` recommends restrictions by direction and class.
 import json { Json }
 import ./history { History, MinuteNumber, minute_number }
 import ./observing { observe }

@@ -41,7 +41,7 @@ pub fn History.new() -> History {
 
 // Records a sensor's reading of the minute that ends at `time`. It may supply measurements that an
 // earlier one lacked.
-pub fn History.add_wind(edit self, sensor: Str, time: Moment, reading: Reading) {
+pub fn History.add_wind(edit self, sensor: Str, time: Moment, reading: Reading) fails Refusal {
   // A reading is accepted unless it's off the minute, impossible or contradicts an earlier one.
   spec combined = reading.merged((old self).wind(sensor, minute_number(time)) else reading)
   claim succeeds
@@ -69,7 +69,8 @@ pub fn History.add_wind(edit self, sensor: Str, time: Moment, reading: Reading) 
 }
 
 // Records a direction's pavement in the minute that ends at `time`.
-pub fn History.add_pavement(edit self, direction: Str, time: Moment, pavement: Pavement) {
+pub fn History.add_pavement(edit self, direction: Str, time: Moment, pavement: Pavement)
+    fails Refusal {
   // A reading is accepted unless it's off the minute or contradicts an earlier one.
   spec earlier = (old self).pavement(direction, minute_number(time))
   claim succeeds == (is_on_minute(time) and (earlier is none or earlier == pavement))

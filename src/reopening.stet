@@ -24,7 +24,7 @@ pub type Need =
   | lower_gusts
 
 // Whether this is just what a barred class should be told at `now`.
-pub spec fn Reopening.is_accurate(
+internal spec fn Reopening.is_accurate(
   self,
   site: Site,
   direction: Direction,
@@ -51,7 +51,7 @@ pub spec fn Reopening.is_accurate(
 }
 
 // Whether the latest minute's readings call for this need. `sensors` has their sensors' names.
-pub spec fn Need.is_unmet(
+internal spec fn Need.is_unmet(
   self,
   site: Site,
   class: Class,

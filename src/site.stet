@@ -42,7 +42,7 @@ pub data Site {
 pub Site is Json
 
 // An unknown field is refused, since a misspelled `sheltered_from` would trust a sheltered sensor.
-pub fn Site.from_json(source: [u8]) -> Site { json.decode_strict<Site>(source) }
+pub fn Site.from_json(source: [u8]) -> Site fails json.Error { json.decode_strict<Site>(source) }
 
 pub fn Site.has_sensor(self, name: Str) -> Bool { is_listed(@sensors, name) }
 pub fn Site.has_direction(self, name: Str) -> Bool { @directions.any(each => each.name == name) }
