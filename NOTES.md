@@ -1,14 +1,20 @@
 # Notes
 
 ## Open questions
-- **Should a bridge reopen while a sensor is dead?** Not here. The lost sensor might have been the windy one, so every sensor of a direction has to report. To do without one, the operator takes it off that direction's list.
-- **Should losing sensors close a class that's open?** Not here. The class stays open, and the advice calls that unconfirmed. So wind that only a lost sensor would have seen closes nothing.
+- **Is a sensor that's stuck at zero a lost sensor?** Not here: only a missing or blank reading is. So if the windy sensor seizes up, a class can reopen, and two frozen sensors outvote a third that shows a gale. The alternative is to treat a reading that's exactly zero, or unchanged for some minutes, as lost, which would delay reopening in still air.
+- **Should sensors that disagree make a quorum?** Here they do, unless a majority outvotes one. With a tower's sensor sheltered, the other two can read 0 and 13 m/s and reopen the bridge to trucks, since both are below the limit. The alternative is to ask for a quorum that agree.
+- **Should a bridge reopen while a sensor is dead?** Not here. The lost sensor might have been the windy one, so every sensor of a direction has to report. To do without one, the operator takes it off that direction's list, which also drops any wind that it saw in the last `calm_minutes` minutes.
+- **Should losing sensors close a class that's open?** Not here. The class stays open, and the advice calls that unconfirmed. So wind that only a lost sensor would have seen closes nothing. If "never relaxes a restriction" also covers one that would have been advised, any gap has to close every class.
 - **What should a speed with no bearing count for?** Here it's taken as square to the deck, as unknown pavement is taken as icy. So if too few peers are left to outvote it, an iced vane can close a class in a wind along the deck. It's also a gap, so a logger that leaves the bearing blank in still air delays reopening. The alternatives are to ignore it, or to let it count as calm when it's below the limit.
-- **Is a lone high reading a fault, or a local wind?** The spec sets aside sensors that disagree, so once a majority outvotes it, it neither closes a class nor delays reopening. The advice names the sensor.
+- **Is a lone high reading a fault, or a local wind?** The spec sets aside sensors that disagree, so once a majority outvotes it, it neither closes a class nor delays reopening. The advice names the sensor only if it's outvoted in the latest minute. The alternative is to let it delay reopening.
+- **Should one bad row stop all advice?** Here it does, even if it's a year old and there's a gale now. The alternative is to take it as a gap, with a warning.
+- **Should readings from the future stop a reopening?** Here they only get a warning. So if this computer's clock is behind, or a logger marks Turkish time as UTC, an old calm reopens the bridge while the file ends in a gale. The alternative is to refuse them unless `--at` is given.
+- **Are the files read while a logger writes them?** Here a last row needs no line ending, as CSV allows. So one that's cut off in its bearing, as 9 for 90, is believed, and can pass for calm. The alternative is to take such a row as lost.
+- **Should calm from before a restriction count toward lifting it?** Here it does, since a restriction has no start time. So one that's imposed on a forecast is advised to reopen at once. The alternative is for the operator to supply that time.
 - **Which class is the more vulnerable, a truck or a bus?** The operator says, by the order of the classes.
 
 ## Rules that must always hold
-1. Losing a sensor never relaxes a restriction.
+1. Losing a sensor never relaxes a restriction. If it hides the wind that would have closed an open class, that class is called unconfirmed.
 2. A barred class reopens only after the full number of consecutive calm minutes, and a gap in the readings restarts the count.
 3. A more vulnerable class is never allowed where a less vulnerable one is barred.
 4. One minute of trusted wind at a class's closing limit bars that class.
@@ -17,8 +23,7 @@
 
 ## Other rules
 - A restriction on one class also holds every more vulnerable class, even if it isn't listed. Those are advised to close unless they've had their calm minutes.
-- A restriction has no start time, so calm minutes from before it was imposed count toward lifting it.
-- A wind that equals a limit has reached it. Crosswinds are rounded up to 0.01 m/s.
+- A wind that equals a limit has reached it, so a class never reopens under a limit of 0. Crosswinds are rounded up to 0.01 m/s.
 - A gust is taken to come from the same bearing as its minute's mean wind.
 - A lost gust is taken to equal the mean. A lost mean is taken as 0, and that reading can't be outvoted. A partial reading that's sheltered, is outvoted or has neither speed is shown as no reading.
 - A sector includes both its ends, and shelter goes by the sensor's own vane.

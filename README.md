@@ -17,7 +17,8 @@ That prints [example/advice.txt](example/advice.txt), which has lines such as th
 
 Without `--at` the advice is for the present, and `--json` prints it for a program. The exit code is
 0 with advice, 2 for bad input and 3 if the output was lost. Nothing is saved, so keep the
-restrictions file up to date, and ask at least once every `calm_minutes`.
+restrictions file up to date, and ask every minute. Wind that's `calm_minutes` old by the time that
+it's in the file and you ask closes nothing.
 
 ## Inputs
 [example/](example) has one of each. **Its limits are made up: use your own.** Speeds are in m/s and
@@ -83,12 +84,14 @@ the advice, it's proved that:
   operator's limits. So one trusted crosswind or gust at the closing limit, in the last
   `calm_minutes` minutes, bars the class. A held class stays barred if one of those minutes has a
   trusted crosswind or gust at the limit for reopening, lacks a quorum or lacks a reading.
-- A sensor is sheltered in each of its sectors and nowhere else. Out of them, it's set aside exactly
-  when a majority agree with each other and disagree with it. If, in one of those minutes, most
-  exposed sensors reach a class's sustained closing limit for dry pavement, it's barred.
-- If a history keeps a held class barred, so does that history with any of its readings lost, and
-  the wait is no shorter. A class that isn't held may stay open if the only windy reading is lost,
-  but then it's always called unconfirmed.
+- A sensor is sheltered in each of its sectors and nowhere else. Out of them, a whole reading is
+  set aside exactly when a majority agree with each other and disagree with it. If, in one of those
+  minutes, most such readings reach a class's sustained closing limit for dry pavement, it's barred.
+- A partial reading that's neither sheltered nor outvoted bars a class as a trusted one does.
+- If a history keeps a held class barred, so does that history with any of its readings or
+  measurements lost, and the wait is no shorter. *Lost* means missing or blank: a broken sensor that
+  still reports isn't covered. A class that isn't held may stay open if the only windy reading is
+  lost, but then it's always called unconfirmed.
 - Worse or unknown pavement, in any minutes, never frees a class, shortens its wait or raises the
   limit that it's told.
 - A barred class is told the limit for reopening on the latest pavement, the calm minutes that it
@@ -100,8 +103,9 @@ the advice, it's proved that:
   exactly when one of the last `calm_minutes` minutes lacks a reading or a quorum.
 
 It's also **proved** that a reading that's added to a history is filed under its own sensor or
-direction and its own minute, and changes no other. It's refused, and changes nothing, exactly when
-it's off the minute, has a gust below its mean or contradicts an earlier one.
+direction and its own minute, and changes no other. Two for one minute are merged, and lose no
+measurement. A reading is refused, and changes nothing, exactly when it's off the minute,
+contradicts an earlier one or would leave that minute with a gust below its mean.
 
 The claims on the advice are in src/advice.stet, src/guarantees.stet and src/harms.stet, and
 src/rules.stet defines their terms. They cover calls that return, and don't rule out a panic.
@@ -117,4 +121,5 @@ All of the advice is also compared with a separate model on generated weather, w
 and any deck bearing. Its winds come from four angles to the deck, and reopening takes three minutes.
 
 **Checked at run time:** a site's limits have to be in order, by class and by pavement, and a limit
-for reopening can't be above the one for closing. The proofs rely on that.
+for reopening can't be above the one for closing. The proofs rely on that. `Site.from_json` refuses
+any other site, and building one in code panics.
