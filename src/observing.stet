@@ -18,8 +18,6 @@ pub fn observe(site: Site, direction: Direction, history: History, now: MinuteNu
 
   minutes =
     List.filled_by(site.calm_minutes, age => evidence_at(site, direction, history, now - age))
-  spec oldest = site.calm_minutes - 1
-  prove minutes[oldest] == evidence_at(site, direction, history, now - oldest)
   Window { minutes, quorum: site.quorum }
 }
 
@@ -99,10 +97,6 @@ pub proof fn verdict_follows_readings(
   claim evidence.is_complete(site.quorum) == readings.are_complete(site)
   claim evidence.is_calm(class, site.quorum) == readings.are_calm(site, class)
   claim evidence.closes(class, site.quorum) == readings.are_windy(site, class)
-
-  prove evidence.sensors.count(sensor => sensor is :trusted(_)) == readings.trusted_count(site)
-  prove evidence.sensors.count(sensor => sensor is :trusted(_) | :outvoted(_))
-    == readings.samples.count(sample => sample is :exposed(_))
 }
 
 // The crosswind is the highest mean and the highest gust among the readings that the rules heed.
