@@ -153,6 +153,12 @@ test "a partial reading that's sheltered or outvoted closes nothing, and is stil
     == [:stay_closed, :stay_open_unconfirmed, :stay_open_unconfirmed]
 }
 
+test "without a quorum, a sheltered reading can close a class even if it's partial" {
+  var history = History()
+  history.add_wind("west_tower", noon(), Reading { sustained: none, gust: 35, from: 30 })
+  expect advice_for(history, []).actions() == [:close, :close, :close]
+}
+
 test "calm that's stale, or still to come, reopens nothing" {
   calm = weather((_, _) => 5)
   expect advice_for(calm, ["motorcycle"], noon() + 59s).actions()[0] == :reopen
