@@ -25,9 +25,9 @@
 - A restriction on one class also holds every more vulnerable class, even if it isn't listed. Those are advised to close unless they've had their calm minutes.
 - A wind that equals a limit has reached it, so a class never reopens under a limit of 0. Crosswinds are rounded up to 0.01 m/s.
 - A gust is taken to come from the same bearing as its minute's mean wind.
-- A lost gust is taken to equal the mean. A lost mean is taken as 0, and that reading can't be outvoted. A partial reading that's sheltered, is outvoted or has neither speed is shown as no reading.
+- A lost gust is taken to equal the mean, and a lost mean to equal the gust. A partial reading that's outvoted or has neither speed is shown as no reading.
 - A sector includes both its ends, and shelter goes by the sensor's own vane.
-- Only sustained crosswinds are compared between sensors. The majority is of all the direction's sensors that aren't known to be sheltered, including the silent ones.
+- Only sustained crosswinds are compared between sensors. The majority is of all the direction's sensors, even silent ones, except those that give a whole reading from a sheltered sector.
 - An open class is called unconfirmed if any of the last `calm_minutes` minutes lacks a sensor, the pavement or a quorum.
 - The advice is for the last whole minute. If that minute's readings haven't arrived yet, that's a gap. Later readings are ignored, with a warning. Times are printed in UTC.
 - Readings may be in any order, and may be repeated. One row may supply measurements that another for the same minute left blank.

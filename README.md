@@ -34,8 +34,8 @@ bearings in degrees from north, with at most two decimal places.
   - `classes`: the most vulnerable first, with limits for closing and reopening on each pavement.
 - **The restrictions** list the classes that are barred now, for every direction.
 - **The wind** has a row for each sensor and minute, with the mean `speed`, the highest `gust` and
-  the bearing that it came `from`. The `time` is the end of that minute, with its offset. A row that's
-  missing is a lost reading, and one with a blank measurement is *partial*.
+  the bearing that it came `from`. The `time` is the end of that minute, with its offset. A row
+  that's missing is a lost reading, and one with a blank measurement is *partial*.
 - **The pavement** has a row for each direction and minute: `dry`, `wet` or `icy`.
 
 ## How it decides
@@ -46,7 +46,8 @@ For each direction, it looks at each of the last `calm_minutes` minutes.
   gust reached the closing limit for that minute's pavement. Unknown pavement is taken as icy. If
   fewer than a quorum are out of the towers' shelter, a sheltered sensor can close it too.
 - **A partial reading** is a gap, and has no vote. But it can close a class by what it does have,
-  unless it's sheltered or outvoted. A lost bearing is taken as square to the deck.
+  unless it's set aside as a whole one would be. A lost bearing is taken as square to the deck, and
+  a reading with no mean can't be outvoted.
 - **A barred class reopens** only if all of those minutes were calm: every sensor and the pavement
   reported in full, a quorum was trusted, and every trusted reading was below the reopening limits.
 
@@ -99,8 +100,8 @@ the advice, it's proved that:
 - If the earlier readings stand, it's allowed after that many more minutes with every reading, a
   quorum, pavement that's no worse and every trusted crosswind below that limit. While it's held,
   it's never allowed sooner.
-- The action is `stay_closed` or `reopen` just for a listed class. One that stays open is unconfirmed
-  exactly when one of the last `calm_minutes` minutes lacks a reading or a quorum.
+- The action is `stay_closed` or `reopen` just for a listed class. One that stays open is
+  unconfirmed exactly when one of the last `calm_minutes` minutes lacks a reading or a quorum.
 
 It's also **proved** that a reading that's added to a history is filed under its own sensor or
 direction and its own minute, and changes no other. Two for one minute are merged, and lose no
@@ -118,7 +119,8 @@ src/rules.stet defines their terms. They cover calls that return, and don't rule
   pavement, crosswind and sensors.
 
 All of the advice is also compared with a separate model on generated weather, with two directions
-and any deck bearing. Its winds come from four angles to the deck, and reopening takes three minutes.
+and any deck bearing. Its winds come from four angles to the deck, and reopening takes three
+minutes.
 
 **Checked at run time:** a site's limits have to be in order, by class and by pavement, and a limit
 for reopening can't be above the one for closing. The proofs rely on that. `Site.from_json` refuses

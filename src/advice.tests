@@ -159,6 +159,14 @@ test "without a quorum, a sheltered reading can close a class even if it's parti
   expect advice_for(history, []).actions() == [:close, :close, :close]
 }
 
+test "a lost mean may have been as high as its gust" {
+  // This is over a bus's sustained limit, and under its limit for gusts.
+  var history = History()
+  history.add_pavement("to_asia", noon(), :dry)
+  history.add_wind("midspan_south", noon(), Reading { sustained: none, gust: 24, from: 30 })
+  expect advice_for(history, []).actions() == [:close, :close, :close]
+}
+
 test "calm that's stale, or still to come, reopens nothing" {
   calm = weather((_, _) => 5)
   expect advice_for(calm, ["motorcycle"], noon() + 59s).actions()[0] == :reopen

@@ -26,7 +26,7 @@ pub fn Evidence.is_calm(self, class: Class, quorum: Quorum) -> Bool {
 // A quorum of the others can't stand in for a silent sensor, which may have been the windy one.
 pub fn Evidence.is_complete(self, quorum: Quorum) -> Bool {
   @pavement is not none
-    and not @sensors.any(sensor => sensor is :silent | :partial(_))
+    and not @sensors.any(sensor => sensor.is_gap())
     and @trusted_count() >= quorum
 }
 
@@ -57,8 +57,8 @@ pub fn Evidence.crosswind(self, quorum: Quorum) -> Wind? {
 fn Evidence.heeded(self, sensor: Standing, quorum: Quorum) -> Wind? {
   match sensor {
     :trusted(wind) | :partial(wind) => wind
-    :sheltered(wind) if @exposed_count() < quorum => wind
-    :sheltered(_) | :outvoted(_) | :silent => none
+    :sheltered(wind) | :sheltered_partial(wind) if @exposed_count() < quorum => wind
+    :sheltered(_) | :sheltered_partial(_) | :outvoted(_) | :silent => none
   }
 }
 

@@ -156,7 +156,7 @@ data Across { mean: Int, gust: Int }
 fn Blow.across(self, blank: Measurement? = none) -> Across {
   match blank {
     none => Across { mean: @mean_across(), gust: @gust_across() }
-    some(:mean) => Across { mean: 0, gust: @gust_across() }
+    some(:mean) => Across { mean: @gust_across(), gust: @gust_across() }
     some(:gust) => Across { mean: @mean_across(), gust: @mean_across() }
     some(:bearing) => Across { mean: 2 * @mean, gust: 2 * (@mean + @gustiness) }
   }
@@ -169,7 +169,7 @@ fn halves(mean: Int, gust: Int) -> Wind {
 // What one direction saw in one minute.
 data View {
   lacking: List<SensorIndex>,
-  partial: Map<SensorIndex, Across>,  // those that are heeded
+  partial: Map<SensorIndex, Standing>,  // those that aren't outvoted
   trusted: List<Blow>,
   heeded: List<Across>,
   pavement: Pavement?,
@@ -187,18 +187,23 @@ fn model_view(minute: Minute, way: Way, quorum: Int) -> View {
   }
 
   seats = exposed.size + lacking.size
-  var partial = Map<SensorIndex, Across>()
+  var partial = Map<SensorIndex, Standing>(), heeded = List<Across>()
   for sensor in lacking {
     blow = minute.blows[sensor] else continue
     blank = minute.blanks[sensor]
-    if blank != :bearing and shelter[sensor].has(blow.angle) { continue }
-    if blank != :mean and model_is_outvoted(blow.across(blank).mean, exposed, seats) { continue }
-    partial[sensor] = blow.across(blank)
+    wind = blow.across(blank)
+    if blank != :bearing and shelter[sensor].has(blow.angle) {
+      partial[sensor] = :sheltered_partial(halves(wind.mean, wind.gust))
+      if exposed.size < quorum { heeded.push(wind) }
+    } else if blank == :mean or not model_is_outvoted(wind.mean, exposed, seats) {
+      partial[sensor] = :partial(halves(wind.mean, wind.gust))
+      heeded.push(wind)
+    }
   }
 
   trusted = exposed.filter(blow => not model_is_outvoted(blow.mean_across(), exposed, seats))
   whole = if exposed.size < quorum { trusted + sheltered } else { trusted }
-  heeded = whole.map(blow => blow.across()) + partial.values()
+  heeded += whole.map(blow => blow.across())
   View { lacking, partial, trusted, heeded, pavement: minute.pavements[Int(way)], quorum }
 }
 
@@ -238,7 +243,7 @@ fn View.crosswind(self) -> Wind? {
 }
 
 fn View.standing(self, sensor: SensorIndex, reported: Blow?) -> Standing {
-  if @partial.get(sensor) is some(part) { return :partial(halves(part.mean, part.gust)) }
+  if @partial.get(sensor) is some(standing) { return standing }
   blow = reported else return :silent
   if @lacking.has(sensor) { return :silent }
   wind = halves(blow.mean_across(), blow.gust_across())

@@ -30,8 +30,8 @@ pub fn evidence_at(
   claim result.pavement == history.pavement(direction.name, minute)
   claim result.sensors.size == direction.sensors.size
   claim every index, name in direction.sensors {
-    (result.sensors[index] is not :silent | :partial(_))
-      == (history.wind(name, minute) is some(reading) and reading.is_whole())
+    result.sensors[index].is_gap()
+      != (history.wind(name, minute) is some(reading) and reading.is_whole())
   }
 
   // The minute's verdict is the one that its readings and the operator's limits call for.
@@ -63,7 +63,8 @@ fn sample_at(site: Site, sensor: Str, history: History, minute: MinuteNumber) ->
   crosswind = reading.across(site.deck_bearing) else return :silent
   is_sheltered = reading.from is some(from) and site.is_sheltered(sensor, from)
   if reading.sustained is none or reading.gust is none or reading.from is none {
-    return if is_sheltered { :silent } else { :partial(crosswind, reading.sustained is not none) }
+    if is_sheltered { return :sheltered_partial(crosswind) }
+    return :partial(crosswind, has_mean: reading.sustained is not none)
   }
 
   if is_sheltered { :sheltered(crosswind) } else { :exposed(crosswind) }
@@ -79,6 +80,7 @@ pub spec fn reflects(evidence: Evidence, site: Site, readings: Readings) -> Bool
         :partial(wind) =>
           sample is :partial(given, _) and given == wind and readings.heeds(site, sample)
         :sheltered(wind) => sample == :sheltered(wind)
+        :sheltered_partial(wind) => sample == :sheltered_partial(wind)
         :outvoted(wind) => sample == :exposed(wind) and not readings.trusts(site, sample)
         :trusted(wind) => sample == :exposed(wind) and readings.trusts(site, sample)
       }

@@ -7,10 +7,10 @@ pub spec fn Reading.is_whole(self) -> Bool {
   @sustained is not none and @gust is not none and @from is not none
 }
 
-// Returns the crosswind, or none if both speeds were lost. A lost speed is taken as the least that
-// it could have been, and a lost bearing as square to the deck, so an iced vane can't hide a gale.
+// Returns the crosswind, or none if both speeds were lost. One speed stands in for the other, and a
+// lost bearing is taken as square to the deck, so an iced vane can't hide a gale.
 pub fn Reading.across(self, deck: Bearing) -> Wind? {
-  wind = Wind { sustained: @sustained else 0, gust: try (@gust else @sustained) }
+  wind = Wind { sustained: try (@sustained else @gust), gust: try (@gust else @sustained) }
   if @from is some(from) { wind.across(from, deck) } else { wind }
 }
 

@@ -61,7 +61,7 @@ internal spec fn Need.is_unmet(
   limit = limits_on(class, latest.pavement).reopen
   match self {
     :reading_from(name) => any at, sample in latest.samples {
-      sample is :silent | :partial(_, _) and at < sensors.size and sensors[at] == name
+      sample.is_gap() and at < sensors.size and sensors[at] == name
     }
     :pavement_reading => latest.pavement is none
     :more_trusted_sensors(count) => count > 0 and latest.trusted_count(site) + count == site.quorum
@@ -92,13 +92,11 @@ pub fn reopening(class: Class, window: Window, sensors: [Text]) -> Reopening {
     invariant every need: Need {
       needs.has(need)
         == (need is :reading_from(name) and any earlier in 0..at {
-          latest.sensors[earlier] is :silent | :partial(_)
-            and earlier < sensors.size
-            and sensors[earlier] == name
+          latest.sensors[earlier].is_gap() and earlier < sensors.size and sensors[earlier] == name
         })
     }
 
-    if standing is :silent | :partial(_) { needs.push(:reading_from(sensors[at])) }
+    if standing.is_gap() { needs.push(:reading_from(sensors[at])) }
   }
 
   if latest.pavement is none { needs.push(:pavement_reading) }

@@ -63,6 +63,8 @@ fn describe_sensor(sensor: SensorStatus) -> Text {
     :sheltered(wind) => "sheltered by a tower ({describe_wind(wind)})"
     :outvoted(wind) => "outvoted by its peers ({describe_wind(wind)})"
     :partial(wind) => "lacks a measurement (taken as {describe_wind(wind)})"
+    :sheltered_partial(wind) =>
+      "sheltered, and lacks a measurement (taken as {describe_wind(wind)})"
     :silent => "no reading"
   }
 }

@@ -1,4 +1,4 @@
-import ./fixtures { noon }
+import ./fixtures { noon, steady }
 import ./reopening { Reopening }
 import ./screening { Standing }
 
@@ -47,7 +47,9 @@ test "a single reading from later than the advice gets a warning" {
 }
 
 test "a partial reading isn't shown as a whole one" {
-  standing: Standing = :partial(Wind { sustained: 0, gust: 45 })
+  standing: Standing = :partial(steady(45))
   expect describe_sensor(SensorStatus { name: "a", standing })
-    == "lacks a measurement (taken as 0.00 gusting 45.00)"
+    == "lacks a measurement (taken as 45.00 gusting 45.00)"
+  expect describe_sensor(SensorStatus { name: "a", standing: :sheltered_partial(steady(9)) })
+    == "sheltered, and lacks a measurement (taken as 9.00 gusting 9.00)"
 }

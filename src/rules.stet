@@ -27,17 +27,17 @@ pub spec fn sample_of(site: Site, sensor: Str, history: History, minute: MinuteN
   reading = history.wind(sensor, minute) else return :silent
   wind = crosswind_of(site, reading) else return :silent
   if reading.from is some(from) and site.shelters(sensor, from) {
-    if reading.is_whole() { :sheltered(wind) } else { :silent }
+    if reading.is_whole() { :sheltered(wind) } else { :sheltered_partial(wind) }
   } else {
     if reading.is_whole() { :exposed(wind) } else { :partial(wind, reading.sustained is not none) }
   }
 }
 
-// The crosswind that a reading shows, if it has either speed. A gust is at least its mean, and a
-// wind with no bearing may be square to the deck.
+// The crosswind that a reading shows, if it has either speed. A gust is at least its mean, a mean
+// may be as high as its gust, and a wind with no bearing may be square to the deck.
 pub spec fn crosswind_of(site: Site, reading: Reading) -> Wind? {
   gust = try (reading.gust else reading.sustained)
-  measured = Wind { sustained: reading.sustained else 0, gust }
+  measured = Wind { sustained: reading.sustained else gust, gust }
   from = reading.from else return measured
 
   // The prover can't follow the trigonometry. If that didn't return, there would be no advice.
@@ -59,12 +59,13 @@ pub spec fn Readings.trusted_count(self, site: Site) -> Int {
 pub spec fn Readings.heeds(self, site: Site, sample: Sample) -> Bool {
   @trusts(site, sample)
     or stands_in_part(sample, @samples, site.peer_tolerance)
-    or (sample is :sheltered(_) and @samples.count(peer => peer is :exposed(_)) < site.quorum)
+    or (sample is :sheltered(_) | :sheltered_partial(_)
+      and @samples.count(peer => peer is :exposed(_)) < site.quorum)
 }
 
 spec fn wind_of(sample: Sample) -> Wind? {
   match sample {
-    :exposed(wind) | :sheltered(wind) | :partial(wind, _) => wind
+    :exposed(wind) | :sheltered(wind) | :partial(wind, _) | :sheltered_partial(wind) => wind
     :silent => none
   }
 }
@@ -99,7 +100,7 @@ pub spec fn Readings.are_windy(self, site: Site, class: Class) -> Bool {
 pub spec fn Readings.are_complete(self, site: Site) -> Bool {
   @pavement is not none
     and @trusted_count(site) >= site.quorum
-    and every sample in @samples { sample is not :silent | :partial(_, _) }
+    and every sample in @samples { not sample.is_gap() }
 }
 
 // They're complete, and no trusted reading is at the limit for reopening.

@@ -11,10 +11,21 @@ pub type Sample =
   | exposed(Wind)
   // It lacks a measurement, and isn't known to be sheltered. It has no vote.
   | partial(wind: Wind, has_mean: Bool)
+  | sheltered_partial(Wind)
+
+pub spec fn Sample.is_gap(self) -> Bool { self is not :exposed(_) | :sheltered(_) }
 
 // What a sensor's reading is worth. A partial one can close a class, but is otherwise a gap, so
-// it's just silent if it's set aside.
-pub type Standing = silent | sheltered(Wind) | outvoted(Wind) | trusted(Wind) | partial(Wind)
+// it's just silent if it's outvoted.
+pub type Standing =
+  | silent
+  | sheltered(Wind)
+  | outvoted(Wind)
+  | trusted(Wind)
+  | partial(Wind)
+  | sheltered_partial(Wind)
+
+pub fn Standing.is_gap(self) -> Bool { self is :silent | :partial(_) | :sheltered_partial(_) }
 
 // `tolerance` is how far apart two sustained crosswinds may be and still agree. Gusts are local,
 // so they aren't compared.
@@ -29,6 +40,7 @@ pub fn screen(samples: [Sample], tolerance: Speed) -> List<Standing> {
         and given == wind
         and stands_in_part(sample, samples, tolerance)
       :sheltered(wind) => sample == :sheltered(wind)
+      :sheltered_partial(wind) => sample == :sheltered_partial(wind)
       :outvoted(wind) =>
         sample == :exposed(wind) and has_majority_against(wind.sustained, samples, tolerance)
       :trusted(wind) =>
@@ -39,8 +51,8 @@ pub fn screen(samples: [Sample], tolerance: Speed) -> List<Standing> {
   samples.map(sample => standing(sample, samples, tolerance))
 }
 
-// Whether more than half of the sensors that aren't known to be sheltered are in one band of
-// speeds, as wide as the tolerance, and are each further than that from `speed`.
+// Whether more than half of the sensors, apart from those that are `:sheltered`, are in one band
+// of speeds, as wide as the tolerance, and are each further than that from `speed`.
 pub spec fn has_majority_against(speed: Speed, samples: [Sample], tolerance: Speed) -> Bool {
   any low: Speed { band_outvotes(speed, samples, low, tolerance) }
 }
@@ -71,6 +83,7 @@ fn standing(sample: Sample, peers: [Sample], tolerance: Speed) -> Standing {
     :partial(wind, has_mean) if has_mean and is_outvoted(wind.sustained, peers, tolerance) =>
       :silent
     :partial(wind, _) => :partial(wind)
+    :sheltered_partial(wind) => :sheltered_partial(wind)
   }
 }
 
@@ -104,11 +117,14 @@ pub proof fn losing_peers_outvotes_nobody(
   tolerance: Speed,
 ) {
   require fewer.size == all.size
-  require every at in 0..all.size {
-    fewer[at] is :silent | :partial(_, _) or fewer[at] == all[at]
-  }
+  require every at in 0..all.size { fewer[at].is_gap() or fewer[at] == all[at] }
 
   claim if is_outvoted(speed, fewer, tolerance) { is_outvoted(speed, all, tolerance) }
+
+  // A loss takes votes away, and never a seat.
+  prove every low: Speed {
+    if band_outvotes(speed, fewer, low, tolerance) { band_outvotes(speed, all, low, tolerance) }
+  }
 }
 
 // Screening never hides a sustained wind that most of the exposed sensors show.
