@@ -1,6 +1,6 @@
 // What a barred class still needs before it can reopen.
 import ./history { History, MinuteNumber }
-import ./observing { crosswind_follows_readings, reflects, verdict_follows_readings }
+import ./observing { crosswind_follows_readings, reflects }
 import ./rules { Readings, limits_on, readings_at }
 import ./site { Direction, Site }
 import ./vehicles { Class }
@@ -80,7 +80,6 @@ pub fn reopening(class: Class, window: Window, sensors: [Text]) -> Reopening {
       result.needs.has(need) == need.is_unmet(site, class, readings, sensors)
     }
   } by {
-    verdict_follows_readings(window.minutes[0], site, readings, class)
     crosswind_follows_readings(window.minutes[0], site, readings, result.below.sustained)
     crosswind_follows_readings(window.minutes[0], site, readings, result.below.gust)
   }
