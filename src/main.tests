@@ -1,6 +1,6 @@
 // These tests run the real main on a simulated machine.
 import server/scenarios { CommandResult, run_command, start_command, write_file }
-import ./fixtures { example_site_json }
+import ./fixtures { example_site_json, noon }
 
 const example_restrictions: Str = embed "../example/restrictions.json"
 const example_wind: Str = embed "../example/wind.csv"
@@ -127,5 +127,76 @@ test "damaged input gives advice or a reason, and never both" (
     outcome = run_command(example)
     expect outcome.exit_code == if outcome.stdout.is_empty() { 2 } else { 0 }
     expect outcome.stdout.is_empty() != outcome.stderr.is_empty()
+  })
+}
+
+// The tests below make their own readings for the example's site. Half of a wind from 90 degrees
+// crosses its deck.
+const at_noon = "site restrictions wind pavement --at 2027-01-07T12:00:00Z"
+const calm = "5,7,90"
+const gale = "50,60,90"
+
+// Writes the ten minutes up to `end`, on dry pavement, with midspan_south's row last. `cells` gives
+// a sensor's speed, gust and bearing so many minutes before `end`.
+fn write_readings(cells: fn(Str, Int) -> Text, end: Moment = noon()) {
+  var wind = "time,sensor,speed,gust,from\n", pavement = "time,direction,pavement\n"
+  for age in reverse 0..10 {
+    time = end - 1m * age
+    pavement.add("{time},to_europe,dry\n{time},to_asia,dry\n")
+    for sensor in ["west_tower", "east_tower", "midspan_north", "midspan_south"] {
+      wind.add("{time},{sensor},{cells(sensor, age)}\n")
+    }
+  }
+
+  write_file("wind", wind)
+  write_file("pavement", pavement)
+}
+
+// Runs the command with every class barred for to_asia, or with none.
+fn run_with(is_barred: Bool, arguments: Str = at_noon) -> CommandResult {
+  classes = if is_barred { `["motorcycle", "truck", "bus"]` } else { "[]" }
+  write_file("restrictions", `{"to_europe": [], "to_asia": ` + classes + `}`)
+  run_command(arguments)
+}
+
+// Returns the lines about to_asia's classes, joined by "; ", without the limits.
+fn to_asia(outcome: CommandResult) -> Text {
+  expect outcome.exit_code == 0
+  lines = outcome.stdout.lines()
+  heading = lines.find_where(line => line.starts_with("to_asia:")) else panic("it has a heading")
+  end = lines.find_where(line => line.starts_with("  sensor ")) else panic("it has sensors")
+  lines[heading + 1..end].map(line => "{line.trim().cut_text(", below").0}").join("; ")
+}
+
+fn every_class(advice: Str) -> Text { "motorcycle: {advice}; truck: {advice}; bus: {advice}" }
+
+const unconfirmed = "stay open (UNCONFIRMED: too little evidence)"
+const has_none = "stay closed; needs 10 more calm minutes (has 0)"
+const has_three = "stay closed; needs 7 more calm minutes (has 3)"
+
+test "two frozen sensors don't outvote a gale" with scenarios {
+  with_example(() => {
+    write_readings((sensor, _) => if sensor.ends_with("tower") { "0,0,90" } else { gale })
+    needs = "needs a reading from west_tower; needs a reading from east_tower; "
+      + "needs 1 more trusted sensor; needs the sustained wind to drop; needs the gusts to drop"
+    expect to_asia(run_with(is_barred: true)) == every_class("{has_none}; {needs}")
+    expect to_asia(run_with(is_barred: false))
+      == every_class("CLOSE; needs 10 more calm minutes (has 0); {needs}")
+  })
+}
+
+test "a minute with a frozen sensor is a gap, but the least gust is a reading" with scenarios {
+  with_example(() => {
+    write_readings((sensor, age) => if sensor == "midspan_south" and age == 3 {
+      "0,0,90"
+    } else {
+      calm
+    })
+
+    expect to_asia(run_with(is_barred: true)) == every_class(has_three)
+    expect to_asia(run_with(is_barred: false)) == every_class(unconfirmed)
+
+    write_readings((_, _) => "0,0.01,90")
+    expect to_asia(run_with(is_barred: true)) == every_class("REOPEN")
   })
 }
