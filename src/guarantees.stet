@@ -8,8 +8,8 @@ import ./site { Direction, Site }
 import ./vehicles { Class, Pavement }
 
 // Losing a sensor never relaxes a restriction: if the full history keeps a class barred, so does
-// any part of that history, and for at least as long. The class may be listed itself, or held by a
-// restriction on a less vulnerable one.
+// that history with any readings lost or frozen at 0, and for at least as long. The class may be
+// listed itself, or held by a restriction on a less vulnerable one.
 pub proof fn losing_readings_lifts_nothing(
   site: Site,
   direction: Direction,
@@ -20,7 +20,7 @@ pub proof fn losing_readings_lifts_nothing(
   rank: Size,
 ) {
   require rank < site.classes.size and is_held(site.classes, rank, in_force)
-  require is_part_of(partial, full)
+  require only_loses_readings(full, partial)
 
   spec now = minute_number(at)
   claim if advise_direction(site, direction, full, in_force, now) returns informed {
@@ -52,7 +52,8 @@ pub proof fn losing_readings_lifts_nothing(
   }
 }
 
-// Lost readings may hide the wind that would have closed a class, but never without a warning.
+// Lost or frozen readings may hide the wind that would have closed a class, but never without a
+// warning.
 pub proof fn losing_readings_gives_no_all_clear(
   site: Site,
   direction: Direction,
@@ -62,7 +63,7 @@ pub proof fn losing_readings_gives_no_all_clear(
   at: Moment,
   rank: Size,
 ) {
-  require rank < site.classes.size and is_part_of(partial, full)
+  require rank < site.classes.size and only_loses_readings(full, partial)
 
   spec now = minute_number(at)
   claim if advise_direction(site, direction, full, in_force, now) returns informed {
@@ -86,9 +87,11 @@ spec fn wait(advice: DirectionAdvice, rank: Size) -> Int {
   advice.classes.get(rank)?.reopening?.minutes_to_go else 0
 }
 
-spec fn is_part_of(partial: History, full: History) -> Bool {
+// Whether each reading in `partial` is missing, is frozen at 0 or is a part of the one in `full`.
+spec fn only_loses_readings(full: History, partial: History) -> Bool {
   every name: Text, minute: MinuteNumber {
     (partial.wind(name, minute) is none
+        or (partial.wind(name, minute) is some(frozen) and frozen.gust == some(0))
         or (partial.wind(name, minute) is some(kept)
           and full.wind(name, minute) is some(whole)
           and kept.is_part_of(whole)))
@@ -104,7 +107,7 @@ proof fn complete_minute_lost_nothing(
   partial: History,
   minute: MinuteNumber,
 ) {
-  require is_part_of(partial, full)
+  require only_loses_readings(full, partial)
 
   spec deprived = readings_at(site, direction, partial, minute)
   claim if deprived.are_complete(site) { deprived == readings_at(site, direction, full, minute) }
