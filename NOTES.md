@@ -1,7 +1,6 @@
 # Notes
 
 ## Open questions
-- **Is a sensor that's stuck at zero a lost sensor?** Not here: only a missing or blank reading is. So if the windy sensor seizes up, a class can reopen, and two frozen sensors outvote a third that shows a gale. The alternative is to treat a reading that's exactly zero, or unchanged for some minutes, as lost, which would delay reopening in still air.
 - **Should sensors that disagree make a quorum?** Here they do, unless a majority outvotes one. With a tower's sensor sheltered, the other two can read 0 and 13 m/s and reopen the bridge to trucks, since both are below the limit. The alternative is to ask for a quorum that agree.
 - **Should a bridge reopen while a sensor is dead?** Not here. The lost sensor might have been the windy one, so every sensor of a direction has to report. To do without one, the operator takes it off that direction's list, which also drops any wind that it saw in the last `calm_minutes` minutes.
 - **Should losing sensors close a class that's open?** Not here. The class stays open, and the advice calls that unconfirmed. So wind that only a lost sensor would have seen closes nothing. If "never relaxes a restriction" also covers one that would have been advised, any gap has to close every class.
@@ -14,7 +13,7 @@
 - **Which class is the more vulnerable, a truck or a bus?** The operator says, by the order of the classes.
 
 ## Rules that must always hold
-1. Losing a sensor never relaxes a restriction. If it hides the wind that would have closed an open class, that class is called unconfirmed.
+1. Losing a sensor never relaxes a restriction, also when it freezes at 0. If it hides the wind that would have closed an open class, that class is called unconfirmed.
 2. A barred class reopens only after the full number of consecutive calm minutes, and a gap in the readings restarts the count.
 3. A more vulnerable class is never allowed where a less vulnerable one is barred.
 4. One minute of trusted wind at a class's closing limit bars that class.
@@ -26,6 +25,7 @@
 - A wind that equals a limit has reached it, so a class never reopens under a limit of 0. Crosswinds are rounded up to 0.01 m/s.
 - A gust is taken to come from the same bearing as its minute's mean wind.
 - A lost gust is taken to equal the mean, and a lost mean to equal the gust. A partial reading that's outvoted or has neither speed is shown as no reading.
+- A frozen reading is shown as no reading. It's still checked as any other is, and counts among the later readings.
 - A sector includes both its ends, and shelter goes by the sensor's own vane.
 - Only sustained crosswinds are compared between sensors. The majority is of all the direction's sensors, even silent ones, except those that give a whole reading from a sheltered sector.
 - An open class is called unconfirmed if any of the last `calm_minutes` minutes lacks a sensor, the pavement or a quorum.

@@ -48,6 +48,8 @@ For each direction, it looks at each of the last `calm_minutes` minutes.
 - **A partial reading** is a gap, and has no vote. But it can close a class by what it does have,
   unless it's set aside as a whole one would be. A lost bearing is taken as square to the deck, and
   a reading with no mean can't be outvoted.
+- **A frozen reading**, one whose gust is exactly 0, is judged as if its row were missing. So dead
+  still air counts as a gap. A sensor that's stuck at any other value isn't recognized.
 - **A barred class reopens** only if all of those minutes were calm: every sensor and the pavement
   reported in full, a quorum was trusted, and every trusted reading was below the reopening limits.
 
@@ -78,8 +80,8 @@ fn main() {
 
 ## What's proved, and what's only tested
 It's **proved** that `advise` refuses only a name that the site doesn't have, or restrictions that
-leave out a direction. A class is *held* if it, or a less vulnerable one, is listed as barred. Of
-the advice, it's proved that:
+leave out a direction. A class is *held* if it, or a less vulnerable one, is listed as barred. A
+frozen reading counts as none. Of the advice, it's proved that:
 - A more vulnerable class is never allowed where a less vulnerable one is barred.
 - Classes close and reopen exactly as "How it decides" says, in terms of the crosswinds and the
   operator's limits. So one trusted crosswind or gust at the closing limit, in the last
@@ -90,9 +92,9 @@ the advice, it's proved that:
   minutes, most such readings reach a class's sustained closing limit for dry pavement, it's barred.
 - A partial reading that's neither sheltered nor outvoted bars a class as a trusted one does.
 - If a history keeps a held class barred, so does that history with any of its readings or
-  measurements lost, and the wait is no shorter. *Lost* means missing or blank: a broken sensor that
-  still reports isn't covered. A class that isn't held may stay open if the only windy reading is
-  lost, but then it's always called unconfirmed.
+  measurements lost, and the wait is no shorter. *Lost* means missing, blank or frozen at 0: a
+  sensor that's broken in any other way isn't covered. A class that isn't held may stay open if the
+  only windy reading is lost, but then it's always called unconfirmed.
 - Worse or unknown pavement, in any minutes, never frees a class, shortens its wait or raises the
   limit that it's told.
 - A barred class is told the limit for reopening on the latest pavement, the calm minutes that it

@@ -169,13 +169,16 @@ internal fn advise_direction(
     }
   }
 
-  // However calm the others are, nothing reopens if one measurement is missing from those minutes.
+  // However calm the others are, nothing reopens if one measurement is missing from those minutes,
+  // or if one sensor was frozen.
   claim every rank in 0..site.classes.size {
     if is_held(site.classes, rank, in_force) and not result.bars(rank) {
       every age in 0..site.calm_minutes {
         history.pavement(direction.name, now - age) is not none
           and every sensor in direction.sensors {
-            history.wind(sensor, now - age) is some(reading) and reading.is_whole()
+            history.wind(sensor, now - age) is some(reading)
+              and reading.is_whole()
+              and reading.gust != some(0)
           }
       }
     }

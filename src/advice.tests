@@ -178,9 +178,22 @@ test "calm that's stale, or still to come, reopens nothing" {
   expect (early.at, early.later_readings) == (noon() - 1m, 6)
 }
 
+test "a frozen reading gives the advice that a missing one does, even in a tower's shelter" {
+  missing = weather((name, age) => if name == "west_tower" and age == 0 { none } else { 5 })
+  var frozen = copy missing
+  reading = Reading {
+    sustained: each(none, some(0)),
+    gust: 0,
+    from: each(none, some(30), some(90)),
+  }
+
+  frozen.add_wind("west_tower", noon(), reading)
+  expect advice_for(frozen, ["motorcycle"]) == advice_for(missing, ["motorcycle"])
+}
+
 test "names that don't match the site are refused" {
   var stray_wind = History(), stray_pavement = History()
-  stray_wind.add_wind("mast", noon(), steady_from(30, 30))
+  stray_wind.add_wind("mast", noon(), steady_from(30, each(0, 30)))
   stray_pavement.add_pavement("north", noon(), :icy)
   expect advice_for(stray_wind, []) fails Mismatch.unknown_sensor("mast")
   expect advice_for(stray_pavement, []) fails Mismatch.unknown_direction("north")

@@ -8,8 +8,8 @@ import ./rules { crosswind_of, is_held, limits_on, readings_at, sample_of }
 import ./screening { common_wind_is_trusted, has_majority_against, most_reach }
 import ./site { Direction, Site }
 
-// One reading that's neither sheltered nor outvoted is enough, whatever else is missing, and even
-// if it lacks a measurement itself.
+// One reading that isn't frozen, sheltered or outvoted is enough, whatever else is missing, and
+// even if it lacks a measurement itself.
 pub proof fn trusted_wind_is_never_ignored(
   site: Site,
   direction: Direction,
@@ -22,7 +22,7 @@ pub proof fn trusted_wind_is_never_ignored(
   reading: Reading,
 ) {
   require rank < site.classes.size and age < site.calm_minutes and direction.sensors.has(sensor)
-  require history.wind(sensor, minute_number(at) - age) == reading
+  require history.wind(sensor, minute_number(at) - age) == reading and reading.gust != some(0)
   require not (reading.from is some(from) and site.shelters(sensor, from))
 
   spec now = minute_number(at)

@@ -96,6 +96,14 @@ test "an impossible reading is refused" {
   expect pavements("2027-01-07T12:00:00Z,east,snowy") fails csv.RecordError { line: 2, .. }
 }
 
+test "a frozen reading is refused where any other would be" {
+  row = "2027-01-07T12:00:00Z,a"
+  expect refusal("{row},7,0,90") == "line 2: the gust is below the mean speed"
+  expect refusal("{row},0,0,90\n{row},7,8,90")
+    == "line 3: there's already a different reading for this minute"
+  expect refusal("2027-01-07T12:00:01Z,a,0,0,90") == "line 2: the time isn't on a whole minute"
+}
+
 test "a time needs an offset and a whole minute" {
   expect refusal("2027-01-07T12:00:00,a,7,8,90").contains("time")
   expect refusal("2027-01-07T12:00:01Z,a,7,8,90") == "line 2: the time isn't on a whole minute"

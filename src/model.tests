@@ -176,7 +176,20 @@ data View {
   quorum: Int,
 }
 
-fn model_view(minute: Minute, way: Way, quorum: Int) -> View {
+// A reading whose gust is 0 is judged as if its row were missing.
+fn Minute.without_frozen(self) -> Minute {
+  var minute = self
+  for sensor, blow in @blows {
+    if blow is some(it) and it.mean + it.gustiness == 0 and @blanks[sensor] != :gust {
+      minute.blows[sensor] = none
+    }
+  }
+
+  minute
+}
+
+fn model_view(reported: Minute, way: Way, quorum: Int) -> View {
+  minute = reported.without_frozen()
   lacking = way.sensors()
     .filter(sensor => minute.blows[sensor] is none or minute.blanks[sensor] is not none)
   var exposed = List<Blow>(), sheltered = List<Blow>()
@@ -360,10 +373,10 @@ fn any_change(sensor: SensorIndex, choices: [Blow?]) -> Change? {
 }
 
 // Generated weather seldom has several sensors lost, sheltered and outvoted at once.
-test "the advice matches the model for every mix of lost, sheltered and disagreeing sensors" {
-  var choices: List<Blow?> = [none]
+test "the advice matches the model for any mix of lost, frozen, sheltered and disagreeing sensors" {
+  var choices: List<Blow?> = [none, Blow { mean: 0, gustiness: 0, angle: :left }]
   for angle in [Angle.right, Angle.left] {
-    for mean in [0, 24] { choices.push(Blow { mean, gustiness: 0, angle }) }
+    for mean in [1, 24] { choices.push(Blow { mean, gustiness: 0, angle }) }
   }
 
   changes = [
@@ -372,7 +385,7 @@ test "the advice matches the model for every mix of lost, sheltered and disagree
     any_change(2, choices),
     any_change(3, choices),
   ]
-  usual = Blow { mean: 0, gustiness: 0, angle: :right }
+  usual = Blow { mean: 1, gustiness: 0, angle: :right }
   in_force = [[true, false, false]; 2]
   for quorum in 1..=3 {
     expect_model(Scene { deck: 180, usual, pavements: [:dry, :dry], changes, in_force, quorum })
@@ -382,7 +395,7 @@ test "the advice matches the model for every mix of lost, sheltered and disagree
 // Generated weather seldom blanks a measurement of the very sensor that differs from the others.
 test "the advice matches the model when the odd sensor out lacks a measurement" {
   sensor: SensorIndex = each(0, 2)
-  odd = Blow { mean: each(0, 13, 24), gustiness: 7, angle: each(Angle.all) }
+  odd = Blow { mean: each(0, 13, 24), gustiness: each(0, 7), angle: each(Angle.all) }
   blank = Change.blank(0, sensor, each(Measurement.all))
   for peer in [none, some(Change.sensor(0, 4, none))] {
     expect_model(Scene {
@@ -396,11 +409,17 @@ test "the advice matches the model when the odd sensor out lacks a measurement" 
   }
 }
 
-test "losing a reading never lifts a restriction" (scene: Scene, age: Age, sensor: SensorIndex?) {
+test "losing a reading never lifts a restriction" (
+  scene: Scene,
+  age: Age,
+  sensor: SensorIndex?,
+  frozen_at: Angle?,
+) {
   for way in Way.all {
     var fewer = scene.minutes()
     match sensor {
-      some(lost) => fewer[age].blows[lost] = none
+      some(lost) =>
+        fewer[age].blows[lost] = frozen_at.map(angle => Blow { mean: 0, gustiness: 0, angle })
       none => fewer[age].pavements[Int(way)] = none
     }
 
@@ -445,7 +464,7 @@ test "when every sensor that still works shows a gale, everything is barred" (
 }
 
 test "a barred class reopens after just the minutes that it was told" (scene: Scene, way: Way) {
-  no_wind = Blow { mean: 0, gustiness: 0, angle: :right }
+  no_wind = Blow { mean: 0, gustiness: 1, angle: :right }
   still = Minute { blows: [some(no_wind); 6], pavements: [some(Pavement.dry); 2] }
   advice = scene.classes(way, scene.minutes())
   var followed = copy scene

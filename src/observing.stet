@@ -31,7 +31,9 @@ pub fn evidence_at(
   claim result.sensors.size == direction.sensors.size
   claim every index, name in direction.sensors {
     result.sensors[index].is_gap()
-      != (history.wind(name, minute) is some(reading) and reading.is_whole())
+      != (history.wind(name, minute) is some(reading)
+        and reading.is_whole()
+        and reading.gust != some(0))
   }
 
   // The minute's verdict is the one that its readings and the operator's limits call for.
@@ -60,6 +62,7 @@ fn sample_at(site: Site, sensor: Str, history: History, minute: MinuteNumber) ->
   claim result == sample_of(site, sensor, history, minute)
 
   reading = history.wind(sensor, minute) else return :silent
+  if reading.is_frozen() { return :silent }
   crosswind = reading.across(site.deck_bearing) else return :silent
   is_sheltered = reading.from is some(from) and site.is_sheltered(sensor, from)
   if reading.sustained is none or reading.gust is none or reading.from is none {

@@ -7,6 +7,9 @@ pub spec fn Reading.is_whole(self) -> Bool {
   @sustained is not none and @gust is not none and @from is not none
 }
 
+// An iced anemometer reads 0 gusting 0, and can't be told from dead still air.
+pub fn Reading.is_frozen(self) -> Bool { @gust is some(gust) and gust == 0 }
+
 // Returns the crosswind, or none if both speeds were lost. One speed stands in for the other, and a
 // lost bearing is taken as square to the deck, so an iced vane can't hide a gale.
 pub fn Reading.across(self, deck: Bearing) -> Wind? {

@@ -25,6 +25,7 @@ pub spec fn readings_at(
 
 pub spec fn sample_of(site: Site, sensor: Str, history: History, minute: MinuteNumber) -> Sample {
   reading = history.wind(sensor, minute) else return :silent
+  if reading.gust == some(0) { return :silent }
   wind = crosswind_of(site, reading) else return :silent
   if reading.from is some(from) and site.shelters(sensor, from) {
     if reading.is_whole() { :sheltered(wind) } else { :sheltered_partial(wind) }
