@@ -200,3 +200,38 @@ test "a minute with a frozen sensor is a gap, but the least gust is a reading" w
     expect to_asia(run_with(is_barred: true)) == every_class("REOPEN")
   })
 }
+
+test "an outvoted gale isn't a calm, and its sensor is named" with scenarios {
+  with_example(() => {
+    write_readings((sensor, _) => if sensor == "midspan_south" { gale } else { calm })
+    expect to_asia(run_with(is_barred: true))
+      == every_class("{has_none}; needs the wind to drop at midspan_south, though it's outvoted")
+    expect run_with(is_barred: true, "{at_noon} --json").stdout
+      .contains(`"needs":[{"lower_wind_at":"midspan_south"}]`)
+    expect to_asia(run_with(is_barred: false)) == every_class(unconfirmed)
+  })
+}
+
+test "an earlier outvoted wind counts for each class whose limit it reached" with scenarios {
+  with_example(() => {
+    write_readings((sensor, age) => if sensor == "midspan_south" and age == 3 {
+      "30,36,90"
+    } else {
+      calm
+    })
+
+    expect to_asia(run_with(is_barred: true))
+      == "motorcycle: {has_three}; truck: {has_three}; bus: REOPEN"
+    expect to_asia(run_with(is_barred: false))
+      == "motorcycle: {unconfirmed}; truck: stay open; bus: stay open"
+  })
+}
+
+test "an outvoted reading that's low delays nothing" with scenarios {
+  with_example(() => {
+    write_readings((sensor, _) => if sensor == "midspan_south" { "2,3,90" } else { "16,20,90" })
+    outcome = run_with(is_barred: true)
+    expect outcome.stdout.contains("sensor midspan_south: outvoted")
+    expect to_asia(outcome) == every_class("REOPEN")
+  })
+}
