@@ -44,6 +44,43 @@ pub proof fn trusted_wind_is_never_ignored(
   prove peers.has(sample_of(site, sensor, history, now - age))
 }
 
+// A lone high reading may be a real local wind. So whatever its peers show, nothing reopens over an
+// unsheltered reading at its limit for reopening, and nothing gets a plain "stay open" over one at
+// its closing limit.
+pub proof fn unsheltered_wind_gives_no_all_clear(
+  site: Site,
+  direction: Direction,
+  history: History,
+  in_force: [Text],
+  at: Moment,
+  rank: Size,
+  age: Size,
+  sensor: Text,
+  reading: Reading,
+) {
+  require rank < site.classes.size and age < site.calm_minutes and direction.sensors.has(sensor)
+  require history.wind(sensor, minute_number(at) - age) == reading
+  require not (reading.from is some(from) and site.shelters(sensor, from))
+
+  spec now = minute_number(at)
+  spec limits = limits_on(site.classes[rank], history.pavement(direction.name, now - age))
+  claim if advise_direction(site, direction, history, in_force, now) returns advice {
+    if is_held(site.classes, rank, in_force) and crosswind_of(site, reading) is some(wind) {
+      advice.bars(rank)
+        or (wind.sustained < limits.reopen.sustained and wind.gust < limits.reopen.gust)
+    }
+  }
+
+  claim if advise_direction(site, direction, history, in_force, now) returns advice {
+    if advice.classes[rank].action is :stay_open and crosswind_of(site, reading) is some(wind) {
+      wind.sustained < limits.close.sustained and wind.gust < limits.close.gust
+    }
+  }
+
+  prove readings_at(site, direction, history, now - age).samples
+    .has(sample_of(site, sensor, history, now - age))
+}
+
 // Nothing reopens unless each of its calm minutes has a quorum of readings that are neither
 // sheltered nor outvoted.
 pub proof fn nothing_reopens_without_a_quorum(
