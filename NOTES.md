@@ -5,7 +5,6 @@
 - **Should a bridge reopen while a sensor is dead?** Not here. The lost sensor might have been the windy one, so every sensor of a direction has to report. To do without one, the operator takes it off that direction's list, which also drops any wind that it saw in the last `calm_minutes` minutes.
 - **Should losing sensors close a class that's open?** Not here. The class stays open, and the advice calls that unconfirmed. So wind that only a lost sensor would have seen closes nothing. If "never relaxes a restriction" also covers one that would have been advised, any gap has to close every class.
 - **What should a speed with no bearing count for?** Here it's taken as square to the deck, as unknown pavement is taken as icy. So if too few peers are left to outvote it, an iced vane can close a class in a wind along the deck. It's also a gap, so a logger that leaves the bearing blank in still air delays reopening. The alternatives are to ignore it, or to let it count as calm when it's below the limit.
-- **Is a lone high reading a fault, or a local wind?** The spec sets aside sensors that disagree, so once a majority outvotes it, it neither closes a class nor delays reopening. The advice names the sensor only if it's outvoted in the latest minute. The alternative is to let it delay reopening.
 - **Should one bad row stop all advice?** Here it does, even if it's a year old and there's a gale now. The alternative is to take it as a gap, with a warning.
 - **Should readings from the future stop a reopening?** Here they only get a warning. So if this computer's clock is behind, or a logger marks Turkish time as UTC, an old calm reopens the bridge while the file ends in a gale. The alternative is to refuse them unless `--at` is given.
 - **Are the files read while a logger writes them?** Here a last row needs no line ending, as CSV allows. So one that's cut off in its bearing, as 9 for 90, is believed, and can pass for calm. The alternative is to take such a row as lost.
@@ -19,6 +18,7 @@
 4. One minute of trusted wind at a class's closing limit bars that class.
 5. Worse pavement never relaxes a restriction.
 6. A barred class is told what it still needs, and reopens once it has had that.
+7. Nothing reopens over an unsheltered crosswind at its limit for reopening in the last `calm_minutes` minutes, outvoted or not.
 
 ## Other rules
 - A restriction on one class also holds every more vulnerable class, even if it isn't listed. Those are advised to close unless they've had their calm minutes.
@@ -28,7 +28,8 @@
 - A frozen reading is shown as no reading. It's still checked as any other is, and counts among the later readings.
 - A sector includes both its ends, and shelter goes by the sensor's own vane.
 - Only sustained crosswinds are compared between sensors. The majority is of all the direction's sensors, even silent ones, except those that give a whole reading from a sheltered sector.
-- An open class is called unconfirmed if any of the last `calm_minutes` minutes lacks a sensor, the pavement or a quorum.
+- An open class is called unconfirmed if any of the last `calm_minutes` minutes lacks a sensor, the pavement or a quorum, or has an outvoted reading at its closing limit.
+- If an outvoted reading of the latest minute is at a barred class's limit for reopening, a need names its sensor (`lower_wind_at` in JSON). If that reading is partial, the need is for a reading from that sensor, as for any gap.
 - The advice is for the last whole minute. If that minute's readings haven't arrived yet, that's a gap. Later readings are ignored, with a warning. Times are printed in UTC.
 - Readings may be in any order, and may be repeated. One row may supply measurements that another for the same minute left blank.
 - One bad row means no advice: a time that's not on a whole minute, a number out of range, a gust below its mean, or two different readings for one minute. So does a sensor, direction or class that the site doesn't have.

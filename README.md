@@ -40,8 +40,8 @@ bearings in degrees from north, with at most two decimal places.
 
 ## How it decides
 For each direction, it looks at each of the last `calm_minutes` minutes.
-- Each reading is resolved across the deck. A sensor is set aside if a tower shelters it, or if a
-  majority of sensors agree with each other and disagree with it. The rest are trusted.
+- Each reading is resolved across the deck. A sensor is set aside if a tower shelters it, or if it's
+  *outvoted*: a majority of sensors agree with each other and disagree with it. The rest are trusted.
 - **An open class closes** if, in any of those minutes, one trusted sensor's sustained crosswind or
   gust reached the closing limit for that minute's pavement. Unknown pavement is taken as icy. If
   fewer than a quorum are out of the towers' shelter, a sheltered sensor can close it too.
@@ -51,7 +51,10 @@ For each direction, it looks at each of the last `calm_minutes` minutes.
 - **A frozen reading**, one whose gust is exactly 0, is judged as if its row were missing. So dead
   still air counts as a gap. A sensor that's stuck at any other value isn't recognized.
 - **A barred class reopens** only if all of those minutes were calm: every sensor and the pavement
-  reported in full, a quorum was trusted, and every trusted reading was below the reopening limits.
+  reported in full, a quorum was trusted, and every trusted or outvoted reading was below the
+  reopening limits for that minute's pavement.
+- **An outvoted reading** may be a real local wind, so it delays reopening. It closes no open class
+  and counts toward no quorum, but a class whose closing limit it reached is called unconfirmed.
 
 ## The library
 Add it to your project with `stet add DIR bridge/crosswind`, and start at `advise` in
@@ -85,8 +88,9 @@ frozen reading counts as none. Of the advice, it's proved that:
 - A more vulnerable class is never allowed where a less vulnerable one is barred.
 - Classes close and reopen exactly as "How it decides" says, in terms of the crosswinds and the
   operator's limits. So one trusted crosswind or gust at the closing limit, in the last
-  `calm_minutes` minutes, bars the class. A held class stays barred if one of those minutes has a
-  trusted crosswind or gust at the limit for reopening, lacks a quorum or lacks a reading.
+  `calm_minutes` minutes, bars the class. A held class stays barred if one of those minutes has an
+  unsheltered crosswind or gust at the limit for reopening, outvoted or not, or lacks a quorum or a
+  reading.
 - A sensor is sheltered in each of its sectors and nowhere else. Out of them, a whole reading is
   set aside exactly when a majority agree with each other and disagree with it. If, in one of those
   minutes, most such readings reach a class's sustained closing limit for dry pavement, it's barred.
@@ -100,10 +104,11 @@ frozen reading counts as none. Of the advice, it's proved that:
 - A barred class is told the limit for reopening on the latest pavement, the calm minutes that it
   has and lacks, and just the needs that the latest minute leaves unmet.
 - If the earlier readings stand, it's allowed after that many more minutes with every reading, a
-  quorum, pavement that's no worse and every trusted crosswind below that limit. While it's held,
-  it's never allowed sooner.
+  quorum, pavement that's no worse and every unsheltered crosswind below that limit. While it's
+  held, it's never allowed sooner.
 - The action is `stay_closed` or `reopen` just for a listed class. One that stays open is
-  unconfirmed exactly when one of the last `calm_minutes` minutes lacks a reading or a quorum.
+  unconfirmed exactly when one of the last `calm_minutes` minutes lacks a reading or a quorum, or
+  has an outvoted crosswind or gust at its closing limit.
 
 It's also **proved** that a reading that's added to a history is filed under its own sensor or
 direction and its own minute, and changes no other. Two for one minute are merged, and lose no

@@ -45,7 +45,8 @@ pub data ClassAdvice { name: Text, action: Action, reopening: Reopening? }
 
 pub table Action        | is_barred: Bool {
   stay_open             | false
-  // Nothing has shown a reason to close, but a minute that could have is incomplete.
+  // Nothing has shown a reason to close, but a minute that could have is incomplete, or has an
+  // outvoted reading at the closing limit.
   stay_open_unconfirmed | false
   reopen                | false
   close                 | true
@@ -185,15 +186,16 @@ internal fn advise_direction(
   }
 
   // The action says whether that's a change from the listed restrictions. A class that stays open
-  // is unconfirmed exactly when one of those minutes lacks a sensor, the pavement or a quorum.
+  // is unconfirmed exactly when one of those minutes lacks a sensor, the pavement or a quorum, or
+  // has an outvoted reading at its closing limit.
   claim every rank, class in site.classes {
     (result.classes[rank].action is :stay_closed | :reopen) == in_force.has(class.name)
   }
 
-  claim every advised in result.classes {
+  claim every rank, advised in result.classes {
     if advised.action is :stay_open | :stay_open_unconfirmed {
       (advised.action is :stay_open) == every age in 0..site.calm_minutes {
-        readings_at(site, direction, history, now - age).are_complete(site)
+        readings_at(site, direction, history, now - age).are_clear(site, site.classes[rank])
       }
     }
   }
@@ -248,7 +250,7 @@ fn advise_class(
     == window.bars(classes[rank], is_restricted(classes, rank, in_force))
   claim (result.action is :stay_closed | :reopen) == in_force.has(classes[rank].name)
   claim if result.action is :stay_open | :stay_open_unconfirmed {
-    (result.action is :stay_open) == window.is_complete()
+    (result.action is :stay_open) == window.confirms(classes[rank])
   }
 
   claim (result.reopening is not none) == result.action.is_barred
@@ -260,7 +262,7 @@ fn advise_class(
   action = choose_action(
     was_barred: in_force.has(class.name),
     is_barred: window.bars(class, is_restricted(classes, rank, in_force)),
-    is_confirmed: window.is_complete(),
+    is_confirmed: window.confirms(class),
   )
   ClassAdvice {
     name: class.name,

@@ -78,11 +78,12 @@ test "a sensor behind a tower is set aside" {
   expect direction.crosswind == steady(19)
 }
 
-test "a sensor that its peers outvote is set aside" {
+test "a sensor that its peers outvote closes nothing, but gives no all clear" {
   history = weather((name, _) => if name == "midspan_south" { 40 } else { 5 }, from: 90)
   advice = advice_for(history, ["motorcycle"])
   expect advice.directions[0].sensors[1].standing == :outvoted(steady(20))
-  expect advice.actions() == [:reopen, :stay_open, :stay_open]
+  expect advice.directions[0].crosswind == steady(2.5)
+  expect advice.actions() == [:stay_closed, :stay_open_unconfirmed, :stay_open]
 }
 
 test "a restriction on buses covers the more vulnerable classes" {

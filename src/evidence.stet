@@ -18,9 +18,20 @@ pub fn Evidence.closes(self, class: Class, quorum: Quorum) -> Bool {
 
 // Calm takes every sensor, a quorum that's trusted, and the lower limit for reopening.
 pub fn Evidence.is_calm(self, class: Class, quorum: Quorum) -> Bool {
-  limit = class.limits(@pavement).reopen
+  @is_surely_below(class.limits(@pavement).reopen, quorum)
+}
+
+// Whether the minute leaves no doubt that an open class may stay open.
+pub fn Evidence.is_clear(self, class: Class, quorum: Quorum) -> Bool {
+  @is_surely_below(class.limits(@pavement).close, quorum)
+}
+
+// An outvoted reading counts here, since it may be a real local wind.
+fn Evidence.is_surely_below(self, limit: Wind, quorum: Quorum) -> Bool {
   @is_complete(quorum)
-    and not @sensors.any(sensor => sensor is :trusted(wind) and not wind.is_below(limit))
+    and not @sensors.any(
+      sensor => sensor is :trusted(wind) | :outvoted(wind) and not wind.is_below(limit)
+    )
 }
 
 // A quorum of the others can't stand in for a silent sensor, which may have been the windy one.

@@ -46,9 +46,14 @@ test "one sensor can close, but a silent one spoils a calm" {
   expect verdict([:silent, :silent]) == :between
 }
 
-test "a sensor that's set aside neither closes nor spoils a calm" {
-  aside: Standing = each(:sheltered(steady(30)), :outvoted(steady(30)))
-  expect verdict([trusted(1), trusted(1), aside]) == :calm
+test "a sheltered sensor neither closes nor spoils a calm" {
+  expect verdict([trusted(1), trusted(1), :sheltered(steady(30))]) == :calm
+}
+
+test "an outvoted sensor closes nothing, but spoils a calm at the limit for reopening" {
+  expect verdict([trusted(1), trusted(1), :outvoted(steady(14.99))]) == :calm
+  expect verdict([trusted(1), trusted(1), :outvoted(steady(each(15, 30)))]) == :between
+  expect verdict([trusted(1), trusted(1), :outvoted(steady(13))], :wet) == :between
 }
 
 test "without a quorum a sheltered sensor can close, but can't show a calm" {

@@ -3,7 +3,7 @@ import ./advice { DirectionAdvice, advise_direction }
 import ./evidence { Evidence, Quorum }
 import ./history { History, MinuteNumber, minute_number }
 import ./reopening { Reopening }
-import ./rules { Readings, is_held, reaches, readings_at }
+import ./rules { Readings, is_held, readings_at }
 import ./site { Direction, Site }
 import ./vehicles { Class, Pavement }
 
@@ -210,8 +210,8 @@ pub proof fn worse_pavement_is_stricter(
 }
 
 // A barred class reopens once it has had what it was told, if the earlier readings stand. That's
-// so many more minutes with complete readings, on pavement that's no worse, in which every trusted
-// crosswind is below the limit that it was given.
+// so many more minutes with complete readings, on pavement that's no worse, in which every
+// unsheltered crosswind is below the limit that it was given.
 pub proof fn reopens_when_told(
   site: Site,
   direction: Direction,
@@ -298,9 +298,7 @@ spec fn has_had(
       readings = readings_at(site, direction, later, minute)
       readings.are_complete(site)
         and hazard(readings.pavement) <= hazard(later.pavement(direction.name, now))
-        and every sample in readings.samples {
-          not (readings.trusts(site, sample) and reaches(sample, told.below))
-        }
+        and readings.are_below(told.below)
     }
   }
 }

@@ -171,6 +171,7 @@ data View {
   lacking: List<SensorIndex>,
   partial: Map<SensorIndex, Standing>,  // those that aren't outvoted
   trusted: List<Blow>,
+  outvoted: Map<SensorIndex, Across>,  // those that are whole
   heeded: List<Across>,
   pavement: Pavement?,
   quorum: Int,
@@ -217,7 +218,15 @@ fn model_view(reported: Minute, way: Way, quorum: Int) -> View {
   trusted = exposed.filter(blow => not model_is_outvoted(blow.mean_across(), exposed, seats))
   whole = if exposed.size < quorum { trusted + sheltered } else { trusted }
   heeded += whole.map(blow => blow.across())
-  View { lacking, partial, trusted, heeded, pavement: minute.pavements[Int(way)], quorum }
+
+  var outvoted = Map<SensorIndex, Across>()
+  for sensor in way.sensors() {
+    blow = minute.blows[sensor] else continue
+    if lacking.has(sensor) or shelter[sensor].has(blow.angle) or trusted.has(blow) { continue }
+    outvoted[sensor] = blow.across()
+  }
+
+  View { lacking, partial, trusted, outvoted, heeded, pavement: minute.pavements[Int(way)], quorum }
 }
 
 fn View.closing_limit(self, rank: Int) -> Int { 2 * closing_limits[rank][Int(@pavement else :icy)] }
@@ -235,6 +244,12 @@ fn View.is_calm(self, rank: Int) -> Bool {
   limit = @closing_limit(rank)
   @is_complete()
     and @trusted.all(blow => blow.mean_across() < limit - 6 and blow.gust_across() < limit + 4)
+    and @outvoted.all((_, wind) => wind.mean < limit - 6 and wind.gust < limit + 4)
+}
+
+fn View.leaves_doubt(self, rank: Int) -> Bool {
+  limit = @closing_limit(rank)
+  not @is_complete() or @outvoted.any((_, wind) => wind.mean >= limit or wind.gust >= limit + 10)
 }
 
 fn View.reopening(self, rank: Int, wait: Int) -> Reopening {
@@ -244,6 +259,11 @@ fn View.reopening(self, rank: Int, wait: Int) -> Reopening {
   if @trusted.size < @quorum { needs.push(:more_trusted_sensors(@quorum - @trusted.size)) }
   if @heeded.any(wind => wind.mean >= limit - 6) { needs.push(:lower_sustained_wind) }
   if @heeded.any(wind => wind.gust >= limit + 4) { needs.push(:lower_gusts) }
+  for sensor, wind in @outvoted {
+    if wind.mean >= limit - 6 or wind.gust >= limit + 4 {
+      needs.push(:lower_wind_at(sensor_names[sensor]))
+    }
+  }
 
   below = halves(limit - 6, limit + 4)
   Reopening { below, calm_minutes: calm_minutes - wait, minutes_to_go: wait, needs }
@@ -299,7 +319,7 @@ fn Scene.model_class(self, way: Way, rank: Int, latest: View) -> ClassAdvice {
     if wait is none { :reopen } else { :stay_closed }
   } else if wait is none {
     views = @minutes()[..calm_minutes].map(minute => model_view(minute, way, @quorum))
-    if views.all(view => view.is_complete()) { :stay_open } else { :stay_open_unconfirmed }
+    if views.any(view => view.leaves_doubt(rank)) { :stay_open_unconfirmed } else { :stay_open }
   } else {
     :close
   }
@@ -362,6 +382,26 @@ test "the advice matches the model at every speed, as the pavement changes" {
         pavements: [before; 2],
         changes: [change, none, none, none],
         in_force: [[false, true, false], [false; 3]],
+        quorum: 2,
+      })
+    }
+  }
+}
+
+// Generated weather seldom has an outvoted reading just at a limit.
+test "the advice matches the model at every speed of an outvoted sensor" {
+  age: Age = each(0, 2, 3)
+  pavement = Change.pavement(age, :outbound, each(Pavement.all))
+  in_force = [[false, false, each(false, true)]; 2]
+  for mean in 0..=24 {
+    for gustiness in [0, 7] {
+      odd = Change.sensor(age, 2, Blow { mean, gustiness, angle: :right })
+      expect_model(Scene {
+        deck: 120,
+        usual: Blow { mean: 1, gustiness: 0, angle: :right },
+        pavements: [:dry; 2],
+        changes: [odd, pavement, none, none],
+        in_force,
         quorum: 2,
       })
     }

@@ -46,6 +46,7 @@ pub fn evidence_at(
   claim every class: Class {
     result.closes(class, site.quorum) == readings.are_windy(site, class)
       and result.is_calm(class, site.quorum) == readings.are_calm(site, class)
+      and result.is_clear(class, site.quorum) == readings.are_clear(site, class)
   } by {
     verdict_follows_readings(result, site, readings, class)
   }
@@ -101,6 +102,7 @@ pub proof fn verdict_follows_readings(
   claim evidence.trusted_count() == readings.trusted_count(site)
   claim evidence.is_complete(site.quorum) == readings.are_complete(site)
   claim evidence.is_calm(class, site.quorum) == readings.are_calm(site, class)
+  claim evidence.is_clear(class, site.quorum) == readings.are_clear(site, class)
   claim evidence.closes(class, site.quorum) == readings.are_windy(site, class)
 }
 

@@ -1,7 +1,7 @@
 // What a barred class still needs before it can reopen.
 import ./history { History, MinuteNumber }
 import ./observing { crosswind_follows_readings, reflects }
-import ./rules { Readings, limits_on, readings_at }
+import ./rules { Readings, limits_on, reaches, readings_at }
 import ./site { Direction, Site }
 import ./vehicles { Class }
 import ./wind { Wind }
@@ -22,6 +22,8 @@ pub type Need =
   | more_trusted_sensors(count: Int)
   | lower_sustained_wind
   | lower_gusts
+  // The sensor is outvoted, but its sustained crosswind or its gust is at the limit.
+  | lower_wind_at(sensor: Text)
 
 // Whether this is just what a barred class should be told at `now`.
 internal spec fn Reopening.is_accurate(
@@ -67,6 +69,13 @@ internal spec fn Need.is_unmet(
     :more_trusted_sensors(count) => count > 0 and latest.trusted_count(site) + count == site.quorum
     :lower_sustained_wind => latest.show_sustained(site, limit.sustained)
     :lower_gusts => latest.show_gust(site, limit.gust)
+    :lower_wind_at(name) => any at, sample in latest.samples {
+      sample is :exposed(_)
+        and not latest.trusts(site, sample)
+        and reaches(sample, limit)
+        and at < sensors.size
+        and sensors[at] == name
+    }
   }
 }
 
@@ -106,6 +115,24 @@ pub fn reopening(class: Class, window: Window, sensors: [Text]) -> Reopening {
   if latest.crosswind(window.quorum) is some(wind) {
     if wind.sustained >= below.sustained { needs.push(:lower_sustained_wind) }
     if wind.gust >= below.gust { needs.push(:lower_gusts) }
+  }
+
+  spec others = needs
+  for at, standing in latest.sensors {
+    invariant every need: Need {
+      needs.has(need)
+        == (others.has(need)
+          or (need is :lower_wind_at(name) and any earlier in 0..at {
+            latest.sensors[earlier] is :outvoted(wind)
+              and not wind.is_below(below)
+              and earlier < sensors.size
+              and sensors[earlier] == name
+          }))
+    }
+
+    if standing is :outvoted(wind) and not wind.is_below(below) {
+      needs.push(:lower_wind_at(sensors[at]))
+    }
   }
 
   calm_minutes = window.calm_minutes(class)

@@ -43,6 +43,13 @@ test "each thing that's in the way is named" {
   expect needs([calm, calm, :trusted(Wind { sustained: 5, gust: 20 })]) == [:lower_gusts]
 }
 
+test "each outvoted sensor that's at the limit is named" {
+  gusty: Standing = :outvoted(Wind { sustained: 0, gust: 20 })
+  expect needs([calm, calm, :outvoted(Wind { sustained: 14.99, gust: 19.99 })]) == []
+  expect needs([gusty, calm, :outvoted(steady(15))])
+    == [:more_trusted_sensors(1), :lower_wind_at("a"), :lower_wind_at("c")]
+}
+
 test "they're all named at once" {
   expect needs([:silent, :trusted(steady(30)), :silent], none) == [
     :reading_from("a"),

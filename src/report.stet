@@ -54,6 +54,7 @@ fn describe_need(need: Need) -> Text {
     :more_trusted_sensors(count) => count.with_noun("more trusted sensor", "more trusted sensors")
     :lower_sustained_wind => "the sustained wind to drop"
     :lower_gusts => "the gusts to drop"
+    :lower_wind_at(sensor) => "the wind to drop at {sensor}, though it's outvoted"
   }
 }
 

@@ -26,6 +26,7 @@ test "every need is printed" {
       :more_trusted_sensors(2),
       :lower_sustained_wind,
       :lower_gusts,
+      :lower_wind_at("c"),
     ],
   }
 
@@ -38,6 +39,7 @@ test "every need is printed" {
     "    needs 2 more trusted sensors",
     "    needs the sustained wind to drop",
     "    needs the gusts to drop",
+    "    needs the wind to drop at c, though it's outvoted",
   ]
 }
 

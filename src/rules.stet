@@ -104,11 +104,18 @@ pub spec fn Readings.are_complete(self, site: Site) -> Bool {
     and every sample in @samples { not sample.is_gap() }
 }
 
-// They're complete, and no trusted reading is at the limit for reopening.
+// They're complete, and no unsheltered reading, outvoted or not, is at the limit for reopening.
 pub spec fn Readings.are_calm(self, site: Site, class: Class) -> Bool {
-  @are_complete(site) and every sample in @samples {
-    not (@trusts(site, sample) and reaches(sample, limits_on(class, @pavement).reopen))
-  }
+  @are_complete(site) and @are_below(limits_on(class, @pavement).reopen)
+}
+
+// The same, at the limit for closing.
+pub spec fn Readings.are_clear(self, site: Site, class: Class) -> Bool {
+  @are_complete(site) and @are_below(limits_on(class, @pavement).close)
+}
+
+pub spec fn Readings.are_below(self, limit: Wind) -> Bool {
+  every sample in @samples { not (sample is :exposed(_) and reaches(sample, limit)) }
 }
 
 // A class is held by a restriction on itself, or on any class that's less vulnerable.

@@ -24,8 +24,10 @@ pub fn Window.bars(self, class: Class, is_restricted: Bool) -> Bool {
   }
 }
 
-// Any of the minutes could have closed an open class, so a gap in any of them leaves that in doubt.
-pub fn Window.is_complete(self) -> Bool { @minutes.all(minute => minute.is_complete(@quorum)) }
+// Any of the minutes could have closed an open class, so each of them has to leave no doubt.
+pub fn Window.confirms(self, class: Class) -> Bool {
+  @minutes.all(minute => minute.is_clear(class, @quorum))
+}
 
 // Counts the consecutive calm minutes that end with the latest.
 pub fn Window.calm_minutes(self, class: Class) -> Size {
