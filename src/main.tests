@@ -1,4 +1,5 @@
 // These tests run the real main on a simulated machine.
+import time
 import server/scenarios { CommandResult, run_command, start_command, write_file }
 import ./fixtures { example_site_json, noon }
 
@@ -136,15 +137,15 @@ const at_noon = "site restrictions wind pavement --at 2027-01-07T12:00:00Z"
 const calm = "5,7,90"
 const gale = "50,60,90"
 
-// Writes the ten minutes up to `end`, on dry pavement, with midspan_south's row last. `cells` gives
+// Writes the minutes up to `end`, on dry pavement, with midspan_south's row last. `cells` gives
 // a sensor's speed, gust and bearing so many minutes before `end`.
-fn write_readings(cells: fn(Str, Int) -> Text, end: Moment = noon()) {
+fn write_readings(cells: fn(Str, Int) -> Text, end: Moment = noon(), minutes: Int = 10) {
   var wind = "time,sensor,speed,gust,from\n", pavement = "time,direction,pavement\n"
-  for age in reverse 0..10 {
-    time = end - 1m * age
-    pavement.add("{time},to_europe,dry\n{time},to_asia,dry\n")
+  for age in reverse 0..minutes {
+    at = end - 1m * age
+    pavement.add("{at},to_europe,dry\n{at},to_asia,dry\n")
     for sensor in ["west_tower", "east_tower", "midspan_north", "midspan_south"] {
-      wind.add("{time},{sensor},{cells(sensor, age)}\n")
+      wind.add("{at},{sensor},{cells(sensor, age)}\n")
     }
   }
 
@@ -232,6 +233,35 @@ test "an outvoted reading that's low delays nothing" with scenarios {
     write_readings((sensor, _) => if sensor == "midspan_south" { "2,3,90" } else { "16,20,90" })
     outcome = run_with(is_barred: true)
     expect outcome.stdout.contains("sensor midspan_south: outvoted")
+    expect to_asia(outcome) == every_class("REOPEN")
+  })
+}
+
+fn refused_for_the_clock(latest: Moment) -> CommandResult {
+  refused(
+    "the latest reading is for {time.Timestamp.of(latest)}, which is in the future. "
+      + "Check the clock, and the offsets of the readings' times"
+  )
+}
+
+test "a logger whose clock is three hours ahead gets no advice, except under --at" with scenarios {
+  with_example(() => {
+    now = Clock.now().round_down(1m)
+    write_readings((_, age) => if age == 0 { gale } else { calm }, end: now + 3h, minutes: 190)
+    expect run_with(is_barred: true, inputs) == refused_for_the_clock(now + 3h)
+
+    outcome = run_with(is_barred: true, "{inputs} --at {now}")
+    expect outcome.stdout.lines()[1] == "Warning: ignored 1,080 readings from after that time."
+    expect to_asia(outcome) == every_class("REOPEN")
+  })
+}
+
+test "a logger whose clock is a minute ahead only gets a warning" with scenarios {
+  with_example(() => {
+    end = Clock.now().round_down(1m) + 1m
+    write_readings((_, age) => if age == 0 { gale } else { calm }, end, minutes: 11)
+    outcome = run_with(is_barred: true, inputs)
+    expect outcome.stdout.lines()[1] == "Warning: ignored 6 readings from after that time."
     expect to_asia(outcome) == every_class("REOPEN")
   })
 }
