@@ -1,6 +1,8 @@
 // These tests run the real main on a simulated machine.
 import time
-import server/scenarios { CommandResult, run_command, start_command, write_file }
+import server/scenarios {
+  CommandResult, move_clock, read_file, run_command, start_command, write_file,
+}
 import ./fixtures { example_site_json, noon }
 
 const example_restrictions: Str = embed "../example/restrictions.json"
@@ -263,5 +265,43 @@ test "a logger whose clock is a minute ahead only gets a warning" with scenarios
     outcome = run_with(is_barred: true, inputs)
     expect outcome.stdout.lines()[1] == "Warning: ignored 6 readings from after that time."
     expect to_asia(outcome) == every_class("REOPEN")
+  })
+}
+
+// Each kind of reading, with the cells that follow its time.
+table Source | file: Str  | cells: Str {
+  whole      | "wind"     | "west_tower,5,7,90"
+  partial    | "wind"     | "east_tower,,,90"
+  frozen     | "wind"     | "midspan_north,0,0,90"
+  pavement   | "pavement" | "to_europe,icy"
+}
+
+// Around the limit, and thousands of years past it.
+const leads = [-20, 1, 2, 3, 4, 180, 4_000_000_000]
+type Lead = Int where 0 <= it < leads.size
+type Second = Int where 0 <= it < 60
+
+test "the present gets advice just when no reading is more than two minutes ahead" (
+  rows: [(Source, Lead)?; 3],
+  second: Second,
+) with scenarios {
+  with_example(() => {
+    now = Clock.now().round_down(1m)
+    move_clock(1s * second)
+    write_readings((_, _) => calm, end: now)
+
+    var latest = now
+    for row in rows {
+      (source, lead) = row else continue
+      at = now + 1m * leads[lead]
+      earlier = read_file(source.file) else panic("it was written")
+      write_file(source.file, "{earlier}{at},{source.cells}\n")
+      latest = max(latest, at)
+    }
+
+    outcome = run_with(is_barred: true, inputs)
+    as_of_now = run_with(is_barred: true, "{inputs} --at {now}")
+    expect to_asia(as_of_now) == every_class("REOPEN")
+    expect outcome == if latest > now + 2m { refused_for_the_clock(latest) } else { as_of_now }
   })
 }
