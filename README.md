@@ -20,6 +20,10 @@ Without `--at` the advice is for the present, and `--json` prints it for a progr
 restrictions file up to date, and ask every minute. Wind that's `calm_minutes` old by the time that
 it's in the file and you ask closes nothing.
 
+Without `--at`, a reading from more than two minutes after the present minute is bad input, since a
+clock or an offset must be wrong. Other later readings are ignored with a warning. The library only
+counts them, in `later_readings`.
+
 ## Inputs
 [example/](example) has one of each. **Its limits are made up: use your own.** Speeds are in m/s and
 bearings in degrees from north, with at most two decimal places.
@@ -120,7 +124,8 @@ src/rules.stet defines their terms. They cover calls that return, and don't rule
 
 **Only tested:**
 - Resolving the wind across the deck. The proofs take the crosswind that `Wind.across` gives.
-- Reading the files into a site, restrictions and a history, the default time, and printing.
+- Reading the files into a site, restrictions and a history, the default time, the check of the
+  clock, and printing.
 - The order of the needs, and that none is listed twice.
 - What's shown beside the classes: the time, the count of later readings, and each direction's
   pavement, crosswind and sensors.

@@ -110,3 +110,10 @@ pub fn History.count_after(self, minute: MinuteNumber) -> Int {
   for _, readings in @pavements { later += readings.count((at, _) => at > minute) }
   later
 }
+
+// Returns the last minute that has a wind or a pavement reading.
+pub fn History.latest_minute(self) -> MinuteNumber? {
+  winds = @winds.filter_map((_, readings) => readings.keys().max())
+  pavements = @pavements.filter_map((_, readings) => readings.keys().max())
+  (winds + pavements).max()
+}

@@ -7,7 +7,7 @@ import json
 import system
 import time
 import ./advice { Advice, Restrictions, advise }
-import ./history { History }
+import ./history { History, minute_number }
 import ./history_csv
 import ./report { report }
 import ./site { Site }
@@ -38,6 +38,23 @@ fn load<T: Owned, E: Shown>(file: cli.File, parse: fn(Str) -> T fails E) -> T {
   parse(text) catch e { fail BadInput { message: "{file.path()}: {e}" } }
 }
 
+const max_minutes_ahead = 2
+
+// Returns the present, unless the readings show that a clock is wrong. An old calm could then pass
+// for the latest weather.
+fn checked_now(history: History) -> Moment {
+  now = Clock.now()
+  if history.latest_minute() is some(latest) and latest > minute_number(now) + max_minutes_ahead {
+    at = time.Timestamp.of(Moment.epoch() + 1m * latest)
+    fail BadInput {
+      message: "the latest reading is for {at}, which is in the future. "
+        + "Check the clock, and the offsets of the readings' times",
+    }
+  }
+
+  now
+}
+
 fn advise_from_files(options: Options) -> Advice {
   site = load(options.site, text => Site.from_json(text))
   restrictions = load(options.restrictions, text => json.decode_strict<Restrictions>(text))
@@ -46,7 +63,7 @@ fn advise_from_files(options: Options) -> Advice {
   load(options.pavement, text => history_csv.add_pavements(edit history, text))
 
   // The default isn't the time of the last reading, or a stale calm would reopen the bridge.
-  at = options.at?.moment() else Clock.now()
+  at = options.at?.moment() else checked_now(history)
   advise(site, history, restrictions, at) catch e { fail BadInput { message: "{e}" } }
 }
 
