@@ -305,3 +305,22 @@ test "the present gets advice just when no reading is more than two minutes ahea
     expect outcome == if latest > now + 2m { refused_for_the_clock(latest) } else { as_of_now }
   })
 }
+
+fn lost_row_warning(file: Str, line: Int) -> Text {
+  "crosswind: warning: {file}: line {line}: the last row has no line ending, so it's taken as lost\n"
+}
+
+test "a half-written last row is lost, with a warning" with scenarios {
+  with_example(() => {
+    write_readings((_, _) => calm)
+    finished = run_with(is_barred: true)
+    expect to_asia(finished) == every_class("REOPEN")
+    expect finished.stderr == ""
+
+    wind = read_file("wind") else panic("it was written")
+    write_file("wind", wind.trim_suffix("{calm}\n") + each("5,7,9", "5", "5,7,90"))
+    outcome = run_with(is_barred: true)
+    expect to_asia(outcome) == every_class("{has_none}; needs a reading from midspan_south")
+    expect outcome.stderr == lost_row_warning("wind", 41)
+  })
+}
