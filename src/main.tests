@@ -324,3 +324,65 @@ test "a half-written last row is lost, with a warning" with scenarios {
     expect outcome.stderr == lost_row_warning("wind", 41)
   })
 }
+
+// A column that the program ignores can hold anything that CSV allows.
+const notes: List<Text> = ["", "rüzgâr", `"a, ""b"""`, "\"two\nlines\"", "\"a,\"\"\r\n\r\nb\""]
+
+test "wherever a last row is cut off, the advice is that of the rows before it" with scenarios {
+  (file, header, row) = each(
+    ("wind", "time,sensor,speed,gust,from", "midspan_south,50,60,90"),
+    ("pavement", "time,direction,pavement", "to_asia,icy"),
+  )
+  note = notes[each(0..notes.size)]
+  ending = each("\n", "\r\n")
+  before = "{header},note{ending}2027-01-07T11:59:00Z,{row},{note}{ending}"
+  last = "\"2027-01-07T12:00:00Z\",{row},{note}{ending}"
+
+  with_example(() => {
+    write_readings((_, _) => calm)
+    write_file(file, before)
+    stdout = run_with(is_barred: true).stdout
+    line = before.count("\n") + 1
+    for size in 1..last.size {
+      write_file(file, concat([before, last.bytes[..size]]))
+
+      // A cut just after a line break in a cell looks like a finished row with a stray quote.
+      expect run_command(at_noon)
+        == if last[size - 1] == '\n' {
+          refused("{file}: a quote isn't closed, on line {line}")
+        } else {
+          CommandResult { stdout, stderr: lost_row_warning(file, line) }
+        }
+    }
+
+    write_file(file, before + last)
+    finished = run_command(at_noon)
+    expect finished.exit_code == 0 and finished.stderr == "" and finished.stdout != stdout
+  })
+}
+
+test "a cut-off last row excuses neither a bad row before it nor a bad header" with scenarios {
+  with_example(() => {
+    header = "time,sensor,speed,gust,from"
+    row = "2027-01-07T12:00:00Z,west_tower"
+    for bad in ["{row},5,7", "{row},5\",7,90", "{row},\"5,7,90\n{row},5,7,90"] {
+      write_file("wind", "{header}\n{bad}\n")
+      finished = run_command(at_noon)
+      expect finished.exit_code == 2
+      write_file("wind", "{header}\n{bad}\n2027-01")
+      expect run_command(at_noon) == finished
+    }
+
+    write_file("wind", concat(["{header}\n", [0xff], "\n2027-01"]))
+    expect run_command(at_noon) == refused(`"wind": it isn't UTF-8 text`)
+
+    for blank in ["", "\r\n", "\u{feff}\n"] {
+      write_file("wind", "{blank}{row},{gale}")
+      expect run_command(at_noon)
+        == refused("wind: time: there's no column with this name, on line 1")
+      write_file("wind", "{blank}{header}")
+      outcome = run_command(at_noon)
+      expect outcome.exit_code == 0 and outcome.stderr == ""
+    }
+  })
+}
