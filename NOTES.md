@@ -6,7 +6,6 @@
 - **Should losing sensors close a class that's open?** Not here. The class stays open, and the advice calls that unconfirmed. So wind that only a lost sensor would have seen closes nothing. If "never relaxes a restriction" also covers one that would have been advised, any gap has to close every class.
 - **What should a speed with no bearing count for?** Here it's taken as square to the deck, as unknown pavement is taken as icy. So if too few peers are left to outvote it, an iced vane can close a class in a wind along the deck. It's also a gap, so a logger that leaves the bearing blank in still air delays reopening. The alternatives are to ignore it, or to let it count as calm when it's below the limit.
 - **Should one bad row stop all advice?** Here it does, even if it's a year old and there's a gale now. The alternative is to take it as a gap, with a warning.
-- **Are the files read while a logger writes them?** Here a last row needs no line ending, as CSV allows. So one that's cut off in its bearing, as 9 for 90, is believed, and can pass for calm. The alternative is to take such a row as lost.
 - **Should calm from before a restriction count toward lifting it?** Here it does, since a restriction has no start time. So one that's imposed on a forecast is advised to reopen at once. The alternative is for the operator to supply that time.
 - **Which class is the more vulnerable, a truck or a bus?** The operator says, by the order of the classes.
 
@@ -34,6 +33,7 @@
 - Readings may be in any order, and may be repeated. One row may supply measurements that another for the same minute left blank.
 - One bad row means no advice: a time that's not on a whole minute, a number out of range, a gust below its mean, or two different readings for one minute. So does a sensor, direction or class that the site doesn't have.
 - A row whose measurements are all blank is skipped as if it were missing, even if it's off the minute or names something that the site doesn't have.
+- A last row that the command takes as lost may span lines, inside quotes. But a quote that's left open is a bad row if the file ends in a line ending, or if it takes in a line that looks like a row.
 - An empty CSV file has no readings. Any other needs a header with every column, and may have more.
 - The limit that a barred class is told is for the latest minute's pavement. If the pavement gets worse, the wind has to be lower still.
 - A sensor that's in the site but on no direction's list is ignored.

@@ -42,6 +42,10 @@ bearings in degrees from north, with at most two decimal places.
   that's missing is a lost reading, and one with a blank measurement is *partial*.
 - **The pavement** has a row for each direction and minute: `dry`, `wet` or `icy`.
 
+**End every CSV row with a line ending.** The command takes a last row without one as half written,
+and so as lost, whatever it holds. It warns on standard error, and gives its advice. The library's
+`add_winds` and `add_pavements` believe such a row, so pass them only rows that are finished.
+
 ## How it decides
 For each direction, it looks at each of the last `calm_minutes` minutes.
 - Each reading is resolved across the deck. A sensor is set aside if a tower shelters it, or if it's

@@ -9,6 +9,7 @@ import time
 import ./advice { Advice, Restrictions, advise }
 import ./history { History, minute_number }
 import ./history_csv
+import ./last_row
 import ./report { report }
 import ./site { Site }
 
@@ -38,6 +39,23 @@ fn load<T: Owned, E: Shown>(file: cli.File, parse: fn(Str) -> T fails E) -> T {
   parse(text) catch e { fail BadInput { message: "{file.path()}: {e}" } }
 }
 
+// The same for a CSV file, whose last row is left out with a warning if it may be half written.
+fn load_rows<E: Shown>(file: cli.File, add: fn(Str) fails E) {
+  path = file.path()
+  bytes = io.read(path) catch e { fail BadInput { message: "{e}" } }
+  unfinished = last_row.find_unfinished(bytes)
+  text = bytes[..unfinished else bytes.size].utf8()
+    else fail BadInput { message: "{io.error(path, :not_utf8)}" }
+  add(text) catch e { fail BadInput { message: "{path}: {e}" } }
+
+  if unfinished is not none {
+    place = "{path}: line {text.count("\n") + 1}"
+    io.print_error(
+      "crosswind: warning: {place}: the last row has no line ending, so it's taken as lost"
+    )
+  }
+}
+
 const max_minutes_ahead = 2
 
 // Returns the present, unless the readings show that a clock is wrong. An old calm could then pass
@@ -59,8 +77,8 @@ fn advise_from_files(options: Options) -> Advice {
   site = load(options.site, text => Site.from_json(text))
   restrictions = load(options.restrictions, text => json.decode_strict<Restrictions>(text))
   var history = History()
-  load(options.wind, text => history_csv.add_winds(edit history, text))
-  load(options.pavement, text => history_csv.add_pavements(edit history, text))
+  load_rows(options.wind, text => history_csv.add_winds(edit history, text))
+  load_rows(options.pavement, text => history_csv.add_pavements(edit history, text))
 
   // The default isn't the time of the last reading, or a stale calm would reopen the bridge.
   at = options.at?.moment() else checked_now(history)

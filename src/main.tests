@@ -76,7 +76,7 @@ test "bad input gives a reason and no advice" with scenarios {
     write_file("restrictions", `{"to_asia": []}`)
     expect run_command(example) == refused("the restrictions don't say what's barred for to_europe")
 
-    write_file("wind", "time,sensor,speed,gust,from\n2027-01-07T05:30:00Z,west_tower,9,8,0")
+    write_file("wind", "time,sensor,speed,gust,from\n2027-01-07T05:30:00Z,west_tower,9,8,0\n")
     expect run_command(example) == refused("wind: line 2: the gust is below the mean speed")
   })
 }
@@ -125,11 +125,18 @@ test "damaged input gives advice or a reason, and never both" (
   index = Int(position) % damaged.size
   if new_byte is some(byte) { damaged[index] = byte } else { damaged.truncate(index) }
 
+  last_line = damaged.count(byte => byte == '\n') + 1
+  loses_row = input is :wind | :pavement and last_line > 1 and not damaged.ends_with("\n")
+
   with_example(() => {
     write_file(input.file, damaged)
     outcome = run_command(example)
     expect outcome.exit_code == if outcome.stdout.is_empty() { 2 } else { 0 }
-    expect outcome.stdout.is_empty() != outcome.stderr.is_empty()
+    if outcome.stdout.is_empty() {
+      expect not outcome.stderr.is_empty()
+    } else {
+      expect outcome.stderr == if loses_row { lost_row_warning(input.file, last_line) } else { "" }
+    }
   })
 }
 
