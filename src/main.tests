@@ -393,3 +393,26 @@ test "a cut-off last row excuses neither a bad row before it nor a bad header" w
     }
   })
 }
+
+fn write_latest(west_tower: Str, east_tower: Str, midspan_south: Str) {
+  write_readings((sensor, age) => match (sensor, age) {
+    ("west_tower", 0) => west_tower
+    ("east_tower", 0) => east_tower
+    ("midspan_south", 0) => midspan_south
+    else => calm
+  })
+}
+
+test "a logger's marks for no value don't stop the advice in a storm" with scenarios {
+  with_example(() => {
+    write_latest(",,", ",,", "50,,90")
+    blank = run_with(is_barred: false)
+    expect to_asia(blank).count(": CLOSE;") == 3
+
+    write_latest("NaN,NAN,nan", "-9999,-9999.0,-9999", "50,NaN,90")
+    expect run_with(is_barred: false) == blank
+
+    write_latest("NaN,NAN,nan", "-9999,-9999.0,-9999", "50,-5,90")
+    expect run_with(is_barred: false) == refused("wind: gust: can't be negative, on line 41")
+  })
+}
