@@ -54,6 +54,53 @@ test "a blank row is skipped whatever it names, and the rows after it are read" 
   expect pavements("{blank},\n2027-01-07T12:00:00Z,east,icy").pavements.keys() == ["east"]
 }
 
+// What a wind row may have in a cell, and what that has to count as.
+table Cell     | written: Str | meant: Str {
+  blank        | ""           | ""
+  low          | "7"          | "7"
+  high         | "8"          | "8"
+  negative     | "-5"         | "-5"
+  nan          | "NaN"        | ""
+  lower_nan    | "nan"        | ""
+  odd_nan      | "nAN"        | ""
+  quoted_nan   | `"NAN"`      | ""
+  nines        | "-9999"      | ""
+  point        | "-9999."     | ""
+  zero         | "-9999.0"    | ""
+  zeros        | "-9999.0000" | ""
+  padded_nines | " -9999 "    | ""
+}
+
+// The history, or else why it's refused.
+fn outcome(rows: Str) -> (History?, Text) {
+  history = winds(rows) catch e { return (none, "{e}") }
+  (history, "")
+}
+
+test "a mark for no value is read just as a blank is, whatever is beside it" {
+  time = each("2027-01-07T11:59:00Z", "2027-01-07T12:00:00Z", "2027-01-07T12:00:30Z")
+  start = "2027-01-07T12:00:00Z,a,7,,\n{time},a"
+  for speed in Cell.all {
+    for gust in Cell.all {
+      for from in Cell.all {
+        expect outcome("{start},{speed.written},{gust.written},{from.written}")
+          == outcome("{start},{speed.meant},{gust.meant},{from.meant}")
+      }
+    }
+  }
+}
+
+test "nothing else is a mark for no value, and nor is one in another column" {
+  cell = each("-999", "-99990", "-9999.01", "-9999.10", "-9999.0.0", "-NaN", "NaN0", "NA", "inf")
+  for cells in ["{cell},8,90", "NaN,{cell},90", "7,-9999,{cell}"] {
+    expect reading_of(cells) fails csv.RecordError { line: 2, .. }
+  }
+
+  expect winds("NaN,a,7,8,90") fails csv.RecordError { column: "time", .. }
+  expect winds("2027-01-07T12:00:00Z,NaN,7,8,90").winds.has("NaN")
+  expect pavements("2027-01-07T12:00:00Z,east,NaN") fails csv.RecordError { column: "pavement", .. }
+}
+
 test "a reading may be repeated, but not contradicted" {
   row = "2027-01-07T12:00:00Z,a,7,8,90\n"
   expect refusal("{row}{row}") == "accepted"
