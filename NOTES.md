@@ -5,7 +5,6 @@
 - **Should a bridge reopen while a sensor is dead?** Not here. The lost sensor might have been the windy one, so every sensor of a direction has to report. To do without one, the operator takes it off that direction's list, which also drops any wind that it saw in the last `calm_minutes` minutes.
 - **Should losing sensors close a class that's open?** Not here. The class stays open, and the advice calls that unconfirmed. So wind that only a lost sensor would have seen closes nothing. If "never relaxes a restriction" also covers one that would have been advised, any gap has to close every class.
 - **What should a speed with no bearing count for?** Here it's taken as square to the deck, as unknown pavement is taken as icy. So if too few peers are left to outvote it, an iced vane can close a class in a wind along the deck. It's also a gap, so a logger that leaves the bearing blank in still air delays reopening. The alternatives are to ignore it, or to let it count as calm when it's below the limit.
-- **Should one bad row stop all advice?** Here it does, even if it's a year old and there's a gale now. The alternative is to take it as a gap, with a warning.
 - **Should calm from before a restriction count toward lifting it?** Here it does, since a restriction has no start time. So one that's imposed on a forecast is advised to reopen at once. The alternative is for the operator to supply that time.
 - **Which class is the more vulnerable, a truck or a bus?** The operator says, by the order of the classes.
 
@@ -31,8 +30,9 @@
 - The advice is for the last whole minute. If that minute's readings haven't arrived yet, that's a gap. Later readings are ignored, with a warning. Times are printed in UTC.
 - Without `--at`, a reading that's more than two minutes later stops all advice, even if it's partial or frozen, or its sensor is on no direction's list.
 - Readings may be in any order, and may be repeated. One row may supply measurements that another for the same minute left blank.
-- One bad row means no advice: a time that's not on a whole minute, a number out of range, a gust below its mean, or two different readings for one minute. So does a sensor, direction or class that the site doesn't have.
-- A row whose measurements are all blank is skipped as if it were missing, even if it's off the minute or names something that the site doesn't have.
+- One bad row, however old, means no advice: a time that's not on a whole minute, a number out of range, a gust below its mean, or two different readings for one minute. So does a sensor, direction or class that the site doesn't have.
+- A mark for no value may have spaces around it, as a number may, and `-9999.` is one too.
+- A row whose measurements are all blank, or marks for no value, is skipped as if it were missing, even if it's off the minute or names something that the site doesn't have.
 - A last row that the command takes as lost may span lines, inside quotes. But a quote that's left open is a bad row if the file ends in a line ending, or if it takes in a line that looks like a row.
 - An empty CSV file has no readings. Any other needs a header with every column, and may have more.
 - The limit that a barred class is told is for the latest minute's pavement. If the pavement gets worse, the wind has to be lower still.

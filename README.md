@@ -39,7 +39,8 @@ bearings in degrees from north, with at most two decimal places.
 - **The restrictions** list the classes that are barred now, for every direction.
 - **The wind** has a row for each sensor and minute, with the mean `speed`, the highest `gust` and
   the bearing that it came `from`. The `time` is the end of that minute, with its offset. A row
-  that's missing is a lost reading, and one with a blank measurement is *partial*.
+  that's missing is a lost reading, and one with a blank measurement is *partial*. `NaN` in any
+  letter case counts as a blank, and so does `-9999`, with or without zeros after a decimal point.
 - **The pavement** has a row for each direction and minute: `dry`, `wet` or `icy`.
 
 **End every CSV row with a line ending.** The command takes a last row without one as half written,

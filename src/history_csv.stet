@@ -21,7 +21,7 @@ pub RefusedRow is Shown {
 pub fn add_winds(edit history: History, text: Str) {
   var reader = csv.named_reader(text, ',')
   while reader.next() {
-    row = reader.decode<WindRow>()
+    row = decode_wind(reader)
     if row.speed is none and row.gust is none and row.from is none { continue }
     reading = Reading { sustained: row.speed, gust: row.gust, from: row.from }
     history.add_wind(row.sensor, row.time, reading) catch refusal {
@@ -30,6 +30,27 @@ pub fn add_winds(edit history: History, text: Str) {
   }
 
   check_header(reader.names, csv.column_names<WindRow>())
+}
+
+const measurements: List<Str> = ["speed", "gust", "from"]
+
+// Decodes the current row, with a logger's marks for "no value" as blanks.
+fn decode_wind(reader: csv.Reader) -> WindRow {
+  marked = measurements.filter(column => reader.get(column) is some(cell) and is_no_value(cell))
+  if marked.is_empty() { return reader.decode<WindRow>() }
+
+  // A reader's cells can't be changed, so this hides their columns. The rest are checked as usual.
+  var unmarked = copy reader
+  unmarked.rename_columns(column => if marked.has(column) { "" } else { column })
+  unmarked.decode<WindRow>(csv.RecordOptions { allow_missing: marked })
+}
+
+// Like a number, a mark may have spaces around it.
+fn is_no_value(cell: Str) -> Bool {
+  mark = cell.trim()
+  mark.equals_no_case_ascii("nan")
+    or mark == "-9999"
+    or (mark.strip_prefix("-9999.") is some(places) and places.bytes.all(digit => digit == '0'))
 }
 
 // If this fails, the rows before the bad one have been added.

@@ -137,8 +137,8 @@ test "a row with any measurement has its time checked and its sensor recorded" {
 
 test "an impossible reading is refused" {
   expect refusal("2027-01-07T12:00:00Z,a,7,6.99,90") == "line 2: the gust is below the mean speed"
-  expect refusal("2027-01-07T12:00:00Z,a,-9999,8,90").contains("can't be negative")
-  expect refusal("2027-01-07T12:00:00Z,a,NaN,8,90").contains("speed")
+  expect refusal("2027-01-07T12:00:00Z,a,-999,8,90").contains("can't be negative")
+  expect refusal("2027-01-07T12:00:00Z,a,calm,8,90").contains("speed")
   expect refusal("2027-01-07T12:00:00Z,a,7,8,361").contains("from 0 to 360")
   expect pavements("2027-01-07T12:00:00Z,east,snowy") fails csv.RecordError { line: 2, .. }
 }
