@@ -1,12 +1,7 @@
 # Notes
 
 ## Open questions
-- **Should sensors that disagree make a quorum?** Here they do, unless a majority outvotes one. With a tower's sensor sheltered, the other two can read 0 and 13 m/s and reopen the bridge to trucks, since both are below the limit. The alternative is to ask for a quorum that agree.
-- **Should a bridge reopen while a sensor is dead?** Not here. The lost sensor might have been the windy one, so every sensor of a direction has to report. To do without one, the operator takes it off that direction's list, which also drops any wind that it saw in the last `calm_minutes` minutes.
-- **Should losing sensors close a class that's open?** Not here. The class stays open, and the advice calls that unconfirmed. So wind that only a lost sensor would have seen closes nothing. If "never relaxes a restriction" also covers one that would have been advised, any gap has to close every class.
-- **What should a speed with no bearing count for?** Here it's taken as square to the deck, as unknown pavement is taken as icy. So if too few peers are left to outvote it, an iced vane can close a class in a wind along the deck. It's also a gap, so a logger that leaves the bearing blank in still air delays reopening. The alternatives are to ignore it, or to let it count as calm when it's below the limit.
-- **Should calm from before a restriction count toward lifting it?** Here it does, since a restriction has no start time. So one that's imposed on a forecast is advised to reopen at once. The alternative is for the operator to supply that time.
-- **Which class is the more vulnerable, a truck or a bus?** The operator says, by the order of the classes.
+None.
 
 ## Rules that must always hold
 1. Losing a sensor never relaxes a restriction, also when it freezes at 0. If it hides the wind that would have closed an open class, that class is called unconfirmed.
@@ -18,6 +13,12 @@
 7. Nothing reopens over an unsheltered crosswind at its limit for reopening in the last `calm_minutes` minutes, outvoted or not.
 
 ## Other rules
+- Sensors that disagree make a quorum unless they're outvoted.
+- A dead sensor blocks reopening until it's taken off its direction's list. That also drops any wind that it saw in the last `calm_minutes` minutes.
+- A gap alone doesn't close an open class.
+- A speed with no bearing is taken as square to the deck, and is a gap.
+- Calm from before a restriction counts toward lifting it.
+- The operator says which class is the more vulnerable, by the order of the classes.
 - A restriction on one class also holds every more vulnerable class, even if it isn't listed. Those are advised to close unless they've had their calm minutes.
 - A wind that equals a limit has reached it, so a class never reopens under a limit of 0. Crosswinds are rounded up to 0.01 m/s.
 - A gust is taken to come from the same bearing as its minute's mean wind.
