@@ -44,13 +44,15 @@ bearings in degrees from north, with at most two decimal places.
 - **The pavement** has a row for each direction and minute: `dry`, `wet` or `icy`.
 
 **End every CSV row with a line ending.** The command takes a last row without one as half written,
-and so as lost, whatever it holds. It warns on standard error, and gives its advice. The library's
-`add_winds` and `add_pavements` believe such a row, so pass them only rows that are finished.
+and so as lost, whatever it holds. It warns on standard error, and gives its advice. A file's only
+line is still checked as its header. The library's `add_winds` and `add_pavements` believe a last
+row with no line ending, so pass them only rows that are finished.
 
 ## How it decides
 For each direction, it looks at each of the last `calm_minutes` minutes.
 - Each reading is resolved across the deck. A sensor is set aside if a tower shelters it, or if it's
-  *outvoted*: a majority of sensors agree with each other and disagree with it. The rest are trusted.
+  *outvoted*: a majority of sensors agree with each other and disagree with it. The rest are
+  trusted.
 - **An open class closes** if, in any of those minutes, one trusted sensor's sustained crosswind or
   gust reached the closing limit for that minute's pavement. Unknown pavement is taken as icy. If
   fewer than a quorum are out of the towers' shelter, a sheltered sensor can close it too.
@@ -62,8 +64,8 @@ For each direction, it looks at each of the last `calm_minutes` minutes.
 - **A barred class reopens** only if all of those minutes were calm: every sensor and the pavement
   reported in full, a quorum was trusted, and every trusted or outvoted reading was below the
   reopening limits for that minute's pavement.
-- **An outvoted reading** may be a real local wind, so it delays reopening. It closes no open class
-  and counts toward no quorum, but a class whose closing limit it reached is called unconfirmed.
+- **An outvoted reading** may be a real local wind, so it can delay reopening. It counts toward no
+  quorum and closes no open class, but one whose closing limit it reached is called unconfirmed.
 
 ## The library
 Add it to your project with `stet add DIR bridge/crosswind`, and start at `advise` in
