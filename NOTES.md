@@ -11,6 +11,9 @@ None.
 5. Worse pavement never relaxes a restriction.
 6. A barred class is told what it still needs, and reopens once it has had that.
 7. Nothing reopens over an unsheltered crosswind at its limit for reopening in the last `calm_minutes` minutes, outvoted or not.
+8. In every minute, a replay does just what ordinary advice for that minute would, had the earlier advice been followed.
+9. Every CLOSE has a true cause, which is enough to bar that class.
+10. A replay counts each barred minute exactly once, as wind, gap or waiting.
 
 ## Other rules
 - Sensors that disagree make a quorum unless they're outvoted.
@@ -38,3 +41,8 @@ None.
 - An empty CSV file has no readings. Any other needs a header with every column, and may have more.
 - The limit that a barred class is told is for the latest minute's pavement. If the pavement gets worse, the wind has to be lower still.
 - A sensor that's in the site but on no direction's list is ignored.
+- A cause is chosen only among the readings that reached the closing limit, so another reading in its minute may have a higher gust. A partial one is given as the crosswind that it's taken as, and isn't marked as partial.
+- A class that stays closed or reopens is given no cause. One that's held and told to close over an outvoted wind alone is given the class that holds it.
+- In a replay, the minute of a CLOSE is barred, and the minute of a REOPEN isn't.
+- A sheltered reading makes a barred minute *wind* only if fewer than a quorum are out of shelter in that minute. A partial one that's outvoted never does.
+- A replay's text writes counts with commas, as in 527,040. If nothing closed or reopened, the totals follow the heading. The classes that are barred at the end are separated by commas.
