@@ -4,6 +4,7 @@ pub module
 
 import csv
 import ./src/advice
+import ./src/cause
 import ./src/evidence
 import ./src/history
 import ./src/history_csv
@@ -62,6 +63,8 @@ pub type Advice = advice.Advice
 pub type DirectionAdvice = advice.DirectionAdvice
 pub type ClassAdvice = advice.ClassAdvice
 pub type Action = advice.Action
+pub type Cause = cause.Cause
+pub type CitedReading = cause.CitedReading
 pub type Reopening = reopening.Reopening
 pub type Need = reopening.Need
 pub type SensorStatus = advice.SensorStatus

@@ -1,5 +1,6 @@
 // The library's main function: `advise` recommends restrictions by direction and class.
 import json { Json }
+import ./cause { Cause, cause_of_closing }
 import ./history { History, MinuteNumber, minute_number }
 import ./observing { observe }
 import ./reopening { Reopening, reopening }
@@ -40,8 +41,8 @@ pub fn DirectionAdvice.bars(self, rank: Size) -> Bool {
 
 pub data SensorStatus { name: Text, standing: Standing }
 
-// `reopening` is there exactly when the class is barred.
-pub data ClassAdvice { name: Text, action: Action, reopening: Reopening? }
+// `reopening` is there exactly when the class is barred, and `cause` when it's told to close.
+pub data ClassAdvice { name: Text, action: Action, cause: Cause? = none, reopening: Reopening? }
 
 pub table Action        | is_barred: Bool {
   stay_open             | false
@@ -233,7 +234,7 @@ internal fn advise_direction(
     }),
     classes: List.filled_by(
       site.classes.size,
-      rank => advise_class(site.classes, rank, direction, window, in_force),
+      rank => advise_class(site.classes, rank, direction, window, in_force, now),
     ),
   }
 }
@@ -244,6 +245,7 @@ fn advise_class(
   direction: Direction,
   window: Window,
   in_force: [Text],
+  now: MinuteNumber,
 ) -> ClassAdvice {
   claim result.name == classes[rank].name
   claim result.action.is_barred
@@ -267,6 +269,10 @@ fn advise_class(
   ClassAdvice {
     name: class.name,
     action,
+    cause: match action {
+      :close => cause_of_closing(classes, rank, in_force, window, direction.sensors, now)
+      :stay_open | :stay_open_unconfirmed | :reopen | :stay_closed => none
+    },
     reopening: if action.is_barred { reopening(class, window, direction.sensors) } else { none },
   }
 }

@@ -213,3 +213,30 @@ test "a barred class is told how long is left, and an open one nothing" {
   expect classes.map(class => class.action) == [:stay_closed, :close, :stay_open]
   expect classes.map(class => class.reopening?.minutes_to_go) == [some(7), some(7), none]
 }
+
+// Returns the sensor that closes motorcycles, given the mean and the gust at to_asia's sensors.
+fn closing_sensor(winds: [(Speed, Speed)]) -> Text? {
+  var history = History()
+  history.add_pavement("to_asia", noon(), :dry)
+  for index, (sustained, gust) in winds {
+    sensor = example_site().directions[0].sensors[index]
+    history.add_wind(sensor, noon(), Reading { sustained, gust, from: 90 })
+  }
+
+  :reading(cited) = try advice_for(history, []).directions[0].classes[0].cause else return none
+  cited.sensor
+}
+
+test "the cause is the first reading with the highest gust, among those at the limit" {
+  expect closing_sensor([(28, 30), (28, 32), (30, 31)]) == "midspan_south"
+  expect closing_sensor([(28, 30), (28, 32), (30, 32)]) == "midspan_south"
+  expect closing_sensor([(26, 37), (26, 36), (28, 28)]) == "east_tower"
+  expect closing_sensor([(26, 38), (26, 36), (28, 28)]) == "west_tower"
+  expect closing_sensor([(26, 37), (26, 36), (27, 28)]) is none
+}
+
+test "a class that no reading would close is held by the least vulnerable listed class" {
+  listed: List<Text> = each(["truck", "bus"], ["bus", "truck"])
+  classes = advice_for(weather((_, _) => 12), listed).directions[0].classes
+  expect classes.map(class => class.cause) == [some(Cause.held_by("bus")), none, none]
+}

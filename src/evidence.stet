@@ -65,7 +65,7 @@ pub fn Evidence.crosswind(self, quorum: Quorum) -> Wind? {
 
 // Returns a sensor's reading, unless it's set aside. A tower only hides wind, so when too few
 // sensors are exposed, a sheltered one still shows that there's at least this much.
-fn Evidence.heeded(self, sensor: Standing, quorum: Quorum) -> Wind? {
+pub fn Evidence.heeded(self, sensor: Standing, quorum: Quorum) -> Wind? {
   match sensor {
     :trusted(wind) | :partial(wind) => wind
     :sheltered(wind) | :sheltered_partial(wind) if @exposed_count() < quorum => wind

@@ -7,7 +7,7 @@ import json
 import system
 import time
 import ./advice { Advice, Restrictions, advise }
-import ./history { History, minute_number }
+import ./history { History, minute_number, minute_time }
 import ./history_csv
 import ./last_row
 import ./report { report }
@@ -63,7 +63,7 @@ const max_minutes_ahead = 2
 fn checked_now(history: History) -> Moment {
   now = Clock.now()
   if history.latest_minute() is some(latest) and latest > minute_number(now) + max_minutes_ahead {
-    at = time.Timestamp.of(Moment.epoch() + 1m * latest)
+    at = time.Timestamp.of(minute_time(latest))
     fail BadInput {
       message: "the latest reading is for {at}, which is in the future. "
         + "Check the clock, and the offsets of the readings' times",

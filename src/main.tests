@@ -180,6 +180,13 @@ fn to_asia(outcome: CommandResult) -> Text {
 
 fn every_class(advice: Str) -> Text { "motorcycle: {advice}; truck: {advice}; bus: {advice}" }
 
+// The same, for advice that names each class's closing limit on dry pavement.
+fn by_closing_limit(advice: fn(Str) -> Text) -> Text {
+  "motorcycle: {advice("14.00 gusting 19.00")}; truck: {advice("18.00 gusting 23.00")}; "
+    + "bus: {advice("22.00 gusting 27.00")}"
+}
+
+const read_gale = "read 25.00 gusting 30.00 at 2027-01-07T12:00:00Z, pavement dry"
 const unconfirmed = "stay open (UNCONFIRMED: too little evidence)"
 const has_none = "stay closed; needs 10 more calm minutes (has 0)"
 const has_three = "stay closed; needs 7 more calm minutes (has 3)"
@@ -190,8 +197,10 @@ test "two frozen sensors don't outvote a gale" with scenarios {
     needs = "needs a reading from west_tower; needs a reading from east_tower; "
       + "needs 1 more trusted sensor; needs the sustained wind to drop; needs the gusts to drop"
     expect to_asia(run_with(is_barred: true)) == every_class("{has_none}; {needs}")
-    expect to_asia(run_with(is_barred: false))
-      == every_class("CLOSE; needs 10 more calm minutes (has 0); {needs}")
+    expect to_asia(run_with(is_barred: false)) == by_closing_limit(limit => {
+      "CLOSE; because midspan_south {read_gale}, limit {limit}; "
+        + "needs 10 more calm minutes (has 0); {needs}"
+    })
   })
 }
 

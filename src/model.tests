@@ -1,6 +1,7 @@
 // Compares `advise` with a plain model on generated weather, and tries the rules on that weather.
 // The model works in half meters per second, and calls none of the library.
 import ./advice { Action, Advice, ClassAdvice, DirectionAdvice, Restrictions, SensorStatus, advise }
+import ./cause { Cause, CitedReading }
 import ./fixtures { class, noon }
 import ./history { History }
 import ./reading { Reading }
@@ -313,6 +314,41 @@ fn Scene.model_wait(self, way: Way, rank: Int) -> Int? {
   if is_barred { calm_minutes - run } else { none }
 }
 
+// Ranks the readings that would close the class, and returns the first.
+fn Scene.model_cited(self, way: Way, rank: Int) -> CitedReading? {
+  var found = List<CitedReading>()
+  for age, minute in @minutes()[..calm_minutes] {
+    view = model_view(minute, way, @quorum)
+    limit = halves(view.closing_limit(rank), view.closing_limit(rank) + 10)
+    lacks_exposure = view.trusted.size + view.outvoted.size < @quorum
+    for sensor in way.sensors() {
+      crosswind = match view.standing(sensor, minute.blows[sensor]) {
+        :trusted(wind) | :partial(wind) => wind
+        :sheltered(wind) | :sheltered_partial(wind) if lacks_exposure => wind
+        else => continue
+      }
+
+      if crosswind.sustained < limit.sustained and crosswind.gust < limit.gust { continue }
+      found.push(CitedReading {
+        at: noon() - 1m * age,
+        sensor: sensor_names[sensor],
+        crosswind,
+        pavement: view.pavement,
+        limit,
+      })
+    }
+  }
+
+  found.sort_by(cited => (noon() - cited.at, -cited.crosswind.gust.units))
+  try found.first()
+}
+
+fn Scene.model_cause(self, way: Way, rank: Int, action: Action) -> Cause? {
+  if action != :close { return none }
+  if @model_cited(way, rank) is some(cited) { return :reading(cited) }
+  :held_by(if @in_force[Int(way)][2] { "bus" } else { "truck" })
+}
+
 fn Scene.model_class(self, way: Way, rank: Int, latest: View) -> ClassAdvice {
   wait = @model_wait(way, rank)
   action: Action = if @in_force[Int(way)][rank] {
@@ -325,7 +361,7 @@ fn Scene.model_class(self, way: Way, rank: Int, latest: View) -> ClassAdvice {
   }
 
   reopening = wait.map(minutes => latest.reopening(rank, minutes))
-  ClassAdvice { name: class_names[rank], action, reopening }
+  ClassAdvice { name: class_names[rank], action, cause: @model_cause(way, rank, action), reopening }
 }
 
 fn Scene.model_direction(self, way: Way) -> DirectionAdvice {

@@ -1,7 +1,9 @@
 // Writes advice for an operator to read.
 import time
 import ./advice { Action, Advice, ClassAdvice, DirectionAdvice, SensorStatus }
+import ./cause { Cause, CitedReading }
 import ./reopening { Need }
+import ./vehicles { Pavement }
 import ./wind { Wind }
 
 pub fn report(advice: Advice) -> Text {
@@ -18,8 +20,7 @@ pub fn report(advice: Advice) -> Text {
 
 fn describe_direction(direction: DirectionAdvice) -> Text {
   wind = direction.crosswind.map(wind => describe_wind(wind)) else "wind unknown"
-  pavement = direction.pavement.map(known => known.name) else "unknown (taken as icy)"
-  var out = "{direction.name}: {wind}, pavement {pavement}\n"
+  var out = "{direction.name}: {wind}, pavement {describe_pavement(direction.pavement)}\n"
   for class in direction.classes { out.add(describe_class(class)) }
   for sensor in direction.sensors {
     out.add("  sensor {sensor.name}: {describe_sensor(sensor)}\n")
@@ -30,6 +31,7 @@ fn describe_direction(direction: DirectionAdvice) -> Text {
 
 fn describe_class(class: ClassAdvice) -> Text {
   var out = "  {class.name}: {describe_action(class.action)}\n"
+  if class.cause is some(cause) { out.add("    because {describe_cause(cause)}\n") }
   reopening = class.reopening else return out
   minutes = reopening.minutes_to_go.with_noun("more calm minute", "more calm minutes")
   out.add(
@@ -45,6 +47,18 @@ table describe_action(action: Action) -> Str {
   :reopen                => "REOPEN"
   :close                 => "CLOSE"
   :stay_closed           => "stay closed"
+}
+
+fn describe_cause(cause: Cause) -> Text {
+  match cause {
+    :reading(cited) => "{cited.sensor} read {describe_cited(cited)}"
+    :held_by(class) => "{class} is listed as barred"
+  }
+}
+
+fn describe_cited(cited: CitedReading) -> Text {
+  "{describe_wind(cited.crosswind)} at {time.Timestamp.of(cited.at)}, "
+    + "pavement {describe_pavement(cited.pavement)}, limit {describe_wind(cited.limit)}"
 }
 
 fn describe_need(need: Need) -> Text {
@@ -68,6 +82,10 @@ fn describe_sensor(sensor: SensorStatus) -> Text {
       "sheltered, and lacks a measurement (taken as {describe_wind(wind)})"
     :silent => "no reading"
   }
+}
+
+fn describe_pavement(pavement: Pavement?) -> Str {
+  pavement.map(known => known.name) else "unknown (taken as icy)"
 }
 
 fn describe_wind(wind: Wind) -> Text { "{wind.sustained} gusting {wind.gust}" }
