@@ -1,6 +1,6 @@
 // The library's main function: `advise` recommends restrictions by direction and class.
 import json { Json }
-import ./cause { Cause, cause_of_closing }
+import ./cause { Cause, cause_of_closing, cause_of_doubt }
 import ./history { History, MinuteNumber, minute_number }
 import ./observing { observe }
 import ./reopening { Reopening, reopening }
@@ -41,7 +41,8 @@ pub fn DirectionAdvice.bars(self, rank: Size) -> Bool {
 
 pub data SensorStatus { name: Text, standing: Standing }
 
-// `reopening` is there exactly when the class is barred, and `cause` when it's told to close.
+// `reopening` is there exactly when the class is barred. `cause` is there when it's told to close,
+// or is unconfirmed with an outvoted reading at its closing limit.
 pub data ClassAdvice { name: Text, action: Action, cause: Cause? = none, reopening: Reopening? }
 
 pub table Action        | is_barred: Bool {
@@ -271,7 +272,8 @@ fn advise_class(
     action,
     cause: match action {
       :close => cause_of_closing(classes, rank, in_force, window, direction.sensors, now)
-      :stay_open | :stay_open_unconfirmed | :reopen | :stay_closed => none
+      :stay_open_unconfirmed => cause_of_doubt(class, window, direction.sensors, now)
+      :stay_open | :reopen | :stay_closed => none
     },
     reopening: if action.is_barred { reopening(class, window, direction.sensors) } else { none },
   }

@@ -186,6 +186,7 @@ fn by_closing_limit(advice: fn(Str) -> Text) -> Text {
     + "bus: {advice("22.00 gusting 27.00")}"
 }
 
+const because_outvoted = "because midspan_south, though it's outvoted,"
 const read_gale = "read 25.00 gusting 30.00 at 2027-01-07T12:00:00Z, pavement dry"
 const unconfirmed = "stay open (UNCONFIRMED: too little evidence)"
 const has_none = "stay closed; needs 10 more calm minutes (has 0)"
@@ -227,7 +228,8 @@ test "an outvoted gale isn't a calm, and its sensor is named" with scenarios {
       == every_class("{has_none}; needs the wind to drop at midspan_south, though it's outvoted")
     expect run_with(is_barred: true, "{at_noon} --json").stdout
       .contains(`"needs":[{"lower_wind_at":"midspan_south"}]`)
-    expect to_asia(run_with(is_barred: false)) == every_class(unconfirmed)
+    expect to_asia(run_with(is_barred: false))
+      == by_closing_limit(limit => "{unconfirmed}; {because_outvoted} {read_gale}, limit {limit}")
   })
 }
 
@@ -242,7 +244,9 @@ test "an earlier outvoted wind counts for each class whose limit it reached" wit
     expect to_asia(run_with(is_barred: true))
       == "motorcycle: {has_three}; truck: {has_three}; bus: REOPEN"
     expect to_asia(run_with(is_barred: false))
-      == "motorcycle: {unconfirmed}; truck: stay open; bus: stay open"
+      == "motorcycle: {unconfirmed}; {because_outvoted} read 15.00 gusting 18.00 at "
+        + "2027-01-07T11:57:00Z, pavement dry, limit 14.00 gusting 19.00; "
+        + "truck: stay open; bus: stay open"
   })
 }
 

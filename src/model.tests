@@ -314,8 +314,9 @@ fn Scene.model_wait(self, way: Way, rank: Int) -> Int? {
   if is_barred { calm_minutes - run } else { none }
 }
 
-// Ranks the readings that would close the class, and returns the first.
-fn Scene.model_cited(self, way: Way, rank: Int) -> CitedReading? {
+// Ranks the readings that would close the class, or else the outvoted ones at its closing limit,
+// and returns the first.
+fn Scene.model_cited(self, way: Way, rank: Int, is_outvoted: Bool) -> CitedReading? {
   var found = List<CitedReading>()
   for age, minute in @minutes()[..calm_minutes] {
     view = model_view(minute, way, @quorum)
@@ -323,8 +324,9 @@ fn Scene.model_cited(self, way: Way, rank: Int) -> CitedReading? {
     lacks_exposure = view.trusted.size + view.outvoted.size < @quorum
     for sensor in way.sensors() {
       crosswind = match view.standing(sensor, minute.blows[sensor]) {
-        :trusted(wind) | :partial(wind) => wind
-        :sheltered(wind) | :sheltered_partial(wind) if lacks_exposure => wind
+        :outvoted(wind) if is_outvoted => wind
+        :trusted(wind) | :partial(wind) if not is_outvoted => wind
+        :sheltered(wind) | :sheltered_partial(wind) if lacks_exposure and not is_outvoted => wind
         else => continue
       }
 
@@ -344,8 +346,12 @@ fn Scene.model_cited(self, way: Way, rank: Int) -> CitedReading? {
 }
 
 fn Scene.model_cause(self, way: Way, rank: Int, action: Action) -> Cause? {
+  if action == :stay_open_unconfirmed {
+    return :outvoted(try @model_cited(way, rank, is_outvoted: true))
+  }
+
   if action != :close { return none }
-  if @model_cited(way, rank) is some(cited) { return :reading(cited) }
+  if @model_cited(way, rank, is_outvoted: false) is some(cited) { return :reading(cited) }
   :held_by(if @in_force[Int(way)][2] { "bus" } else { "truck" })
 }
 

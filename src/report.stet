@@ -53,6 +53,7 @@ fn describe_cause(cause: Cause) -> Text {
   match cause {
     :reading(cited) => "{cited.sensor} read {describe_cited(cited)}"
     :held_by(class) => "{class} is listed as barred"
+    :outvoted(cited) => "{cited.sensor}, though it's outvoted, read {describe_cited(cited)}"
   }
 }
 
