@@ -10,6 +10,7 @@ import ./src/history
 import ./src/history_csv
 import ./src/reading
 import ./src/reopening
+import ./src/replaying
 import ./src/screening
 import ./src/site
 import ./src/vehicles
@@ -21,6 +22,18 @@ pub fn advise(site: Site, history: History, restrictions: Restrictions, at: Mome
   claim same as advice.advise  // So all that's proved of that holds here.
 
   advice.advise(site, history, restrictions, at)
+}
+
+// Replays the minutes from the last whole one at or before `since` to the last at or before `at`,
+// and follows each minute's advice. The restrictions are those in force going into the first.
+pub fn replay(
+  site: Site,
+  history: History,
+  restrictions: Restrictions,
+  since: Moment,
+  at: Moment,
+) -> Replay fails Mismatch | BadSpan {
+  replaying.replay(site, history, restrictions, since, at)
 }
 
 // Reads wind readings from CSV. If this fails, the rows before the bad one have been added.
@@ -70,3 +83,8 @@ pub type Need = reopening.Need
 pub type SensorStatus = advice.SensorStatus
 pub type Standing = screening.Standing
 pub type Mismatch = advice.Mismatch
+
+// The replay
+pub type Replay = replaying.Replay
+pub type Change = replaying.Change
+pub type BadSpan = replaying.BadSpan

@@ -286,7 +286,7 @@ fn is_restricted(classes: Classes, rank: Size, in_force: [Text]) -> Bool {
   any sturdier in rank..classes.size { in_force.has(classes[sturdier].name) }
 }
 
-table choose_action(was_barred: Bool, is_barred: Bool, is_confirmed: Bool) -> Action {
+internal table choose_action(was_barred: Bool, is_barred: Bool, is_confirmed: Bool) -> Action {
   true  | true  | _     => :stay_closed
   true  | false | _     => :reopen
   false | true  | _     => :close

@@ -15,3 +15,31 @@ test "another project can get advice" {
   expect advice.directions.map(direction => direction.classes.map(class => class.action))
     == [[:stay_closed, :close, :stay_open_unconfirmed], [:close, :close, :close]]
 }
+
+test "another project can replay its readings" {
+  site = Site.from_json(site_json)
+  now = Clock.now().round_down(1m)
+  var history = History()
+  history.add_wind("midspan_south", now - 1h, Reading { sustained: 7, gust: 8, from: 30 })
+
+  open: Restrictions = Map.of_pairs([("to_asia", []), ("to_europe", [])])
+  replay = crosswind.replay(site, history, open, now - 2h, now)
+  expect replay.changes.map(change => (change.at, change.action)) == [(now - 1h, :close)]
+  expect replay.restrictions == Map.of_pairs([("to_asia", ["motorcycle"]), ("to_europe", [])])
+
+  expect crosswind.replay(site, history, open, now, now - 1s) fails crosswind.BadSpan.backward
+  expect crosswind.replay(
+    site,
+    history,
+    open,
+    now - 24h * 366,
+    now,
+  ) fails crosswind.BadSpan.too_long
+  expect crosswind.replay(
+    site,
+    history,
+    Map(),
+    now,
+    now,
+  ) fails crosswind.Mismatch.missing_direction("to_asia")
+}

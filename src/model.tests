@@ -45,7 +45,12 @@ type SmallQuorum = Int where 1 <= it <= 3
 
 data Blow { mean: Mean, gustiness: Gustiness, angle: Angle }
 type Measurement = mean | gust | bearing
-data Minute { blows: [Blow?; 6], pavements: [Pavement?; 2], blanks: [Measurement?; 6] = [none; 6] }
+
+pub data Minute {
+  blows: [Blow?; 6],
+  pavements: [Pavement?; 2],
+  blanks: [Measurement?; 6] = [none; 6],
+}
 
 type Change =
   | sensor(Age, SensorIndex, Blow?)
@@ -54,7 +59,7 @@ type Change =
   | blank(Age, SensorIndex, Measurement)
 
 // Steady weather with a few changes, since readings that are all random would never be calm.
-data Scene {
+pub data Scene {
   deck: Bearing,
   usual: Blow,
   pavements: [Pavement; 2],
@@ -64,7 +69,7 @@ data Scene {
 }
 
 // The latest minute is first.
-fn Scene.minutes(self) -> List<Minute> {
+pub fn Scene.minutes(self) -> List<Minute> {
   usual = Minute { blows: [some(@usual); 6], pavements: [@pavements[0], @pavements[1]] }
   var minutes = List.filled(minutes_kept, usual)
   for change in @changes {
@@ -87,7 +92,7 @@ fn Scene.bearing(self, degrees_from_deck: Int) -> Bearing {
   Bearing.units((@deck.units + 100 * degrees_from_deck).floor_mod(36_000))
 }
 
-fn Scene.site(self) -> Site {
+pub fn Scene.site(self) -> Site {
   Site {
     deck_bearing: @deck,
     calm_minutes,
@@ -111,8 +116,8 @@ fn Scene.site(self) -> Site {
   }
 }
 
-// What the library says about these minutes.
-fn Scene.advice(self, minutes: [Minute]) -> Advice {
+// The latest minute is first, and is at noon.
+pub fn Scene.history(self, minutes: [Minute]) -> History {
   var history = History()
   for age, minute in minutes {
     time = noon() - 1m * age
@@ -131,6 +136,10 @@ fn Scene.advice(self, minutes: [Minute]) -> Advice {
     }
   }
 
+  history
+}
+
+pub fn Scene.restrictions(self) -> Restrictions {
   var restrictions: Restrictions = Map()
   for way in Way.all {
     var barred = List<Text>()
@@ -141,7 +150,12 @@ fn Scene.advice(self, minutes: [Minute]) -> Advice {
     restrictions[way.name] = barred
   }
 
-  advise(@site(), history, restrictions, noon())
+  restrictions
+}
+
+// What the library says about these minutes.
+fn Scene.advice(self, minutes: [Minute]) -> Advice {
+  advise(@site(), @history(minutes), @restrictions(), noon())
 }
 
 fn Scene.classes(self, way: Way, minutes: [Minute]) -> List<ClassAdvice> {

@@ -38,6 +38,11 @@ pub fn Window.calm_minutes(self, class: Class) -> Size {
   @minutes.find_where(minute => not minute.is_calm(class, @quorum)) else @minutes.size
 }
 
+// Counts the consecutive minutes that end with the latest and leave no doubt.
+pub fn Window.clear_minutes(self, class: Class) -> Size {
+  @minutes.find_where(minute => not minute.is_clear(class, @quorum)) else @minutes.size
+}
+
 // Returns how many minutes ago the wind last reached the class's closing limit.
 pub fn Window.last_closing(self, class: Class) -> Size? {
   @minutes.find_where(minute => minute.closes(class, @quorum))
