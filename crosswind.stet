@@ -13,6 +13,7 @@ import ./src/reopening
 import ./src/replaying
 import ./src/screening
 import ./src/site
+import ./src/totals
 import ./src/vehicles
 import ./src/wind
 
@@ -87,4 +88,5 @@ pub type Mismatch = advice.Mismatch
 // The replay
 pub type Replay = replaying.Replay
 pub type Change = replaying.Change
+pub type Totals = totals.Totals
 pub type BadSpan = replaying.BadSpan

@@ -267,6 +267,15 @@ fn View.leaves_doubt(self, rank: Int) -> Bool {
   not @is_complete() or @outvoted.any((_, wind) => wind.mean >= limit or wind.gust >= limit + 10)
 }
 
+// Returns "wind", "gap" or "waiting" for a minute in which the class is barred.
+pub fn Scene.model_reason(self, minute: Minute, direction: Size, rank: Int) -> Str {
+  view = model_view(minute, Way.all[direction], @quorum)
+  limit = 2 * closing_limits[rank][Int(view.pavement else :dry)]
+  winds = view.heeded + view.outvoted.values()
+  if winds.any(wind => wind.mean >= limit - 6 or wind.gust >= limit + 4) { return "wind" }
+  if view.is_calm(rank) { "waiting" } else { "gap" }
+}
+
 fn View.reopening(self, rank: Int, wait: Int) -> Reopening {
   limit = @closing_limit(rank)
   var needs = @lacking.map(sensor => Need.reading_from(sensor_names[sensor]))

@@ -7,6 +7,7 @@ import ./following { follow }
 import ./history { History, MinuteNumber, minute_number, minute_time }
 import ./observing { evidence_at, observe }
 import ./site { Direction, Site }
+import ./totals { Totals, add_up }
 import ./vehicles { Class }
 
 const max_minutes = 366 * 24 * 60
@@ -28,6 +29,8 @@ pub data Replay {
   later_readings: Int,
   // In order of time, and then in the site's order of directions and classes.
   changes: List<Change>,
+  // For every direction and class, in the site's order.
+  totals: List<Totals>,
   // What's barred after the last minute's advice.
   restrictions: Restrictions,
 }
@@ -52,12 +55,13 @@ pub fn replay(
   if last - first >= max_minutes { fail BadSpan.too_long }
 
   opening = advise(site, history, restrictions, since)
-  var changes = List<Change>(), at_the_end: Restrictions = Map()
+  var changes = List<Change>(), totals = List<Totals>(), at_the_end: Restrictions = Map()
   for index, direction in site.directions {
     classes = replay_direction(site, direction, history, opening.directions[index], first, last)
     at_the_end[direction.name] =
       classes.filter_map(class => if class.ends_barred { class.name } else { none })
     changes += classes.flat_map(class => class.changes)
+    totals += classes.map(class => class.totals)
   }
 
   Replay {
@@ -65,11 +69,12 @@ pub fn replay(
     at: at.round_down(1m),
     later_readings: history.count_after(last),
     changes: changes.sorted_by(change => change.at),  // The sort is stable.
+    totals,
     restrictions: at_the_end,
   }
 }
 
-data ClassReplay { name: Text, changes: List<Change>, ends_barred: Bool }
+data ClassReplay { name: Text, changes: List<Change>, totals: Totals, ends_barred: Bool }
 
 // `opening` is the ordinary advice for the first minute.
 fn replay_direction(
@@ -91,6 +96,7 @@ fn replay_direction(
     ClassReplay {
       name: class.name,
       changes: list_changes(site, direction, class, opening.classes[rank], actions, minutes, first),
+      totals: add_up(direction.name, class, site.quorum, actions, minutes),
       ends_barred: actions[last - first].is_barred,
     }
   })
