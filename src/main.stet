@@ -1,16 +1,17 @@
-// crosswind SITE RESTRICTIONS WIND PAVEMENT [--at TIME] [--json]
+// crosswind SITE RESTRICTIONS WIND PAVEMENT [--at TIME] [--since TIME] [--json]
 //
-// Reads the files, asks the library for advice and prints it.
+// Reads the files, asks the library for advice or a replay, and prints it.
 import cli
 import io
 import json
 import system
 import time
-import ./advice { Advice, Restrictions, advise }
+import ./advice { Restrictions, advise }
 import ./history { History, minute_number, minute_time }
 import ./history_csv
 import ./last_row
-import ./report { report }
+import ./replaying { replay }
+import ./report { report, report_replay }
 import ./site { Site }
 
 // Recommends which classes of vehicle may cross a bridge in the wind.
@@ -20,6 +21,7 @@ data Options {
   wind: cli.File,          // wind readings (CSV)
   pavement: cli.File,      // pavement readings (CSV)
   at: time.Timestamp?,     // advise for this time, and not for the present
+  since: time.Timestamp?,  // replay every minute from this time on
   json: Bool,              // print JSON
 }
 
@@ -28,7 +30,8 @@ Options is cli.Cli {
   restrictions as "RESTRICTIONS",
   wind as "WIND",
   pavement as "PAVEMENT",
-  at as "--at TIME"
+  at as "--at TIME",
+  since as "--since TIME"
 }
 
 type BadInput { message: Text }
@@ -73,7 +76,7 @@ fn checked_now(history: History) -> Moment {
   now
 }
 
-fn advise_from_files(options: Options) -> Advice {
+fn output_for(options: Options) -> Text {
   site = load(options.site, text => Site.from_json(text))
   restrictions = load(options.restrictions, text => json.decode_strict<Restrictions>(text))
   var history = History()
@@ -82,16 +85,24 @@ fn advise_from_files(options: Options) -> Advice {
 
   // The default isn't the time of the last reading, or a stale calm would reopen the bridge.
   at = options.at?.moment() else checked_now(history)
-  advise(site, history, restrictions, at) catch e { fail BadInput { message: "{e}" } }
+  if options.since is some(since) {
+    replayed = replay(site, history, restrictions, since.moment(), at) catch e {
+      fail BadInput { message: "{e}" }
+    }
+
+    return if options.json { "{json.encode(replayed)}\n" } else { report_replay(replayed) }
+  }
+
+  advice = advise(site, history, restrictions, at) catch e { fail BadInput { message: "{e}" } }
+  if options.json { "{json.encode(advice)}\n" } else { report(advice) }
 }
 
 fn main() -> u8 {
   options = cli.read<Options>("crosswind") catch e { return cli.report(e) }
-  advice = advise_from_files(options) catch e {
+  output = output_for(options) catch e {
     return io.report(2, "crosswind: {system.unquoted_line(e.message)}")
   }
 
-  output = if options.json { "{json.encode(advice)}\n" } else { report(advice) }
   io.write_stdout(output) catch e { return io.report(3, "crosswind: output was lost: {e}") }
 
   0

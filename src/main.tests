@@ -429,3 +429,125 @@ test "a logger's marks for no value don't stop the advice in a storm" with scena
     expect run_with(is_barred: false) == refused("wind: gust: can't be negative, on line 41")
   })
 }
+
+// The replays below are of 00:00 to 00:39 on 2027-01-06, when all winds are from 90 degrees.
+fn clock(minute: Int) -> Text { "2027-01-06T00:{minute.zero_pad(2)}:00Z" }
+
+// `speeds` gives a sensor's speed and gust in a minute.
+fn write_storm(speeds: fn(Str, Int) -> Text) {
+  end = time.parse(clock(39)) else panic("that's a time")
+  write_readings((sensor, age) => "{speeds(sensor, 39 - age)},90", end, minutes: 40)
+  write_file("restrictions", `{"to_europe": [], "to_asia": []}`)
+}
+
+fn squall(sensor: Str, minute: Int) -> Text {
+  if minute is not 12..=14 { "5,7" } else if sensor == "midspan_south" { "30,36" } else { "24,28" }
+}
+
+fn run_replay(options: Str = "", since: Int = 10, at: Int = 39) -> Text {
+  outcome = run_command("{inputs} --since {clock(since)} --at {clock(at)} {options}")
+  expect outcome.exit_code == 0 and outcome.stderr == ""
+  outcome.stdout
+}
+
+const never_barred = "0 closures, barred 0 minutes (wind 0, gap 0, waiting 0), longest 0"
+
+test "a squall is replayed in text" with scenarios {
+  with_example(() => {
+    write_storm(squall)
+    expect run_replay() == """
+      Replay from {clock(10)} to {clock(39)} (30 minutes). Speeds are crosswinds in m/s.
+
+      2027-01-06T00:12:00Z to_asia motorcycle: CLOSE
+        because midspan_south read 15.00 gusting 18.00 at {clock(12)}, pavement dry, limit 14.00 gusting 19.00
+      2027-01-06T00:24:00Z to_asia motorcycle: REOPEN
+
+      to_asia:
+        motorcycle: 1 closure, barred 12 minutes (wind 3, gap 0, waiting 9), longest 12, unconfirmed 0
+        truck: {never_barred}, unconfirmed 0
+        bus: {never_barred}, unconfirmed 0
+        barred at the end: none
+
+      to_europe:
+        motorcycle: {never_barred}, unconfirmed 0
+        truck: {never_barred}, unconfirmed 0
+        bus: {never_barred}, unconfirmed 0
+        barred at the end: none
+
+      """
+  })
+}
+
+test "a squall is replayed in JSON" with scenarios {
+  zeros = `"closures":0,"barred":0,"wind":0,"gap":0,"waiting":0,"longest":0,"unconfirmed":0}`
+  expected = [
+    `{"since":"2027-01-06T00:10:00.000Z","at":"2027-01-06T00:39:00.000Z","later_readings":0,`,
+    `"changes":[`,
+    `{"at":"2027-01-06T00:12:00.000Z","direction":"to_asia","class":"motorcycle","action":"close",`,
+    `"cause":{"reading":{"at":"2027-01-06T00:12:00.000Z","sensor":"midspan_south",`,
+    `"crosswind":{"sustained":15.00,"gust":18.00},"pavement":"dry",`,
+    `"limit":{"sustained":14.00,"gust":19.00}}}},`,
+    `{"at":"2027-01-06T00:24:00.000Z","direction":"to_asia","class":"motorcycle",`,
+    `"action":"reopen"}],`,
+    `"totals":[{"direction":"to_asia","class":"motorcycle",`,
+    `"closures":1,"barred":12,"wind":3,"gap":0,"waiting":9,"longest":12,"unconfirmed":0}`,
+    `,{"direction":"to_asia","class":"truck",` + zeros,
+    `,{"direction":"to_asia","class":"bus",` + zeros,
+    `,{"direction":"to_europe","class":"motorcycle",` + zeros,
+    `,{"direction":"to_europe","class":"truck",` + zeros,
+    `,{"direction":"to_europe","class":"bus",` + zeros,
+    `],"restrictions":{"to_asia":[],"to_europe":[]}}`,
+  ]
+
+  with_example(() => {
+    write_storm(squall)
+    expect run_replay("--json") == "{expected.join("")}\n"
+  })
+}
+
+test "a replay has from one minute to 366 days" with scenarios {
+  with_example(() => {
+    write_storm((_, _) => "5,7")
+    replay_since = "{inputs} --at {clock(39)} --since"
+
+    shortest = run_command("{replay_since} 2027-01-06T00:39:30Z").stdout
+    expect shortest.lines()[..3] == [
+      "Replay from {clock(39)} to {clock(39)} (1 minute). Speeds are crosswinds in m/s.",
+      "",
+      "to_asia:",
+    ]
+    expect shortest.count("{never_barred}, unconfirmed 0\n") == 6
+    expect run_command("{replay_since} {clock(40)}")
+      == refused("the replay's first minute is after its last")
+
+    longest = run_command("{replay_since} 2026-01-05T00:40:00Z").stdout
+    expect longest.contains("(527,040 minutes)")
+    expect longest.count("{never_barred}, unconfirmed 527,009\n") == 6
+    expect run_command("{replay_since} 2026-01-05T00:39:00Z")
+      == refused("the replay has more than 527,040 minutes (366 days)")
+  })
+}
+
+test "a replay has the refusals and warnings of ordinary advice" with scenarios {
+  with_example(() => {
+    now = Clock.now().round_down(1m)
+    to_the_present = "{inputs} --since {now - 4m}"
+    write_readings((_, _) => calm, end: now + 3m)
+    expect run_command(to_the_present) == refused_for_the_clock(now + 3m)
+
+    write_readings((_, _) => calm, end: now + 2m)
+    write_file("pavement", "time,direction,pavement\n2027-01")
+    outcome = run_command(to_the_present)
+    expect outcome.stdout.contains(" to {time.Timestamp.of(now)} (5 minutes)")
+    expect outcome.stdout.lines()[1] == "Warning: ignored 8 readings from after that time."
+    expect outcome.stderr == lost_row_warning("pavement", 2)
+
+    process = start_command(to_the_present)
+    process.close_output()
+    expect process.wait_for_exit(1m) == 3
+
+    write_readings((_, _) => calm, end: now)
+    write_file("restrictions", `{"to_asia": ["trucks"], "to_europe": []}`)
+    expect run_command(to_the_present) == refused("the site has no class called trucks")
+  })
+}

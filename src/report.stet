@@ -1,21 +1,59 @@
-// Writes advice for an operator to read.
+// Writes advice or a replay for an operator to read.
 import time
 import ./advice { Action, Advice, ClassAdvice, DirectionAdvice, SensorStatus }
 import ./cause { Cause, CitedReading }
 import ./reopening { Need }
+import ./replaying { Change, Replay }
+import ./totals { Totals }
 import ./vehicles { Pavement }
 import ./wind { Wind }
 
 pub fn report(advice: Advice) -> Text {
   var out = "Advice at {time.Timestamp.of(advice.at)}. Speeds are crosswinds in m/s.\n"
-  if advice.later_readings > 0 {
-    readings = advice.later_readings.with_noun("reading", "readings")
-    out.add("Warning: ignored {readings} from after that time.\n")
-  }
-
+  out.add(describe_later_readings(advice.later_readings))
   for direction in advice.directions { out.add("\n{describe_direction(direction)}") }
 
   out
+}
+
+pub fn report_replay(replay: Replay) -> Text {
+  minutes = (replay.at - replay.since).seconds() / 60 + 1
+  var out = "Replay from {time.Timestamp.of(replay.since)} to {time.Timestamp.of(replay.at)} "
+    + "({minutes.with_noun("minute")}). Speeds are crosswinds in m/s.\n"
+  out.add(describe_later_readings(replay.later_readings))
+
+  if not replay.changes.is_empty() { out.add("\n") }
+  for change in replay.changes { out.add(describe_change(change)) }
+
+  for direction, barred in replay.restrictions {
+    out.add("\n{direction}:\n")
+    for totals in replay.totals {
+      if totals.direction == direction { out.add("  {totals.class}: {describe_totals(totals)}\n") }
+    }
+
+    out.add("  barred at the end: {if barred.is_empty() { "none" } else { barred.join(", ") }}\n")
+  }
+
+  out
+}
+
+fn describe_later_readings(count: Int) -> Text {
+  if count == 0 { return "" }
+  "Warning: ignored {count.with_noun("reading")} from after that time.\n"
+}
+
+fn describe_change(change: Change) -> Text {
+  at = time.Timestamp.of(change.at)
+  var out = "{at} {change.direction} {change.class}: {describe_action(change.action)}\n"
+  if change.cause is some(cause) { out.add("  because {describe_cause(cause)}\n") }
+  out
+}
+
+fn describe_totals(totals: Totals) -> Text {
+  "{totals.closures.with_noun("closure")}, barred {totals.barred.with_noun("minute")} "
+    + "(wind {totals.wind.with_commas()}, gap {totals.gap.with_commas()}, "
+    + "waiting {totals.waiting.with_commas()}), "
+    + "longest {totals.longest.with_commas()}, unconfirmed {totals.unconfirmed.with_commas()}"
 }
 
 fn describe_direction(direction: DirectionAdvice) -> Text {
