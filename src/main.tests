@@ -551,3 +551,147 @@ test "a replay has the refusals and warnings of ordinary advice" with scenarios 
     expect run_command(to_the_present) == refused("the site has no class called trucks")
   })
 }
+
+// Takes out a sensor's or a direction's row for one minute.
+fn lose_row(file: Str, name: Str, minute: Int) {
+  rows = (read_file(file) else panic("it was written")).lines().map(row => "{row}\n")
+  start = "{clock(minute).replace("Z", ".000Z")},{name},"
+  expect rows.count(row => row.starts_with(start)) == 1
+  write_file(file, rows.filter(row => not row.starts_with(start)).join(""))
+}
+
+// Returns a replay's changes, without their dates or causes.
+fn changes_in(output: Str) -> List<Text> {
+  output.lines().filter_map(line => (try line.strip_prefix("2027-01-06T")).replace(":00Z", ""))
+}
+
+// Returns what a replay says after a label, such as a class's name, under to_asia.
+fn entry(output: Str, label: Str) -> Text? {
+  try output.lines().filter_map(line => line.strip_prefix("  {label}: ")).first()
+}
+
+fn because_of_squall(minute: Int) -> Text {
+  "because midspan_south read 15.00 gusting 18.00 at {clock(minute)}, pavement dry, "
+    + "limit 14.00 gusting 19.00\n"
+}
+
+test "a lost row is counted as a gap, unless other sensors show the wind" with scenarios {
+  with_example(() => {
+    write_storm(squall)
+    lose_row("wind", "midspan_south", 20)
+    output = run_replay()
+    expect changes_in(output)
+      == ["00:12 to_asia motorcycle: CLOSE", "00:30 to_asia motorcycle: REOPEN"]
+    expect entry(output, "motorcycle")
+      == "1 closure, barred 18 minutes (wind 3, gap 1, waiting 14), longest 18, unconfirmed 0"
+    expect entry(output, each("truck", "bus")) == "{never_barred}, unconfirmed 10"
+
+    write_storm(squall)
+    lose_row("wind", "midspan_south", 13)
+    expect entry(run_replay(), "motorcycle")
+      == "1 closure, barred 12 minutes (wind 3, gap 0, waiting 9), longest 12, unconfirmed 0"
+  })
+}
+
+test "readings before a replay count, and its restrictions carry on into the next" with scenarios {
+  with_example(() => {
+    write_storm(squall)
+    output = run_replay(since: 16, at: 20)
+    expect output.lines()[1] == "Warning: ignored 114 readings from after that time."
+    expect changes_in(output) == ["00:16 to_asia motorcycle: CLOSE"]
+    expect output.contains(because_of_squall(14))
+    expect entry(output, "motorcycle")
+      == "1 closure, barred 5 minutes (wind 0, gap 0, waiting 5), longest 5, unconfirmed 0"
+    expect entry(output, "barred at the end") == "motorcycle"
+
+    document = json.parse(run_replay("--json", since: 16, at: 20))
+    write_file("restrictions", document.at("restrictions").json())
+    next = run_replay(since: 21)
+    expect changes_in(next) == ["00:24 to_asia motorcycle: REOPEN"]
+    expect entry(next, "motorcycle")
+      == "0 closures, barred 3 minutes (wind 0, gap 0, waiting 3), longest 3, unconfirmed 0"
+  })
+}
+
+test "a held class closes in the minute that its holders reopen" with scenarios {
+  with_example(() => {
+    write_storm((_, minute) => if minute == 10 { "24,28" } else { "5,7" })
+    write_file("restrictions", `{"to_asia": ["bus", "truck"], "to_europe": []}`)
+    output = run_replay()
+    expect changes_in(output) == [
+      "00:10 to_asia motorcycle: CLOSE",
+      "00:10 to_asia truck: REOPEN",
+      "00:10 to_asia bus: REOPEN",
+      "00:20 to_asia motorcycle: REOPEN",
+    ]
+    expect output.contains("CLOSE\n  because bus is listed as barred\n")
+    expect run_replay("--json").contains(`"action":"close","cause":{"held_by":"bus"}}`)
+    expect entry(output, "motorcycle")
+      == "1 closure, barred 10 minutes (wind 1, gap 0, waiting 9), longest 10, unconfirmed 0"
+    expect entry(run_replay(since: 0, at: 0), "barred at the end") == "motorcycle, truck, bus"
+  })
+}
+
+test "a lost pavement report can close a class, and isn't blamed on the wind" with scenarios {
+  with_example(() => {
+    write_storm((_, _) => "16,20")
+    lose_row("pavement", "to_asia", 15)
+    output = run_replay()
+    expect changes_in(output)
+      == ["00:15 to_asia motorcycle: CLOSE", "00:25 to_asia motorcycle: REOPEN"]
+    expect output.contains(
+      "  because west_tower read 8.00 gusting 10.00 at {clock(15)}, "
+        + "pavement unknown (taken as icy), limit 6.00 gusting 11.00\n"
+    )
+    expect run_replay("--json").contains(`"gust":10.00},"limit":{"sustained":6.00,"gust":11.00}}`)
+    expect entry(output, "motorcycle")
+      == "1 closure, barred 10 minutes (wind 0, gap 1, waiting 9), longest 10, unconfirmed 0"
+  })
+}
+
+test "an outvoted gale is counted as wind, and ordinary advice names it" with scenarios {
+  with_example(() => {
+    write_storm((sensor, minute) => {
+      if sensor == "midspan_south" and minute == 20 { "50,60" } else { squall(sensor, minute) }
+    })
+
+    output = run_replay()
+    expect changes_in(output)
+      == ["00:12 to_asia motorcycle: CLOSE", "00:30 to_asia motorcycle: REOPEN"]
+    expect entry(output, "motorcycle")
+      == "1 closure, barred 18 minutes (wind 4, gap 0, waiting 14), longest 18, unconfirmed 0"
+    (class, limit) = each(("truck", "18.00 gusting 23.00"), ("bus", "22.00 gusting 27.00"))
+    expect entry(output, class) == "{never_barred}, unconfirmed 10"
+
+    advice = run_command("{inputs} --at {clock(22)}").stdout
+    expect advice.contains("  motorcycle: CLOSE\n    {because_of_squall(14)}    needs 8 more")
+    expect advice.contains(
+      "  {class}: {unconfirmed}\n    {because_outvoted} read 25.00 gusting 30.00 at {clock(20)}, "
+        + "pavement dry, limit {limit}\n"
+    )
+    expect run_command("{inputs} --at {clock(22)} --json").stdout.contains(
+      `"cause":{"outvoted":{"at":"2027-01-06T00:20:00.000Z","sensor":"midspan_south","crosswind":`
+    )
+  })
+}
+
+test "changes in one minute are in the order of the directions, each with its own cause"
+    with scenarios {
+  with_example(() => {
+    write_storm((sensor, minute) => match (sensor, minute) {
+      ("midspan_south", 35) => "30,36"
+      ("east_tower", 35) => "32,36"
+      (_, 35) => "28,30"
+      else => squall(sensor, minute)
+    })
+
+    output = run_replay()
+    expect output.contains(
+      "{clock(35)} to_asia motorcycle: CLOSE\n  {because_of_squall(35)}"
+        + "{clock(35)} to_europe motorcycle: CLOSE\n  because east_tower read 16.00 gusting 18.00"
+    )
+    expect entry(output, "motorcycle")
+      == "2 closures, barred 17 minutes (wind 4, gap 0, waiting 13), longest 12, unconfirmed 0"
+    expect output.count("barred at the end: motorcycle\n") == 2
+  })
+}
