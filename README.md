@@ -1,7 +1,8 @@
 # Bridge crosswind restrictions
 
 A library, with a small command, that recommends which classes of vehicle may cross a suspension
-bridge in each direction, and says what a barred class still needs before it can reopen.
+bridge in each direction, and says what a barred class still needs before it can reopen. It also
+says why a class closes, and can replay a storm under your limits.
 
     stet build
     cd example
@@ -23,6 +24,37 @@ it's in the file and you ask closes nothing.
 Without `--at`, a reading from more than two minutes after the present minute is bad input, since a
 clock or an offset must be wrong. Other later readings are ignored with a warning. The library only
 counts them, in `later_readings`.
+
+## Replaying a storm
+`--since` replays every minute from that time to the one otherwise advised on, both included. In
+example/:
+
+    ../tmp/main site.json restrictions.json wind.csv pavement.csv \
+      --since 2027-01-07T08:21:00+03:00 --at 2027-01-07T08:30:00+03:00
+
+That prints [example/replay.txt](example/replay.txt), which has lines such as these:
+
+    2027-01-07T05:30:00Z to_asia bus: REOPEN
+
+    to_europe:
+      truck: 0 closures, barred 10 minutes (wind 6, gap 2, waiting 2), longest 10, unconfirmed 0
+      barred at the end: motorcycle, truck
+
+The restrictions that you give are in force going into the first minute, and each minute's advice is
+followed in the next. Earlier readings count as usual. In place of the advice you get every CLOSE,
+with its cause, and every REOPEN, then totals for each direction and class, and the restrictions at
+the end. With `--json`, its `restrictions` can be the next run's restrictions file.
+
+The totals are how often a class was told to close, its minutes barred, its longest unbroken run of
+those, and its minutes open but unconfirmed. Each barred minute goes under the first of these that
+fits its own readings:
+- **wind**: a reading that can close a class, or a whole one that's outvoted, reached the class's
+  limit for reopening. For this count alone, unknown pavement is taken as dry.
+- **gap**: it lacked a whole reading, the pavement or a quorum.
+- **waiting**: it was calm, but there hadn't yet been enough calm minutes.
+
+The usual refusals and warnings apply. A replay is also refused, with exit code 2, if its first
+minute is after its last, or if it has more than 527,040 minutes (366 days). A year takes seconds.
 
 ## Inputs
 [example/](example) has one of each. **Its limits are made up: use your own.** Speeds are in m/s and
@@ -66,10 +98,16 @@ For each direction, it looks at each of the last `calm_minutes` minutes.
   reopening limits for that minute's pavement.
 - **An outvoted reading** may be a real local wind, so it can delay reopening. It counts toward no
   quorum and closes no open class, but one whose closing limit it reached is called unconfirmed.
+- **The cause of a CLOSE** is a reading in those minutes that would close the class if it were open.
+  It's from the latest minute that has one, then has the highest gust across the deck, then is first
+  on the direction's list. If there's none, the cause is the least vulnerable class that's listed as
+  barred. An unconfirmed class is given an outvoted reading at its closing limit, if there is one,
+  chosen the same way. In JSON, `cause` holds `reading`, `held_by` or `outvoted`.
 
 ## The library
 Add it to your project with `stet add DIR bridge/crosswind`, and start at `advise` in
-crosswind.stet. It reads no files and no clock.
+crosswind.stet. It reads no files and no clock. For a replay, call
+`replay(site, history, restrictions, since, at)`.
 
 ```stet
 import bridge/crosswind { History, Reading, Restrictions, Site, advise }

@@ -7,6 +7,10 @@ cp "$(dirname "$0")"/../example/* .
 "$PROGRAM" site.json restrictions.json wind.csv pavement.csv --at 2027-01-07T08:30:00+03:00 > out
 diff advice.txt out
 
+"$PROGRAM" site.json restrictions.json wind.csv pavement.csv \
+  --since 2027-01-07T08:21:00+03:00 --at 2027-01-07T08:30:00+03:00 > out
+diff replay.txt out
+
 code=0
 "$PROGRAM" site.json restrictions.json missing.csv pavement.csv 2> err || code=$?
 [ "$code" = 2 ]
