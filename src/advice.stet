@@ -1,6 +1,6 @@
 // The library's main function: `advise` recommends restrictions by direction and class.
 import json { Json }
-import ./cause { Cause, cause_of_closing, cause_of_doubt }
+import ./cause { Candidates, Cause, cause_of_closing, cause_of_doubt, latest_is_cited }
 import ./history { History, MinuteNumber, minute_number }
 import ./observing { observe }
 import ./reopening { Reopening, reopening }
@@ -44,6 +44,44 @@ pub data SensorStatus { name: Text, standing: Standing }
 // `reopening` is there exactly when the class is barred. `cause` is there when it's told to close,
 // or is unconfirmed with an outvoted reading at its closing limit.
 pub data ClassAdvice { name: Text, action: Action, cause: Cause? = none, reopening: Reopening? }
+
+// Whether `cause` is just the one that goes with a class's action at `now`.
+internal spec fn is_right_cause(
+  cause: Cause?,
+  action: Action,
+  site: Site,
+  direction: Direction,
+  history: History,
+  in_force: [Text],
+  now: MinuteNumber,
+  rank: Size,
+) -> Bool {
+  opaque
+
+  require rank < site.classes.size and now - (site.calm_minutes - 1) >= Int.min_value()
+
+  class = site.classes[rank]
+  if action is not :close | :stay_open_unconfirmed { return cause is none }
+
+  among: Candidates = if action is :close { :heeded } else { :outvoted }
+  has_reading = any age in 0..site.calm_minutes {
+    among.are_in(site, class, readings_at(site, direction, history, now - age))
+  }
+
+  match cause {
+    some(:reading(cited)) =>
+      action is :close and cited.is_latest(among, site, direction, history, now, class)
+    some(:outvoted(cited)) =>
+      action is not :close and cited.is_latest(among, site, direction, history, now, class)
+    some(:held_by(name)) => action is :close
+      and not has_reading
+      and in_force.has(name)
+      and any holder, other in site.classes {
+        other.name == name and holder > rank and not is_held(site.classes, holder + 1, in_force)
+      }
+    none => action is not :close and not has_reading
+  }
+}
 
 pub table Action        | is_barred: Bool {
   stay_open             | false
@@ -222,6 +260,13 @@ internal fn advise_direction(
     )
   }
 
+  // Every CLOSE has its cause, and so does a class that an outvoted reading leaves unconfirmed.
+  claim every rank, advised in result.classes {
+    is_right_cause(advised.cause, advised.action, site, direction, history, in_force, now, rank)
+  } by {
+    class_is_given_its_cause(site, direction, history, in_force, now, rank)
+  }
+
   window = observe(site, direction, history, now)
   proof classes_stay_in_order(site.classes, window, in_force)
   latest = window.minutes[0]
@@ -318,4 +363,24 @@ proof fn barred_class_is_told_truly(
       if window.bars(class, is_covered) { told.is_accurate(site, direction, history, now, class) }
     }
   }
+}
+
+proof fn class_is_given_its_cause(
+  site: Site,
+  direction: Direction,
+  history: History,
+  in_force: [Text],
+  now: MinuteNumber,
+  rank: Size,
+) {
+  require rank < site.classes.size
+
+  claim if observe(site, direction, history, now) returns window {
+    if advise_class(site.classes, rank, direction, window, in_force, now) returns advised {
+      is_right_cause(advised.cause, advised.action, site, direction, history, in_force, now, rank)
+    }
+  }
+
+  latest_is_cited(:heeded, site, direction, history, now, site.classes[rank])
+  latest_is_cited(:outvoted, site, direction, history, now, site.classes[rank])
 }

@@ -1,9 +1,15 @@
 // Why a class is told to close, or is left unconfirmed by a wind.
 import ./evidence { Evidence, Quorum }
-import ./history { MinuteNumber, minute_time }
+import ./history { History, MinuteNumber, minute_time }
+import ./observing { observe, reflects }
+import ./rules { Readings, limits_on, reaches, readings_at, wind_of }
+import ./screening { Sample }
+import ./site { Direction, Site }
 import ./vehicles { Class, Pavement }
 import ./wind { Wind }
 import ./window { Window }
+
+part proofs/cause
 
 pub type Cause =
   | reading(CitedReading)
@@ -23,6 +29,79 @@ pub data CitedReading {
 
 // The readings to choose from: those that can close a class, or the whole ones that are outvoted.
 pub type Candidates = heeded | outvoted
+
+// Whether the sample is of this kind, and reached the class's closing limit.
+spec fn Candidates.include(
+  self,
+  site: Site,
+  class: Class,
+  readings: Readings,
+  sample: Sample,
+) -> Bool {
+  reaches(sample, limits_on(class, readings.pavement).close) and match self {
+    :heeded => readings.heeds(site, sample)
+    :outvoted => sample is :exposed(_) and not readings.trusts(site, sample)
+  }
+}
+
+internal spec fn Candidates.are_in(self, site: Site, class: Class, readings: Readings) -> Bool {
+  any sample in readings.samples { @include(site, class, readings, sample) }
+}
+
+// Whether this describes the first of one minute's candidates that has their highest gust.
+internal spec fn CitedReading.is_gustiest(
+  self,
+  among: Candidates,
+  site: Site,
+  class: Class,
+  readings: Readings,
+  sensors: [Text],
+) -> Bool {
+  opaque
+
+  @pavement == readings.pavement
+    and @limit == limits_on(class, readings.pavement).close
+    and any index, sample in readings.samples {
+      among.include(site, class, readings, sample)
+        and index < sensors.size
+        and sensors[index] == @sensor
+        and wind_of(sample) == @crosswind
+        and every other, rival in readings.samples {
+          if among.include(site, class, readings, rival) and wind_of(rival) is some(wind) {
+            wind.gust < @crosswind.gust or (wind.gust == @crosswind.gust and index <= other)
+          }
+        }
+    }
+}
+
+// Whether it's that, for the latest of the last `calm_minutes` minutes that has a candidate.
+internal spec fn CitedReading.is_latest(
+  self,
+  among: Candidates,
+  site: Site,
+  direction: Direction,
+  history: History,
+  now: MinuteNumber,
+  class: Class,
+) -> Bool {
+  opaque
+
+  require now - (site.calm_minutes - 1) >= Int.min_value()
+
+  any age in 0..site.calm_minutes {
+    @at == minute_time(now - age)
+      and @is_gustiest(
+        among,
+        site,
+        class,
+        readings_at(site, direction, history, now - age),
+        direction.sensors,
+      )
+      and every younger in 0..age {
+        not among.are_in(site, class, readings_at(site, direction, history, now - younger))
+      }
+  }
+}
 
 // Returns the cause for a class that's told to close. The window ends at `now`, and `sensors` has
 // the names of its sensors.
@@ -70,6 +149,18 @@ pub fn cite(
   sensors: [Text],
   minute: MinuteNumber,
 ) -> CitedReading? {
+  claim every site: Site, readings: Readings {
+    if site.quorum == quorum and reflects(evidence, site, readings) {
+      (result is not none) == among.are_in(site, class, readings)
+    }
+  }
+
+  claim every site: Site, readings: Readings {
+    if site.quorum == quorum and reflects(evidence, site, readings) and result is some(cited) {
+      cited.at == minute_time(minute) and cited.is_gustiest(among, site, class, readings, sensors)
+    }
+  }
+
   limit = class.limits(evidence.pavement).close
   winds = evidence.sensors.map(sensor => match among {
     :heeded => evidence.heeded(sensor, quorum)
@@ -88,8 +179,12 @@ pub fn cite(
 
 // Of the winds that reached the limit, returns the first with the highest gust, and its position.
 fn gustiest_at_limit(winds: [Wind?], limit: Wind) -> (Size, Wind)? {
+  claim is_gustiest_at_limit(result, winds, winds.size, limit)
+
   var best: (Size, Wind)? = none
   for index, candidate in winds {
+    invariant is_gustiest_at_limit(best, winds, index, limit)
+
     wind = candidate else continue
     if wind.is_below(limit) { continue }
     if best is some((_, top)) and top.gust >= wind.gust { continue }
@@ -97,4 +192,17 @@ fn gustiest_at_limit(winds: [Wind?], limit: Wind) -> (Size, Wind)? {
   }
 
   best
+}
+
+// Whether that's what `best` is, among the first `count` winds.
+spec fn is_gustiest_at_limit(best: (Size, Wind)?, winds: [Wind?], count: Int, limit: Wind) -> Bool {
+  (if best is some((index, top)) {
+    index < count and index < winds.size and winds[index] == top and not top.is_below(limit)
+  })
+    and every other, rival in winds {
+      if other < count and rival is some(wind) and not wind.is_below(limit) {
+        best is some((index, top))
+          and (wind.gust < top.gust or (wind.gust == top.gust and index <= other))
+      }
+    }
 }

@@ -2,7 +2,7 @@
 // These don't use `are_windy` or `are_calm`, so they'd catch a slip made in both those and the
 // code.
 import ./advice { advise_direction }
-import ./history { History, minute_number }
+import ./history { History, minute_number, minute_time }
 import ./reading { Reading }
 import ./rules { crosswind_of, is_held, limits_on, readings_at, sample_of }
 import ./screening { common_wind_is_trusted, has_majority_against, most_reach }
@@ -127,4 +127,61 @@ pub proof fn common_gale_always_bars(
   }
 
   if most_reach(samples, gale) { common_wind_is_trusted(samples, site.peer_tolerance, gale) }
+}
+
+// Nobody is turned back without a reason that's true. A reading that's blamed is in the history,
+// and reached the limit. A class that's blamed is listed.
+pub proof fn every_closure_has_a_true_cause(
+  site: Site,
+  direction: Direction,
+  history: History,
+  in_force: [Text],
+  at: Moment,
+  rank: Size,
+) {
+  require rank < site.classes.size
+
+  spec now = minute_number(at)
+  claim if advise_direction(site, direction, history, in_force, now) returns advice {
+    if advice.classes[rank].action is :close {
+      match advice.classes[rank].cause {
+        some(:reading(cited)) => any age in 0..site.calm_minutes {
+          cited.at == minute_time(now - age)
+            and direction.sensors.has(cited.sensor)
+            and history.wind(cited.sensor, now - age) is some(reading)
+            and crosswind_of(site, reading) == cited.crosswind
+            and history.pavement(direction.name, now - age) == cited.pavement
+            and cited.limit == limits_on(site.classes[rank], cited.pavement).close
+            and (cited.crosswind.sustained >= cited.limit.sustained
+              or cited.crosswind.gust >= cited.limit.gust)
+        }
+        some(:held_by(name)) => in_force.has(name)
+        some(:outvoted(_)) | none => false
+      }
+    }
+  }
+}
+
+// A cause is enough. A reading bars the class whatever is listed, and a class that holds it does so
+// whatever else is.
+pub proof fn cause_is_enough(
+  site: Site,
+  direction: Direction,
+  history: History,
+  in_force: [Text],
+  other_list: [Text],
+  at: Moment,
+  rank: Size,
+) {
+  require rank < site.classes.size
+
+  spec now = minute_number(at)
+  claim if advise_direction(site, direction, history, in_force, now) returns advice {
+    if advise_direction(site, direction, history, other_list, now) returns other {
+      cause = advice.classes[rank].cause
+      if cause is some(:reading(_)) or (cause is some(:held_by(name)) and other_list.has(name)) {
+        other.bars(rank)
+      }
+    }
+  }
 }

@@ -12,7 +12,13 @@ pub fn minute_number(time: Moment) -> MinuteNumber {
   time.seconds().floor_div(60)
 }
 
-pub fn minute_time(minute: MinuteNumber) -> Moment { Moment.epoch() + 1m * minute }
+pub fn minute_time(minute: MinuteNumber) -> Moment {
+  claim every time: Moment {
+    if micros_past(time, minute) == 0 { result == time }
+  }
+
+  Moment.epoch() + 1m * minute
+}
 
 spec fn micros_past(time: Moment, minute: MinuteNumber) -> Int {
   time.micros() - minute * 60_000_000

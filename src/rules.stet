@@ -64,7 +64,7 @@ pub spec fn Readings.heeds(self, site: Site, sample: Sample) -> Bool {
       and @samples.count(peer => peer is :exposed(_)) < site.quorum)
 }
 
-spec fn wind_of(sample: Sample) -> Wind? {
+pub spec fn wind_of(sample: Sample) -> Wind? {
   match sample {
     :exposed(wind) | :sheltered(wind) | :partial(wind, _) | :sheltered_partial(wind) => wind
     :silent => none
