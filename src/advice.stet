@@ -124,6 +124,7 @@ pub fn advise(site: Site, history: History, restrictions: Restrictions, at: Mome
   claim if succeeds {
     every index, direction in site.directions {
       restrictions.get(direction.name) is some(in_force)
+        and advise_direction(site, direction, history, in_force, minute_number(at)) returns _
         and result.directions[index]
           == advise_direction(site, direction, history, in_force, minute_number(at))
     }

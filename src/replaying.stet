@@ -1,14 +1,16 @@
 // Replays a stretch of readings, with each minute's advice followed in the next.
 import json { Json }
-import ./advice { Action, ClassAdvice, DirectionAdvice, Restrictions, advise }
+import ./advice { Action, ClassAdvice, DirectionAdvice, Restrictions, advise, advise_direction }
 import ./cause { Cause, cite }
 import ./evidence { Evidence }
-import ./following { follow }
+import ./following { Course, follow, later_change_is_of_its_minute }
 import ./history { History, MinuteNumber, minute_number, minute_time }
-import ./observing { evidence_at, observe }
+import ./observing { evidence_at, observe, reflects }
 import ./site { Direction, Site }
 import ./totals { Totals, add_up }
 import ./vehicles { Class }
+
+part proofs/replaying
 
 const max_minutes = 366 * 24 * 60
 
@@ -40,6 +42,45 @@ pub Replay is Json
 // The action is `close`, with a cause, or `reopen`, with none.
 pub data Change { at: Moment, direction: Text, class: Text, action: Action, cause: Cause? }
 
+// Whether this is what the course's class is told at `now`, with the cause for it.
+internal spec fn Change.is_at(self, course: Course, now: MinuteNumber) -> Bool {
+  opaque
+
+  if now - (course.site.calm_minutes - 1) < Int.min_value() or now > Int.max_value() {
+    return false
+  }
+
+  @at == minute_time(now)
+    and @direction == course.direction.name
+    and @class == course.class.name
+    and @action is :close | :reopen
+    and @action == course.action(now)
+    and if now == course.first {
+      @cause == course.opening.cause
+    } else if @action is :close {
+      @cause is some(:reading(cited))
+        and cited.is_latest(
+          :heeded, course.site, course.direction, course.history, now, course.class,
+        )
+    } else {
+      @cause is none
+    }
+}
+
+spec fn Change.is_on(self, course: Course, last: MinuteNumber) -> Bool {
+  opaque
+
+  any now in course.first..=last { @is_at(course, now) }
+}
+
+spec fn lists_every_change(changes: [Change], course: Course, last: MinuteNumber) -> Bool {
+  every now in course.first..=last {
+    if course.action(now) is :close | :reopen {
+      any change in changes { change.is_at(course, now) }
+    }
+  }
+}
+
 // Replays the minutes from the last whole one at or before `since` to the last at or before `at`.
 // The restrictions are those in force going into the first.
 pub fn replay(
@@ -57,6 +98,13 @@ pub fn replay(
   opening = advise(site, history, restrictions, since)
   var changes = List<Change>(), totals = List<Totals>(), at_the_end: Restrictions = Map()
   for index, direction in site.directions {
+    proof advice_starts_safely(
+      site,
+      direction,
+      history,
+      restrictions.get(direction.name) else [],
+      first,
+    )
     classes = replay_direction(site, direction, history, opening.directions[index], first, last)
     at_the_end[direction.name] =
       classes.filter_map(class => if class.ends_barred { class.name } else { none })
@@ -76,6 +124,14 @@ pub fn replay(
 
 data ClassReplay { name: Text, changes: List<Change>, totals: Totals, ends_barred: Bool }
 
+spec fn ClassReplay.follows(self, course: Course, last: MinuteNumber) -> Bool {
+  @name == course.class.name
+    and lists_every_change(@changes, course, last)
+    and (every change in @changes { change.is_on(course, last) })
+    and @totals.describe(course, last)
+    and @ends_barred == course.action(last).is_barred
+}
+
 // `opening` is the ordinary advice for the first minute.
 fn replay_direction(
   site: Site,
@@ -85,21 +141,62 @@ fn replay_direction(
   first: MinuteNumber,
   last: MinuteNumber,
 ) -> List<ClassReplay> {
+  proved require first <= last and opening.classes.size == site.classes.size
+  proved require every rank, class in site.classes {
+    Course {
+      site,
+      direction,
+      history,
+      class,
+      first,
+      opening: opening.classes[rank],
+    }.starts_safely()
+  }
+
+  claim result.size == site.classes.size
+  claim every rank, class in site.classes {
+    result[rank].follows(
+      Course { site, direction, history, class, first, opening: opening.classes[rank] },
+      last,
+    )
+  }
+
   window = observe(site, direction, history, first)
   minutes = List.filled_by(
     last - first + 1,
     offset => evidence_at(site, direction, history, first + offset),
   )
-  List.filled_by(site.classes.size, rank => {
-    class = site.classes[rank]
-    actions = follow(class, opening.classes[rank].action, window, minutes)
-    ClassReplay {
+  var classes = List<ClassReplay>()
+  for rank, class in site.classes {
+    invariant classes.size == rank
+    invariant every done, replayed in classes {
+      replayed.follows(
+        Course {
+          site,
+          direction,
+          history,
+          class: site.classes[done],
+          first,
+          opening: opening.classes[done],
+        },
+        last,
+      )
+    }
+
+    advised = opening.classes[rank]
+    course: ProofOnly<Course> =
+      proof_only(Course { site, direction, history, class, first, opening: advised })
+    actions = follow(class, advised.action, window, minutes, course)
+    prove actions == course.actions(last)
+    classes.push(ClassReplay {
       name: class.name,
-      changes: list_changes(site, direction, class, opening.classes[rank], actions, minutes, first),
+      changes: list_changes(site, direction, class, advised, actions, minutes, first, course),
       totals: add_up(direction.name, class, site.quorum, actions, minutes),
       ends_barred: actions[last - first].is_barred,
-    }
-  })
+    })
+  }
+
+  classes
 }
 
 // `actions` and `minutes` both start at `first`.
@@ -111,9 +208,32 @@ fn list_changes(
   actions: [Action],
   minutes: [Evidence],
   first: MinuteNumber,
+  course: ProofOnly<Course>,
 ) -> List<Change> {
+  proved require identical(course, Course {
+    site,
+    direction,
+    history: course.history,
+    class,
+    first,
+    opening,
+  })
+
+  proved require course.starts_safely() and first - (site.calm_minutes - 1) >= Int.min_value()
+  proved require first + actions.size - 1 <= Int.max_value() and actions.size == minutes.size
+  proved require every offset, action in actions { action == course.action(first + offset) }
+  proved require every offset, minute in minutes {
+    reflects(minute, site, course.readings(first + offset))
+  }
+
+  claim lists_every_change(result, course, first + actions.size - 1)
+  claim every change in result { change.is_on(course, first + actions.size - 1) }
+
   var changes = List<Change>()
   for offset, action in actions {
+    invariant lists_every_change(changes, course, first + offset - 1)
+    invariant every change in changes { change.is_on(course, first + actions.size - 1) }
+
     if action is not :close | :reopen { continue }
 
     // After the first minute, a class only closes on a reading from that very minute.
@@ -125,13 +245,21 @@ fn list_changes(
         .map(cited => Cause.reading(cited))
     }
 
-    changes.push(Change {
+    change = Change {
       at: minute_time(now),
       direction: direction.name,
       class: class.name,
       action,
       cause,
-    })
+    }
+
+    prove change.is_at(course, now) by {
+      if offset > 0 { later_change_is_of_its_minute(course, now) }
+    }
+
+    prove change.is_on(course, first + actions.size - 1)
+    proof one_more_change(changes, change, course, now)
+    changes.push(change)
   }
 
   changes

@@ -1,6 +1,10 @@
 // Adds up a class's minutes in a replay, and says whether the weather or the equipment barred it.
 import ./advice { Action }
 import ./evidence { Evidence, Quorum }
+import ./following { Course }
+import ./observing { reflects, verdict_follows_readings }
+import ./rules { Readings, limits_on, reaches }
+import ./site { Site }
 import ./vehicles { Class }
 
 // All but `closures` are counts of minutes.
@@ -18,6 +22,19 @@ pub data Totals {
   unconfirmed: Int,
 }
 
+// Whether these count the course's actions up to `last`, and each barred minute exactly once.
+internal spec fn Totals.describe(self, course: Course, last: Int) -> Bool {
+  opaque
+
+  actions = course.actions(last)
+  @direction == course.direction.name
+    and @class == course.class.name
+    and @closures == actions.count(action => action is :close)
+    and @barred == actions.count(action => action is :close | :stay_closed)
+    and @unconfirmed == actions.count(action => action is :stay_open_unconfirmed)
+    and @wind + @gap + @waiting == @barred
+}
+
 // `actions` has what the class was told in each of `minutes`.
 pub fn add_up(
   direction: Str,
@@ -26,6 +43,10 @@ pub fn add_up(
   actions: [Action],
   minutes: [Evidence],
 ) -> Totals {
+  // Each barred minute is counted exactly once.
+  claim result.wind + result.gap + result.waiting == result.barred
+  claim result.barred == actions.count(action => action is :close | :stay_closed)
+
   reasons = List.filled_by(actions.size, offset => {
     if actions[offset].is_barred { some(why_barred(minutes[offset], class, quorum)) } else { none }
   })
@@ -45,7 +66,24 @@ pub fn add_up(
 
 type Reason = wind | gap | waiting
 
+spec fn first_that_fits(site: Site, class: Class, readings: Readings) -> Reason {
+  limits = if readings.pavement is none { class.dry } else { limits_on(class, readings.pavement) }
+  is_windy = any sample in readings.samples {
+    (readings.heeds(site, sample) or sample is :exposed(_)) and reaches(sample, limits.reopen)
+  }
+
+  if is_windy { :wind } else if not readings.are_calm(site, class) { :gap } else { :waiting }
+}
+
 fn why_barred(minute: Evidence, class: Class, quorum: Quorum) -> Reason {
+  claim every site: Site, readings: Readings {
+    if site.quorum == quorum and reflects(minute, site, readings) {
+      result == first_that_fits(site, class, readings)
+    }
+  } by {
+    verdict_follows_readings(minute, site, readings, class)
+  }
+
   // Here alone unknown pavement is taken as dry, so that a lost report isn't blamed on the wind.
   limit = class.limits(minute.pavement else :dry).reopen
   is_windy = minute.sensors.any(sensor => {
