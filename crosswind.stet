@@ -34,6 +34,8 @@ pub fn replay(
   since: Moment,
   at: Moment,
 ) -> Replay fails Mismatch | BadSpan {
+  claim same as replaying.replay
+
   replaying.replay(site, history, restrictions, since, at)
 }
 

@@ -141,7 +141,7 @@ pub fn advise(site: Site, history: History, restrictions: Restrictions, at: Mome
   Advice { at: at.round_down(1m), later_readings: history.count_after(now), directions }
 }
 
-spec fn names_are_known(site: Site, history: History, restrictions: Restrictions) -> Bool {
+internal spec fn names_are_known(site: Site, history: History, restrictions: Restrictions) -> Bool {
   (every name, _ in history.winds {
     any sensor in site.sensors { sensor.name == name }
   })

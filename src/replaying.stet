@@ -1,6 +1,9 @@
 // Replays a stretch of readings, with each minute's advice followed in the next.
 import json { Json }
-import ./advice { Action, ClassAdvice, DirectionAdvice, Restrictions, advise, advise_direction }
+import ./advice {
+  Action, Advice, ClassAdvice, DirectionAdvice, Restrictions, advise, advise_direction,
+  names_are_known,
+}
 import ./cause { Cause, cite }
 import ./evidence { Evidence }
 import ./following { Course, follow, later_change_is_of_its_minute }
@@ -81,6 +84,50 @@ spec fn lists_every_change(changes: [Change], course: Course, last: MinuteNumber
   }
 }
 
+spec fn covers(changes: [Change], totals: [Totals], course: Course?, last: MinuteNumber) -> Bool {
+  opaque
+
+  course is some(known)
+    and lists_every_change(changes, known, last)
+    and any sum in totals { sum.describe(known, last) }
+}
+
+// The course of one direction's class, which starts from the ordinary advice for `since`.
+spec fn course_of(
+  site: Site,
+  history: History,
+  advice: Advice,
+  since: Moment,
+  index: Int,
+  rank: Int,
+) -> Course? {
+  Course {
+    site,
+    direction: try site.directions.get(index),
+    history,
+    class: try site.classes.get(rank),
+    first: minute_number(since),
+    opening: try (try advice.directions.get(index)).classes.get(rank),
+  }
+}
+
+spec fn Change.is_advised(
+  self,
+  site: Site,
+  history: History,
+  advice: Advice,
+  since: Moment,
+  last: MinuteNumber,
+) -> Bool {
+  opaque
+
+  any index in 0..site.directions.size {
+    any rank in 0..site.classes.size {
+      course_of(site, history, advice, since, index, rank) is some(course) and @is_on(course, last)
+    }
+  }
+}
+
 // Replays the minutes from the last whole one at or before `since` to the last at or before `at`.
 // The restrictions are those in force going into the first.
 pub fn replay(
@@ -90,6 +137,39 @@ pub fn replay(
   since: Moment,
   at: Moment,
 ) -> Replay {
+  // It's refused just for a bad span, or when ordinary advice would be.
+  spec end = minute_number(at)
+  claim succeeds
+    == (0 <= end - minute_number(since) < 527_040
+      and names_are_known(site, history, restrictions)
+      and every direction in site.directions { restrictions.has(direction.name) })
+
+  // Every class of every direction has all its changes and its totals, and there's no other change.
+  claim if succeeds {
+    if advise(site, history, restrictions, since) returns advice {
+      every index in 0..site.directions.size {
+        every rank in 0..site.classes.size {
+          covers(
+            result.changes,
+            result.totals,
+            course_of(site, history, advice, since, index, rank),
+            end,
+          )
+        }
+      }
+    }
+  }
+
+  claim if succeeds {
+    if advise(site, history, restrictions, since) returns advice {
+      every change in result.changes { change.is_advised(site, history, advice, since, end) }
+    }
+  }
+
+  claim if succeeds {
+    every sum in result.totals { sum.wind + sum.gap + sum.waiting == sum.barred }
+  }
+
   first = minute_number(since)
   last = minute_number(at)
   if first > last { fail BadSpan.backward }
@@ -98,6 +178,15 @@ pub fn replay(
   opening = advise(site, history, restrictions, since)
   var changes = List<Change>(), totals = List<Totals>(), at_the_end: Restrictions = Map()
   for index, direction in site.directions {
+    invariant every done in 0..index {
+      every rank in 0..site.classes.size {
+        covers(changes, totals, course_of(site, history, opening, since, done, rank), last)
+      }
+    }
+
+    invariant every change in changes { change.is_advised(site, history, opening, since, last) }
+    invariant every sum in totals { sum.wind + sum.gap + sum.waiting == sum.barred }
+
     proof advice_starts_safely(
       site,
       direction,
@@ -108,15 +197,19 @@ pub fn replay(
     classes = replay_direction(site, direction, history, opening.directions[index], first, last)
     at_the_end[direction.name] =
       classes.filter_map(class => if class.ends_barred { class.name } else { none })
+    proof one_more_direction(site, history, opening, since, last, index, changes, totals, classes)
     changes += classes.flat_map(class => class.changes)
     totals += classes.map(class => class.totals)
   }
 
+  spec unsorted = changes
+  changes.sort_by(change => change.at)  // It's stable, so each minute keeps the site's order.
+  proof more_still_covers(unsorted, totals, changes, totals, last)
   Replay {
     since: opening.at,
     at: at.round_down(1m),
     later_readings: history.count_after(last),
-    changes: changes.sorted_by(change => change.at),  // The sort is stable.
+    changes,
     totals,
     restrictions: at_the_end,
   }
