@@ -28,7 +28,7 @@ pub spec fn Course.readings(self, minute: MinuteNumber) -> Readings {
   readings_at(@site, @direction, @history, minute)
 }
 
-// What the class is told at `now`.
+// What the class is told at `now`. faithfulness.stet proves that ordinary advice says the same.
 pub spec fn Course.action(self, now: MinuteNumber) -> Action {
   decreases now - @first
 

@@ -23,3 +23,22 @@ internal proof fn latest_is_cited(
     }
   }
 }
+
+// The rule leaves no choice.
+internal proof fn only_one_is_latest(
+  among: Candidates,
+  site: Site,
+  direction: Direction,
+  history: History,
+  now: MinuteNumber,
+  class: Class,
+) {
+  require now - (site.calm_minutes - 1) >= Int.min_value()
+
+  claim every one: CitedReading, other: CitedReading {
+    if one.is_latest(among, site, direction, history, now, class)
+        and other.is_latest(among, site, direction, history, now, class) {
+      one == other
+    }
+  }
+}
