@@ -158,6 +158,19 @@ frozen reading counts as none. Of the advice, it's proved that:
 - The action is `stay_closed` or `reopen` just for a listed class. One that stays open is
   unconfirmed exactly when one of the last `calm_minutes` minutes lacks a reading or a quorum, or
   has an outvoted crosswind or gust at its closing limit.
+- Every CLOSE has a cause, chosen as "How it decides" says. A reading that's given is in the history,
+  reached the limit that's given, and bars the class whatever is listed. A class that's given is
+  listed, and on those readings bars it whatever else is. An unconfirmed class is given an outvoted
+  reading exactly when a whole one reached its closing limit. No other class is given a cause.
+
+It's **proved** that `replay` refuses just what `advise` does, and a span that's backward or over
+527,040 minutes. Of a replay, it's proved that:
+- In every minute, each class is told what ordinary advice would tell it, had the earlier advice
+  been followed. The changes have every such CLOSE and REOPEN, with the same cause, and no other.
+- Every direction and class has totals, with the right counts of closures, barred minutes and
+  unconfirmed minutes. Wind, gap and waiting add up to the barred minutes.
+- The function that chooses among those three for one minute follows the rule above. That each of
+  the three totals counts its own minutes is only tested.
 
 It's also **proved** that a reading that's added to a history is filed under its own sensor or
 direction and its own minute, and changes no other. Two for one minute are merged, and lose no
@@ -165,7 +178,8 @@ measurement. A reading is refused, and changes nothing, exactly when it's off th
 contradicts an earlier one or would leave that minute with a gust below its mean.
 
 The claims on the advice are in src/advice.stet, src/guarantees.stet and src/harms.stet, and
-src/rules.stet defines their terms. They cover calls that return, and don't rule out a panic.
+src/rules.stet and src/cause.stet define their terms. Those on a replay are in src/replaying.stet,
+src/faithfulness.stet and src/totals.stet. They cover calls that return, and don't rule out a panic.
 
 **Only tested:**
 - Resolving the wind across the deck. The proofs take the crosswind that `Wind.across` gives.
@@ -174,10 +188,13 @@ src/rules.stet defines their terms. They cover calls that return, and don't rule
 - The order of the needs, and that none is listed twice.
 - What's shown beside the classes: the time, the count of later readings, and each direction's
   pavement, crosswind and sensors.
+- In a replay: the order of the changes and totals, that none is listed twice, the longest run, the
+  restrictions at the end, the times in the heading and the count of later readings.
 
 All of the advice is also compared with a separate model on generated weather, with two directions
 and any deck bearing. Its winds come from four angles to the deck, and reopening takes three
-minutes.
+minutes. Whole replays are compared with asking for advice every minute, on 40 minutes of that
+weather, with reopening taking from one to six.
 
 **Checked at run time:** a site's limits have to be in order, by class and by pavement, and a limit
 for reopening can't be above the one for closing. The proofs rely on that. `Site.from_json` refuses
