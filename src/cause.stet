@@ -183,6 +183,7 @@ fn gustiest_at_limit(winds: [Wind?], limit: Wind) -> (Size, Wind)? {
 
   var best: (Size, Wind)? = none
   for index, candidate in winds {
+    // `best` is the answer for the winds so far.
     invariant is_gustiest_at_limit(best, winds, index, limit)
 
     wind = candidate else continue

@@ -99,7 +99,11 @@ pub fn follow(
   for offset in 1..minutes.size {
     invariant actions.size == offset
     invariant every done, action in actions { action == course.action(first + done) }
+
+    // `calm` is the run of calm minutes so far, or enough of it to fill a window.
     invariant course.counts_calm(calm, first + offset - 1)
+
+    // `clear` is the same for minutes that leave no doubt.
     invariant course.counts_clear(clear, first + offset - 1)
 
     proof open_class_had_no_wind(course, first + offset - 1)

@@ -184,9 +184,6 @@ pub fn replay(
       }
     }
 
-    invariant every change in changes { change.is_advised(site, history, opening, since, last) }
-    invariant every sum in totals { sum.wind + sum.gap + sum.waiting == sum.barred }
-
     proof advice_starts_safely(
       site,
       direction,

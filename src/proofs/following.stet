@@ -36,5 +36,4 @@ pub proof fn later_change_is_of_its_minute(course: Course, now: MinuteNumber) {
   claim (course.action(now) is :close) == course.readings(now).are_windy(course.site, course.class)
 
   open_class_had_no_wind(course, now - 1)
-  open_class_had_no_wind(course, now)
 }

@@ -66,8 +66,6 @@ proof fn one_more_direction(
     if covers(changes, totals, course, last) {
       covers(changes + new_changes, totals + new_totals, course, last)
     }
-  } by {
-    more_still_covers(changes, totals, changes + new_changes, totals + new_totals, last)
   }
 
   claim every rank in 0..classes.size {
@@ -78,12 +76,6 @@ proof fn one_more_direction(
       last,
     )
   } by {
-    prove covers(
-      classes[rank].changes,
-      [classes[rank].totals],
-      course_of(site, history, advice, since, index, rank),
-      last,
-    )
     more_still_covers(
       classes[rank].changes,
       [classes[rank].totals],
