@@ -158,10 +158,10 @@ frozen reading counts as none. Of the advice, it's proved that:
 - The action is `stay_closed` or `reopen` just for a listed class. One that stays open is
   unconfirmed exactly when one of the last `calm_minutes` minutes lacks a reading or a quorum, or
   has an outvoted crosswind or gust at its closing limit.
-- Every CLOSE has a cause, chosen as "How it decides" says. A reading that's given is in the history,
-  reached the limit that's given, and bars the class whatever is listed. A class that's given is
-  listed, and on those readings bars it whatever else is. An unconfirmed class is given an outvoted
-  reading exactly when a whole one reached its closing limit. No other class is given a cause.
+- Every CLOSE has a cause, chosen as "How it decides" says. A reading that's given is in the
+  history, reached the limit that's given, and bars the class whatever is listed. A class that's
+  given is listed, and on those readings bars it whatever else is. An unconfirmed class is given an
+  outvoted reading exactly when a whole one reached its closing limit. No other class has a cause.
 
 It's **proved** that `replay` refuses just what `advise` does, and a span that's backward or over
 527,040 minutes. Of a replay, it's proved that:
