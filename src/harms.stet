@@ -1,10 +1,10 @@
 // What must never happen to someone who crosses the bridge, in terms of the readings themselves.
-// These don't use `are_windy` or `are_calm`, so they'd catch a slip made in both those and the
+// The claims don't use `are_windy` or `are_calm`, so they'd catch a slip made in both those and the
 // code.
 import ./advice { advise_direction }
 import ./history { History, minute_number, minute_time }
 import ./reading { Reading }
-import ./rules { crosswind_of, is_held, limits_on, readings_at, sample_of }
+import ./rules { crosswind_of, is_held, limits_on, reaches, readings_at, sample_of, wind_of }
 import ./screening { common_wind_is_trusted, has_majority_against, most_reach }
 import ./site { Direction, Site }
 
@@ -41,7 +41,23 @@ pub proof fn trusted_wind_is_never_ignored(
     }
   }
 
-  prove peers.has(sample_of(site, sensor, history, now - age))
+  spec readings = readings_at(site, direction, history, now - age)
+  spec sample = sample_of(site, sensor, history, now - age)
+  prove peers.has(sample)
+
+  // Unless it's outvoted, the reading is heeded, and so it decides its minute.
+  prove if crosswind_of(site, reading) is some(wind) {
+    wind_of(sample) == wind
+      and (readings.heeds(site, sample)
+        or (reading.sustained is not none
+          and has_majority_against(wind.sustained, peers, site.peer_tolerance)))
+  }
+
+  // Without these two steps, the proof takes the longer search.
+  prove if readings.heeds(site, sample) {
+    (readings.are_windy(site, site.classes[rank]) or not reaches(sample, limits.close))
+      and not (readings.are_calm(site, site.classes[rank]) and reaches(sample, limits.reopen))
+  }
 }
 
 // A lone high reading may be a real local wind. So whatever its peers show, nothing reopens over an
