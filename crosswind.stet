@@ -54,6 +54,7 @@ pub fn add_pavements(edit history: History, text: Str)
 // The site
 pub type Site = site.Site
 pub type CalmMinutes = site.CalmMinutes
+pub type PavementMinutes = site.PavementMinutes
 pub type Quorum = evidence.Quorum
 pub type Sensor = site.Sensor
 pub type Sector = wind.Sector

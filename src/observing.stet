@@ -1,4 +1,5 @@
 // Turns the raw history into evidence about one direction.
+import ./carrying { pavement_at }
 import ./evidence { Evidence }
 import ./history { History, MinuteNumber }
 import ./rules { Readings, readings_at, sample_of }
@@ -55,7 +56,7 @@ pub fn evidence_at(
   prove samples == readings.samples
   Evidence {
     sensors: screen(samples, site.peer_tolerance),
-    pavement: history.pavement(direction.name, minute),
+    pavement: pavement_at(site, direction, history, minute),
   }
 }
 

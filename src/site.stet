@@ -9,6 +9,10 @@ pub const max_calm_minutes = 7 * 24 * 60
 
 pub type CalmMinutes = Int where 1 <= it <= max_calm_minutes
 
+// Pavement reports are due on the hour in UTC, and every so many minutes after it.
+pub type PavementMinutes = Int
+  where 1 <= it <= 60 and 60 % it == 0, "must be a whole number from 1 to 60 that divides 60"
+
 // A tower shelters the sensor when the wind comes from one of these sectors.
 pub data Sensor { name: Text, sheltered_from: List<Sector> = [] }
 
@@ -24,6 +28,7 @@ pub type Classes = List<Class>
 pub data Site {
   deck_bearing: Bearing,  // Along the deck, toward either end.
   calm_minutes: CalmMinutes,
+  pavement_minutes: PavementMinutes = 1,
   quorum: Quorum,
   peer_tolerance: Speed,
   sensors: List<Sensor>,

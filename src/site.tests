@@ -65,6 +65,15 @@ test "a calm may last a week, and no longer" {
   expect refusal(`"calm_minutes": 10`, `"calm_minutes": 10081`).contains("calm_minutes")
 }
 
+test "pavement_minutes has to divide an hour, and is 1 if it's left out" {
+  expect example_site().pavement_minutes == 1
+  for minutes in -60..=120 {
+    outcome = refusal(`"quorum"`, "\"pavement_minutes\": {minutes}, \"quorum\"")
+    is_valid = minutes is 1..=6 | 10 | 12 | 15 | 20 | 30 | 60
+    expect outcome.contains(if is_valid { "accepted" } else { "pavement_minutes" })
+  }
+}
+
 test "limits on gusts may tie, but not cross" {
   // These raise a motorcycle's limit for reopening on ice to its limit for closing,
   expect refusal(`"gust": 8 `, `"gust": 11 `) == "accepted"
