@@ -43,3 +43,15 @@ test "another project can replay its readings" {
     now,
   ) fails crosswind.Mismatch.missing_direction("to_asia")
 }
+
+test "another project can say how often its pavement stations report" {
+  pavement_minutes: crosswind.PavementMinutes = 10
+  site = Site { ..Site.from_json(site_json), pavement_minutes }
+  hour = Clock.now().round_down(1h)
+  var history = History()
+  history.add_pavement("to_asia", hour, :wet)
+
+  open: Restrictions = Map.of_pairs([("to_asia", []), ("to_europe", [])])
+  expect crosswind.advise(site, history, open, hour + 9m).directions[0].pavement == :wet
+  expect crosswind.advise(site, history, open, hour + 10m).directions[0].pavement is none
+}

@@ -695,3 +695,146 @@ test "changes in one minute are in the order of the directions, each with its ow
     expect output.count("barred at the end: motorcycle\n") == 2
   })
 }
+
+// The tests below have pavement stations that report every few minutes.
+fn write_pavement_minutes(value: Str) {
+  field = "\"pavement_minutes\": {value}"
+  write_file("site", example_site_json.replace(`"quorum"`, "{field}, \"quorum\""))
+}
+
+// Writes the reports from 00:00 on, ten minutes apart. to_europe's are dry, and a blank is lost.
+fn write_reports(to_asia_reports: [Str]) {
+  var rows = "time,direction,pavement\n"
+  for index, pavement in to_asia_reports {
+    rows.add("{clock(10 * index)},to_asia,{pavement}\n{clock(10 * index)},to_europe,dry\n")
+  }
+
+  write_file("pavement", rows)
+}
+
+// The wind is calm for every class on dry pavement, and closes motorcycles on ice.
+fn with_ten_minute_reports(scene: fn()) {
+  with_example(() => {
+    write_storm((_, _) => "16,20")
+    write_pavement_minutes("10")
+    write_reports(["dry"; 4])
+    scene()
+  })
+}
+
+fn run_at(minute: Int, options: Str = "") -> CommandResult {
+  run_command("{inputs} --at {clock(minute)} {options}")
+}
+
+test "a carried pavement is shown as any other, and isn't a later reading" with scenarios {
+  with_ten_minute_reports(() => {
+    output = run_at(25).stdout
+    expect output.count(": stay open\n") == 6
+    expect output.lines()[1] == "Warning: ignored 58 readings from after that time."
+    expect output.lines()[3] == "to_asia: 8.00 gusting 10.00, pavement dry"
+    expect run_at(25, "--json").stdout
+      .contains(`"later_readings":58,"directions":[{"name":"to_asia","pavement":"dry","crosswind"`)
+  })
+}
+
+test "nothing carries over if pavement_minutes is 1 or is left out" with scenarios {
+  with_ten_minute_reports(() => {
+    write_pavement_minutes("1")
+    output = run_at(25).stdout
+    expect output.count(": 8.00 gusting 10.00, pavement unknown (taken as icy)\n") == 2
+    expect output.count("motorcycle: CLOSE\n") == 2
+    expect output.count("  truck: {unconfirmed}\n  bus: {unconfirmed}\n") == 2
+
+    write_file("site", example_site_json)
+    expect run_at(25).stdout == output
+  })
+}
+
+test "minutes with a carried pavement are calm" with scenarios {
+  with_ten_minute_reports(() => {
+    expect to_asia(run_with(is_barred: true, "{inputs} --at {clock(15)}")) == every_class("REOPEN")
+  })
+}
+
+test "an icy report bars motorcycles until the next, and through their calm minutes"
+    with scenarios {
+  with_ten_minute_reports(() => {
+    write_reports(["dry", "icy", "dry", "dry"])
+    output = run_replay(since: 9)
+    expect changes_in(output)
+      == ["00:10 to_asia motorcycle: CLOSE", "00:29 to_asia motorcycle: REOPEN"]
+    expect entry(output, "motorcycle")
+      == "1 closure, barred 19 minutes (wind 10, gap 0, waiting 9), longest 19, unconfirmed 0"
+    expect output.count("{never_barred}, unconfirmed 0\n") == 5
+  })
+}
+
+test "losing that report bars them for just as long, as a gap" with scenarios {
+  with_ten_minute_reports(() => {
+    write_reports(["dry", "", "dry", "dry"])
+    output = run_replay(since: 9)
+    expect changes_in(output)
+      == ["00:10 to_asia motorcycle: CLOSE", "00:29 to_asia motorcycle: REOPEN"]
+    expect entry(output, "motorcycle")
+      == "1 closure, barred 19 minutes (wind 0, gap 10, waiting 9), longest 19, unconfirmed 0"
+    expect entry(output, each("truck", "bus")) == "{never_barred}, unconfirmed 19"
+  })
+}
+
+test "a cause has its own minute's carried pavement, and a limit has the latest" with scenarios {
+  with_ten_minute_reports(() => {
+    write_storm((_, minute) => if minute == 17 { "24,28" } else { "16,20" })
+    write_reports(["dry", "wet", "dry", "dry"])
+    output = run_at(22).stdout
+    expect output.contains("""
+      to_asia: 8.00 gusting 10.00, pavement dry
+        motorcycle: CLOSE
+          because west_tower read 12.00 gusting 14.00 at {clock(17)}, pavement wet, limit 12.00 gusting 17.00
+          needs 5 more calm minutes (has 5), below 11.00 gusting 16.00
+        truck: stay open
+      """)
+    expect output.count(": stay open\n") == 5
+  })
+}
+
+test "wind doesn't carry over" with scenarios {
+  with_ten_minute_reports(() => {
+    write_file("restrictions", `{"to_asia": ["motorcycle"], "to_europe": []}`)
+    lose_row("wind", "midspan_south", 25)
+    expect to_asia(run_at(29))
+      == "motorcycle: stay closed; needs 6 more calm minutes (has 4); "
+        + "truck: {unconfirmed}; bus: {unconfirmed}"
+  })
+}
+
+test "an hourly report counts long after it has left the calm minutes" with scenarios {
+  with_ten_minute_reports(() => {
+    write_pavement_minutes("60")
+    write_reports(["dry"])
+    expect run_at(39).stdout.count(": stay open\n") == 6
+  })
+}
+
+test "any other pavement_minutes is refused by name" with scenarios {
+  with_ten_minute_reports(() => {
+    write_pavement_minutes(each("0", "-10", "7", "2.5", "120", "null", `"10"`))
+    outcome = run_at(25)
+    expect outcome.exit_code == 2 and outcome.stdout == ""
+    expect outcome.stderr.starts_with(`crosswind: site: "pavement_minutes": `)
+  })
+}
+
+test "the clock is checked by a report's own time, however far it carries" with scenarios {
+  with_example(() => {
+    hour = Clock.now().round_down(1h) + 2h
+    write_pavement_minutes("60")
+    write_file("wind", "")
+    write_file("pavement", "time,direction,pavement\n{hour},to_asia,dry\n")
+
+    move_clock(hour - 3m - Clock.now())
+    expect run_command(inputs) == refused_for_the_clock(hour)
+    move_clock(1m)
+    expect run_command(inputs).stdout.lines()[1]
+      == "Warning: ignored 1 reading from after that time."
+  })
+}
