@@ -1,6 +1,11 @@
+import ./advice { advise }
 import ./fixtures { example_site, noon }
 import ./history { minute_number }
+import ./model { Minute, Scene }
+import ./replaying { replay }
 import ./site { PavementMinutes }
+
+const intervals: List<PavementMinutes> = [1, 2, 3, 4, 5, 6, 10, 12, 15, 20, 30, 60]
 
 fn site_with(pavement_minutes: PavementMinutes) -> Site {
   Site { ..example_site(), pavement_minutes }
@@ -46,11 +51,64 @@ test "a worse report between the due times is set aside, since its loss couldn't
 }
 
 test "reports are due from the hour, at every interval, before 1970 too" {
-  site = site_with(each(1, 2, 3, 4, 5, 6, 10, 12, 15, 20, 30, 60))
+  site = site_with(intervals[each(0..intervals.size)])
   hour = each(noon(), noon() + 1h, Moment.epoch() - 1h, noon() + 24h * 365_000)
   history = history_of([(0, :wet)], hour)
   for past in -61..=61 {
     pavement = pavement_at(site, site.directions[0], history, minute_number(hour) + past)
     expect pavement == if 0 <= past < site.pavement_minutes { some(Pavement.wet) } else { none }
   }
+}
+
+type IntervalIndex = Int where 0 <= it < 12
+type Age = Int where 0 <= it < 65
+
+// There are 65 minutes up to noon. The stations report when they're due, and in a few other
+// minutes.
+data Morning { scenes: [Scene; 13], interval: IntervalIndex, extras: [Age?; 8] }
+
+fn Morning.site(self) -> Site {
+  Site { ..@scenes[0].site(), pavement_minutes: intervals[@interval] }
+}
+
+fn Morning.is_due(self, age: Int) -> Bool { age % intervals[@interval] == 0 }
+
+// The latest minute is first.
+fn Morning.reported(self) -> List<Minute> {
+  var minutes = @scenes.flat_map(scene => scene.minutes())
+  for age, edit minute in minutes {
+    if not @is_due(age) and not @extras.has(Age.of(age)) { minute.pavements = [none; 2] }
+  }
+
+  minutes
+}
+
+// Lives through the minutes in order, and copies each one's pavement into the next.
+fn Morning.filled_in(self) -> List<Minute> {
+  var minutes = @reported()
+  for age in reverse 0..minutes.size - 1 {
+    if @is_due(age) { continue }
+    for way in 0..2 {
+      choices = [minutes[age].pavements[way], minutes[age + 1].pavements[way]]
+      for pavement in [Pavement.icy, :wet, :dry] {
+        if choices.has(pavement) { minutes[age].pavements[way] = pavement }
+      }
+    }
+  }
+
+  minutes
+}
+
+test "advice and replays are as if the rows had been copied into the minutes between" (
+  morning: Morning,
+  age: Age,
+) {
+  scene = morning.scenes[0]
+  reported = scene.history(morning.reported())
+  filled_in = scene.history(morning.filled_in())
+  at = noon() - 1m * age
+  expect advise(morning.site(), reported, scene.restrictions(), at).directions
+    == advise(scene.site(), filled_in, scene.restrictions(), at).directions
+  expect replay(morning.site(), reported, scene.restrictions(), at, noon())
+    == replay(scene.site(), filled_in, scene.restrictions(), at, noon())
 }
