@@ -1,5 +1,5 @@
 // Carries a direction's pavement reports over into the minutes between them.
-import ./history { History, MinuteNumber }
+import ./history { History, MinuteNumber, minute_number, minute_time }
 import ./site { Direction, Site }
 import ./vehicles { Pavement }
 
@@ -25,4 +25,34 @@ pub fn pavement_at(
 // Minute 0 is on the hour in UTC, and `pavement_minutes` divides an hour.
 fn last_due(site: Site, minute: MinuteNumber) -> MinuteNumber {
   minute - minute.floor_mod(site.pavement_minutes)
+}
+
+pub data PavementReport { at: Moment, direction: Text, pavement: Pavement }
+
+// Lists the reports that a milder one overrides, oldest first, so that the operator can be told.
+// It looks as far back as the advice for the minutes from `since` to `at` does.
+pub fn set_aside_reports(
+  site: Site,
+  history: History,
+  since: Moment,
+  at: Moment,
+) -> List<PavementReport> {
+  first = last_due(site, minute_number(since) - (site.calm_minutes - 1))
+  last = minute_number(at)
+  var set_aside = List<PavementReport>()
+  for direction in site.directions {
+    reports = history.pavements.get(direction.name) else continue
+    for minute, pavement in reports {
+      if not (first <= minute <= last) or minute == last_due(site, minute) { continue }
+      if pavement_at(site, direction, history, minute) != pavement {
+        set_aside.push(PavementReport {
+          at: minute_time(minute),
+          direction: direction.name,
+          pavement,
+        })
+      }
+    }
+  }
+
+  set_aside.sorted_by(report => report.at)
 }

@@ -112,3 +112,24 @@ test "advice and replays are as if the rows had been copied into the minutes bet
   expect replay(morning.site(), reported, scene.restrictions(), at, noon())
     == replay(scene.site(), filled_in, scene.restrictions(), at, noon())
 }
+
+test "the reports that are set aside are listed in order, from the oldest minute's due time" {
+  history = history_of([
+    (0, :dry),
+    (4, :icy),
+    (5, :dry),
+    (8, :icy),
+    (7, :dry),
+    (6, :wet),
+    (15, :wet),
+    (19, :icy),
+  ])
+  expect set_aside_reports(site_with(5), history, noon() + 18m, noon() + 18m) == [
+    PavementReport { at: noon() + 6m, direction: "to_asia", pavement: :wet },
+    PavementReport { at: noon() + 8m, direction: "to_asia", pavement: :icy },
+  ]
+  expect set_aside_reports(site_with(5), history, noon() + 19m, noon() + 19m)
+    == [PavementReport { at: noon() + 19m, direction: "to_asia", pavement: :icy }]
+  expect set_aside_reports(site_with(5), history, noon(), noon() + 1h).size == 4
+  expect set_aside_reports(site_with(1), history, noon(), noon() + 1h).is_empty()
+}

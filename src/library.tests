@@ -54,4 +54,8 @@ test "another project can say how often its pavement stations report" {
   open: Restrictions = Map.of_pairs([("to_asia", []), ("to_europe", [])])
   expect crosswind.advise(site, history, open, hour + 9m).directions[0].pavement == :wet
   expect crosswind.advise(site, history, open, hour + 10m).directions[0].pavement is none
+
+  history.add_pavement("to_asia", hour + 3m, :icy)
+  expect crosswind.set_aside_reports(site, history, hour + 9m, hour + 9m)
+    == [crosswind.PavementReport { at: hour + 3m, direction: "to_asia", pavement: :icy }]
 }
