@@ -26,3 +26,10 @@ awk 'BEGIN {
 grep -F '(527,040 minutes)' out
 totals='12 closures, barred 120,960 minutes (wind 12, gap 0, waiting 120,948), longest 10,080, unconfirmed 720'
 [ "$(grep -cF "$totals" out)" = 6 ]
+
+# Hourly pavement reports, which carry over the furthest, give the same replay.
+sed 's/"quorum"/"pavement_minutes": 60, "quorum"/' site.json > hourly.json
+grep -e '^time' -e ':00:00Z' pavement.csv > hourly.csv
+"$PROGRAM" hourly.json restrictions.json wind.csv hourly.csv \
+  --since 2024-01-01T00:00:00Z --at 2024-12-31T23:59:00Z > hourly
+diff out hourly
