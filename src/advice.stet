@@ -4,7 +4,7 @@ import ./cause { Candidates, Cause, cause_of_closing, cause_of_doubt, latest_is_
 import ./history { History, MinuteNumber, minute_number }
 import ./observing { observe }
 import ./reopening { Reopening, reopening }
-import ./rules { is_held, readings_at }
+import ./rules { is_held, pavement_of, readings_at }
 import ./screening { Standing }
 import ./site { Classes, Direction, Site }
 import ./vehicles { Class, Pavement }
@@ -216,7 +216,7 @@ internal fn advise_direction(
   claim every rank in 0..site.classes.size {
     if is_held(site.classes, rank, in_force) and not result.bars(rank) {
       every age in 0..site.calm_minutes {
-        history.pavement(direction.name, now - age) is not none
+        pavement_of(site, direction, history, now - age) is not none
           and every sensor in direction.sensors {
             history.wind(sensor, now - age) is some(reading)
               and reading.is_whole()

@@ -1,5 +1,6 @@
 // Carries a direction's pavement reports over into the minutes between them.
 import ./history { History, MinuteNumber, minute_number, minute_time }
+import ./rules { due_time, pavement_of }
 import ./site { Direction, Site }
 import ./vehicles { Pavement }
 
@@ -12,8 +13,27 @@ pub fn pavement_at(
   history: History,
   minute: MinuteNumber,
 ) -> Pavement? {
+  claim result == pavement_of(site, direction, history, minute)
+
+  // With a report due every minute, nothing carries over.
+  claim if site.pavement_minutes == 1 { result == history.pavement(direction.name, minute) }
+
+  // With no extra report, it's the one that was last due, and is unknown if that was lost.
+  spec due = due_time(site, minute)
+  claim result == history.pavement(direction.name, due)
+    or any extra in due + 1..=minute { history.pavement(direction.name, extra) is not none }
+
   var mildest: Pavement? = none
   for reported in last_due(site, minute)..=minute {
+    // `mildest` is one of the reports so far, and none of them is milder.
+    invariant mildest is none
+      or any earlier in due..reported { history.pavement(direction.name, earlier) == mildest }
+    invariant every earlier in due..reported {
+      if history.pavement(direction.name, earlier) is some(other) {
+        mildest is some(carried) and Int(carried) <= Int(other)
+      }
+    }
+
     pavement = history.pavement(direction.name, reported) else continue
     if mildest is some(carried) and Int(carried) < Int(pavement) { continue }
     mildest = pavement
@@ -24,6 +44,8 @@ pub fn pavement_at(
 
 // Minute 0 is on the hour in UTC, and `pavement_minutes` divides an hour.
 fn last_due(site: Site, minute: MinuteNumber) -> MinuteNumber {
+  claim result == due_time(site, minute)
+
   minute - minute.floor_mod(site.pavement_minutes)
 }
 

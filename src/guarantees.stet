@@ -3,7 +3,7 @@ import ./advice { DirectionAdvice, advise_direction }
 import ./evidence { Evidence, Quorum }
 import ./history { History, MinuteNumber, minute_number }
 import ./reopening { Reopening }
-import ./rules { Readings, is_held, readings_at }
+import ./rules { Readings, due_time, is_held, pavement_of, readings_at }
 import ./site { Direction, Site }
 import ./vehicles { Class, Pavement }
 
@@ -40,7 +40,7 @@ pub proof fn losing_readings_lifts_nothing(
       readings_at(site, direction, full, now - age).are_calm(site, site.classes[rank])
     }
   } by {
-    complete_minute_lost_nothing(site, direction, full, partial, now - age)
+    complete_minute_is_no_milder(site, direction, full, partial, now - age, site.classes[rank])
   }
 
   // So the run of calm minutes can only be shorter.
@@ -74,11 +74,15 @@ pub proof fn losing_readings_gives_no_all_clear(
 
   prove every age in 0..site.calm_minutes {
     if readings_at(site, direction, partial, now - age).are_complete(site) {
-      readings_at(site, direction, partial, now - age)
-        == readings_at(site, direction, full, now - age)
+      is_no_milder(
+        readings_at(site, direction, partial, now - age),
+        readings_at(site, direction, full, now - age),
+        site,
+        site.classes[rank],
+      )
     }
   } by {
-    complete_minute_lost_nothing(site, direction, full, partial, now - age)
+    complete_minute_is_no_milder(site, direction, full, partial, now - age, site.classes[rank])
   }
 }
 
@@ -100,17 +104,24 @@ spec fn only_loses_readings(full: History, partial: History) -> Bool {
   }
 }
 
-proof fn complete_minute_lost_nothing(
+// A minute that's still complete has lost no wind, but may have lost the milder of two pavement
+// reports.
+proof fn complete_minute_is_no_milder(
   site: Site,
   direction: Direction,
   full: History,
   partial: History,
   minute: MinuteNumber,
+  class: Class,
 ) {
   require only_loses_readings(full, partial)
 
+  spec informed = readings_at(site, direction, full, minute)
   spec deprived = readings_at(site, direction, partial, minute)
-  claim if deprived.are_complete(site) { deprived == readings_at(site, direction, full, minute) }
+  claim if deprived.are_complete(site) { deprived.samples == informed.samples }
+  claim if deprived.are_complete(site) { is_no_milder(deprived, informed, site, class) }
+
+  worse_reports_carry_no_milder(site, direction, full, partial, minute)
 }
 
 // Worse pavement never relaxes a restriction. In the same wind, whichever minutes it's worse in,
@@ -144,6 +155,7 @@ pub proof fn worse_pavement_lifts_nothing(
     }
   }
 
+  worse_reports_carry_no_milder(site, direction, better, worse, now)
   prove every age in 0..site.calm_minutes {
     is_no_milder(
       readings_at(site, direction, worse, now - age),
@@ -191,7 +203,24 @@ proof fn worse_minute_is_no_milder(
   spec after = readings_at(site, direction, worse, minute)
   claim is_no_milder(after, before, site, class)
 
+  worse_reports_carry_no_milder(site, direction, better, worse, minute)
   prove after.samples == before.samples
+}
+
+proof fn worse_reports_carry_no_milder(
+  site: Site,
+  direction: Direction,
+  better: History,
+  worse: History,
+  minute: MinuteNumber,
+) {
+  require every reported: MinuteNumber {
+    hazard(worse.pavement(direction.name, reported))
+      >= hazard(better.pavement(direction.name, reported))
+  }
+
+  claim hazard(pavement_of(site, direction, worse, minute))
+    >= hazard(pavement_of(site, direction, better, minute))
 }
 
 // The same holds of each minute's verdict, and unknown pavement is the worst.
@@ -207,6 +236,24 @@ pub proof fn worse_pavement_is_stricter(
 
   claim if better.closes(class, quorum) { worse.closes(class, quorum) }
   claim if worse.is_calm(class, quorum) { better.is_calm(class, quorum) }
+}
+
+// A report never counts for a minute before its own or for another direction, or once the next is
+// due: whatever those reports are, the minute's pavement is the same.
+pub proof fn other_reports_never_count(
+  site: Site,
+  direction: Direction,
+  history: History,
+  other: History,
+  minute: MinuteNumber,
+) {
+  require every reported: MinuteNumber {
+    if due_time(site, minute) <= reported <= minute {
+      other.pavement(direction.name, reported) == history.pavement(direction.name, reported)
+    }
+  }
+
+  claim pavement_of(site, direction, other, minute) == pavement_of(site, direction, history, minute)
 }
 
 // A barred class reopens once it has had what it was told, if the earlier readings stand. That's
@@ -297,7 +344,7 @@ spec fn has_had(
     if now < minute <= now + told.minutes_to_go {
       readings = readings_at(site, direction, later, minute)
       readings.are_complete(site)
-        and hazard(readings.pavement) <= hazard(later.pavement(direction.name, now))
+        and hazard(readings.pavement) <= hazard(pavement_of(site, direction, later, now))
         and readings.are_below(told.below)
     }
   }

@@ -2,9 +2,11 @@
 // The claims don't use `are_windy` or `are_calm`, so they'd catch a slip made in both those and the
 // code.
 import ./advice { advise_direction }
-import ./history { History, minute_number, minute_time }
+import ./history { History, MinuteNumber, minute_number, minute_time }
 import ./reading { Reading }
-import ./rules { crosswind_of, is_held, limits_on, reaches, readings_at, sample_of, wind_of }
+import ./rules {
+  crosswind_of, is_held, limits_on, pavement_of, reaches, readings_at, sample_of, wind_of,
+}
 import ./screening { common_wind_is_trusted, has_majority_against, most_reach }
 import ./site { Direction, Site }
 
@@ -27,7 +29,7 @@ pub proof fn trusted_wind_is_never_ignored(
 
   spec now = minute_number(at)
   spec peers = readings_at(site, direction, history, now - age).samples
-  spec limits = limits_on(site.classes[rank], history.pavement(direction.name, now - age))
+  spec limits = limits_on(site.classes[rank], pavement_of(site, direction, history, now - age))
 
   // Nothing is allowed over a crosswind or a gust at its closing limit, and nothing reopens over
   // one at its limit for reopening.
@@ -79,7 +81,7 @@ pub proof fn unsheltered_wind_gives_no_all_clear(
   require not (reading.from is some(from) and site.shelters(sensor, from))
 
   spec now = minute_number(at)
-  spec limits = limits_on(site.classes[rank], history.pavement(direction.name, now - age))
+  spec limits = limits_on(site.classes[rank], pavement_of(site, direction, history, now - age))
   claim if advise_direction(site, direction, history, in_force, now) returns advice {
     if is_held(site.classes, rank, in_force) and crosswind_of(site, reading) is some(wind) {
       advice.bars(rank)
@@ -120,6 +122,33 @@ pub proof fn nothing_reopens_without_a_quorum(
   claim if advise_direction(site, direction, history, in_force, now) returns advice {
     advice.bars(rank) or trusted >= site.quorum
   }
+}
+
+// Nobody gets an all clear on a pavement report that's stale, still to come or for another
+// direction. Each of the minutes has one of this direction's, that's under `pavement_minutes` old.
+pub proof fn no_all_clear_without_a_fresh_report(
+  site: Site,
+  direction: Direction,
+  history: History,
+  in_force: [Text],
+  at: Moment,
+  rank: Size,
+  age: Size,
+) {
+  require rank < site.classes.size and age < site.calm_minutes
+
+  spec now = minute_number(at)
+  claim if advise_direction(site, direction, history, in_force, now) returns advice {
+    if advice.classes[rank].action is :stay_open | :reopen {
+      any reported: MinuteNumber {
+        0 <= now - age - reported < site.pavement_minutes
+          and history.pavement(direction.name, reported) is not none
+      }
+    }
+  }
+
+  prove readings_at(site, direction, history, now - age).pavement
+    == pavement_of(site, direction, history, now - age)
 }
 
 // If most of the exposed sensors show a wind that's too much for a class even on dry pavement, it's
@@ -166,7 +195,7 @@ pub proof fn every_closure_has_a_true_cause(
             and direction.sensors.has(cited.sensor)
             and history.wind(cited.sensor, now - age) is some(reading)
             and crosswind_of(site, reading) == cited.crosswind
-            and history.pavement(direction.name, now - age) == cited.pavement
+            and pavement_of(site, direction, history, now - age) == cited.pavement
             and cited.limit == limits_on(site.classes[rank], cited.pavement).close
             and (cited.crosswind.sustained >= cited.limit.sustained
               or cited.crosswind.gust >= cited.limit.gust)

@@ -2,7 +2,7 @@
 import ./carrying { pavement_at }
 import ./evidence { Evidence }
 import ./history { History, MinuteNumber }
-import ./rules { Readings, readings_at, sample_of }
+import ./rules { Readings, pavement_of, readings_at, sample_of }
 import ./screening { Sample, screen }
 import ./site { Direction, Site }
 import ./vehicles { Class }
@@ -28,7 +28,7 @@ pub fn evidence_at(
   history: History,
   minute: MinuteNumber,
 ) -> Evidence {
-  claim result.pavement == history.pavement(direction.name, minute)
+  claim result.pavement == pavement_of(site, direction, history, minute)
   claim result.sensors.size == direction.sensors.size
   claim every index, name in direction.sensors {
     result.sensors[index].is_gap()

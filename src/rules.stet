@@ -19,8 +19,47 @@ pub spec fn readings_at(
 ) -> Readings {
   Readings {
     samples: direction.sensors.map(sensor => sample_of(site, sensor, history, minute)),
-    pavement: history.pavement(direction.name, minute),
+    pavement: pavement_of(site, direction, history, minute),
   }
+}
+
+// A minute's pavement is the mildest that its direction has reported since a report was last due.
+pub spec fn pavement_of(
+  site: Site,
+  direction: Direction,
+  history: History,
+  minute: MinuteNumber,
+) -> Pavement? {
+  opaque
+
+  if was_reported(:dry, site, direction, history, minute) { return :dry }
+  if was_reported(:wet, site, direction, history, minute) { return :wet }
+  if was_reported(:icy, site, direction, history, minute) { return :icy }
+  none
+}
+
+// Whether the direction reported this pavement, from the last due time up to `minute`.
+pub spec fn was_reported(
+  pavement: Pavement,
+  site: Site,
+  direction: Direction,
+  history: History,
+  minute: MinuteNumber,
+) -> Bool {
+  any reported: MinuteNumber {
+    due_time(site, minute) <= reported <= minute
+      and history.pavement(direction.name, reported) == pavement
+  }
+}
+
+// The last minute, up to this one, at which a pavement report was due.
+pub spec fn due_time(site: Site, minute: MinuteNumber) -> MinuteNumber {
+  opaque
+
+  claim minute - site.pavement_minutes < result <= minute
+
+  past_the_hour = minute.floor_mod(60)
+  minute - past_the_hour % site.pavement_minutes
 }
 
 pub spec fn sample_of(site: Site, sensor: Str, history: History, minute: MinuteNumber) -> Sample {
