@@ -63,6 +63,8 @@ bearings in degrees from north, with at most two decimal places.
 - **The site** has these fields:
   - `deck_bearing`: the bearing along the deck.
   - `calm_minutes`: how many consecutive calm minutes reopening takes, up to a week's.
+  - `pavement_minutes`, which is optional: how often the pavement stations report, in every
+    direction. It's a whole number from 1 to 60 that divides 60, and is 1 if it's left out.
   - `quorum`: how many trusted sensors it takes to call a minute calm.
   - `peer_tolerance`: how far two sensors' sustained crosswinds may differ and still agree.
   - `sensors`: each one's name, and the wind sectors, clockwise, in which a tower shelters it.
@@ -73,7 +75,8 @@ bearings in degrees from north, with at most two decimal places.
   the bearing that it came `from`. The `time` is the end of that minute, with its offset. A row
   that's missing is a lost reading, and one with a blank measurement is *partial*. `NaN` in any
   letter case counts as a blank, and so does `-9999`, with or without zeros after a decimal point.
-- **The pavement** has a row for each direction and minute: `dry`, `wet` or `icy`.
+- **The pavement** has a row for each direction's report: `dry`, `wet` or `icy`. One is *due* on the
+  hour in UTC, and every `pavement_minutes` after it.
 
 **End every CSV row with a line ending.** The command takes a last row without one as half written,
 and so as lost, whatever it holds. It warns on standard error, and gives its advice. A file's only
@@ -85,6 +88,14 @@ For each direction, it looks at each of the last `calm_minutes` minutes.
 - Each reading is resolved across the deck. A sensor is set aside if a tower shelters it, or if it's
   *outvoted*: a majority of sensors agree with each other and disagree with it. The rest are
   trusted.
+- **A pavement report carries over** until the next is due, for its own direction. It counts and is
+  shown as each of those minutes' own. If a due report is lost, the pavement is unknown until
+  another comes. Wind is still needed every minute.
+- **A report between the due times** counts from its own minute, unless there's been a milder one
+  since the last due time. Then it's *set aside*, with a warning on standard error, because its loss
+  couldn't be seen and would relax a restriction. **So ice that's reported after a dry or wet report
+  doesn't count until the next is due.** If your stations also report on a change, watch for that
+  warning.
 - **An open class closes** if, in any of those minutes, one trusted sensor's sustained crosswind or
   gust reached the closing limit for that minute's pavement. Unknown pavement is taken as icy. If
   fewer than a quorum are out of the towers' shelter, a sheltered sensor can close it too.
@@ -107,7 +118,8 @@ For each direction, it looks at each of the last `calm_minutes` minutes.
 ## The library
 Add it to your project with `stet add DIR bridge/crosswind`, and start at `advise` in
 crosswind.stet. It reads no files and no clock. For a replay, call
-`replay(site, history, restrictions, since, at)`.
+`replay(site, history, restrictions, since, at)`. The pavement reports that the command would warn of
+are listed by `set_aside_reports(site, history, since, at)`, with `since` equal to `at` for advice.
 
 ```stet
 import bridge/crosswind { History, Reading, Restrictions, Site, advise }
@@ -140,6 +152,11 @@ frozen reading counts as none. Of the advice, it's proved that:
   `calm_minutes` minutes, bars the class. A held class stays barred if one of those minutes has an
   unsheltered crosswind or gust at the limit for reopening, outvoted or not, or lacks a quorum or a
   reading.
+- A minute is judged on the mildest pavement that its direction reported from the last due time up
+  to that minute, and no other report counts for it. So with no extra report it's the one that was
+  due, and with a `pavement_minutes` of 1 it's the minute's own. Nothing reopens or gets a plain
+  "stay open" unless each of the last `calm_minutes` minutes has a report that was then less than
+  `pavement_minutes` old.
 - A sensor is sheltered in each of its sectors and nowhere else. Out of them, a whole reading is
   set aside exactly when a majority agree with each other and disagree with it. If, in one of those
   minutes, most such readings reach a class's sustained closing limit for dry pavement, it's barred.
@@ -185,6 +202,7 @@ src/faithfulness.stet and src/totals.stet. They cover calls that return, and don
 - Resolving the wind across the deck. The proofs take the crosswind that `Wind.across` gives.
 - Reading the files into a site, restrictions and a history, the default time, the check of the
   clock, and printing.
+- Listing the pavement reports that are set aside, and the warning of them.
 - The order of the needs, and that none is listed twice.
 - What's shown beside the classes: the time, the count of later readings, and each direction's
   pavement, crosswind and sensors.
@@ -194,7 +212,8 @@ src/faithfulness.stet and src/totals.stet. They cover calls that return, and don
 All of the advice is also compared with a separate model on generated weather, with two directions
 and any deck bearing. Its winds come from four angles to the deck, and reopening takes three
 minutes. Whole replays are compared with asking for advice every minute, on 40 minutes of that
-weather, with reopening taking from one to six.
+weather, with reopening taking from one to six. With a generated `pavement_minutes`, both are
+compared with copying the rows into the minutes between reports.
 
 **Checked at run time:** a site's limits have to be in order, by class and by pavement, and a limit
 for reopening can't be above the one for closing. The proofs rely on that. `Site.from_json` refuses
