@@ -94,8 +94,8 @@ For each direction, it looks at each of the last `calm_minutes` minutes.
 - **A report between the due times** counts from its own minute, unless there's been a milder one
   since the last due time. Then it's *set aside*, with a warning on standard error, because its loss
   couldn't be seen and would relax a restriction. **So ice that's reported after a dry or wet report
-  doesn't count until the next is due.** If your stations also report on a change, watch for that
-  warning.
+  doesn't count until a due report has it.** If your stations also report on a change, watch for
+  that warning.
 - **An open class closes** if, in any of those minutes, one trusted sensor's sustained crosswind or
   gust reached the closing limit for that minute's pavement. Unknown pavement is taken as icy. If
   fewer than a quorum are out of the towers' shelter, a sheltered sensor can close it too.
