@@ -144,8 +144,16 @@ fn main() {
 
 ## What's proved, and what's only tested
 It's **proved** that `advise` refuses only a name that the site doesn't have, or restrictions that
-leave out a direction. A class is *held* if it, or a less vulnerable one, is listed as barred. A
-frozen reading counts as none. Of the advice, it's proved that:
+leave out a direction.
+
+The rules below share two gaps:
+- They go by the pavement that a minute is judged on, which isn't always the latest report. **A
+  class can be told REOPEN, or a plain "stay open", over reported ice that's been set aside.**
+- A reading is frozen, and counts as none, only if its gust is 0. A mean or a vane that's stuck,
+  even at 0, is taken as real, and can let a class reopen.
+
+A class is *held* if it, or a less vulnerable one, is listed as barred. A held class needs its calm
+minutes, even if it isn't listed itself. Of the advice, it's proved that:
 - A more vulnerable class is never allowed where a less vulnerable one is barred.
 - Classes close and reopen exactly as "How it decides" says, in terms of the crosswinds and the
   operator's limits. So one trusted crosswind or gust at the closing limit, in the last
@@ -154,31 +162,34 @@ frozen reading counts as none. Of the advice, it's proved that:
   reading.
 - A minute is judged on the mildest pavement that its direction reported from the last due time up
   to that minute, and no other report counts for it. So with no extra report it's the one that was
-  due, and with a `pavement_minutes` of 1 it's the minute's own. Nothing reopens or gets a plain
-  "stay open" unless each of the last `calm_minutes` minutes has a report that was then less than
-  `pavement_minutes` old.
+  due, and with a `pavement_minutes` of 1 it's the minute's own.
+- Nothing reopens or gets a plain "stay open" unless each of the last `calm_minutes` minutes has a
+  pavement report that was then less than `pavement_minutes` old.
 - A sensor is sheltered in each of its sectors and nowhere else. Out of them, a whole reading is
-  set aside exactly when a majority agree with each other and disagree with it. If, in one of those
-  minutes, most such readings reach a class's sustained closing limit for dry pavement, it's barred.
+  set aside exactly when a majority agree with each other and disagree with it.
+- A class is barred if, in one of the last `calm_minutes` minutes, most of the whole, unsheltered
+  readings reach its sustained closing limit for dry pavement.
 - A partial reading that's neither sheltered nor outvoted bars a class as a trusted one does.
-- If a history keeps a held class barred, so does that history with any of its readings or
-  measurements lost, and the wait is no shorter. *Lost* means missing, blank or frozen at 0: a
-  sensor that's broken in any other way isn't covered. A class that isn't held may stay open if the
-  only windy reading is lost, but then it's always called unconfirmed.
+- Losing readings never frees a held class or shortens its wait, whether they're missing, partly
+  blank or frozen.
+- If lost readings hide the wind that would have closed a class that isn't held, it's called
+  unconfirmed. That lasts only while the loss is in the last `calm_minutes` minutes. After that it
+  can get a plain "stay open", in a wind that would have kept it barred had it closed.
 - Worse or unknown pavement, in any minutes, never frees a class, shortens its wait or raises the
   limit that it's told.
 - A barred class is told the limit for reopening on the latest pavement, the calm minutes that it
   has and lacks, and just the needs that the latest minute leaves unmet.
-- If the earlier readings stand, it's allowed after that many more minutes with every reading, a
-  quorum, pavement that's no worse and every unsheltered crosswind below that limit. While it's
-  held, it's never allowed sooner.
+- It's allowed once it has had the minutes that it lacked, each with every reading, a quorum,
+  pavement that's no worse and every unsheltered crosswind below that limit. While it's held, it's
+  never allowed sooner. Both assume that no earlier reading is changed or arrives late.
 - The action is `stay_closed` or `reopen` just for a listed class. One that stays open is
   unconfirmed exactly when one of the last `calm_minutes` minutes lacks a reading or a quorum, or
   has an outvoted crosswind or gust at its closing limit.
-- Every CLOSE has a cause, chosen as "How it decides" says. A reading that's given is in the
-  history, reached the limit that's given, and bars the class whatever is listed. A class that's
-  given is listed, and on those readings bars it whatever else is. An unconfirmed class is given an
-  outvoted reading exactly when a whole one reached its closing limit. No other class has a cause.
+- Every CLOSE has a cause, chosen as "How it decides" says. If the cause is a reading, it's in the
+  history, reached the limit that's shown, and bars the class whatever is listed. If it's another
+  class, that one is listed, and listing it alone would bar this one on the same readings.
+- An unconfirmed class has a cause exactly when a whole, outvoted reading reached its closing limit.
+  Only CLOSE and unconfirmed ever have a cause.
 
 It's **proved** that `replay` refuses just what `advise` does, and a span that's backward or over
 527,040 minutes. Of a replay, it's proved that:
