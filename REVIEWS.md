@@ -71,3 +71,82 @@ Each of these follows from README.md or NOTES.md, and could hurt someone. The wo
 6. **Should a sensor that shows a gale be printed as "no reading"?** If midspan_south has lost its
    vane and reads `50,60,`, while the rest read `5,7,90`, the classes are unconfirmed, but its speed
    is shown nowhere.
+
+## 2027-01-08, of 7beebda
+A second look at the same code, where the review above didn't go. Three more small bugs, all in
+reading valid CSV, and none in the decisions. The cases have the same defaults as above.
+
+### What was tried
+- 1,500 random *sites* against a separate model, with 1 to 7 sensors, 1 to 3 directions, 1 to 4
+  classes, any deck bearing and sectors through north. The printed advice and replays agreed line
+  for line, with the needs and their order, the sensors, the longest run and the restrictions at the
+  end. Causes weren't compared.
+- The crosswind at every 0.01 degree, on three decks, against 50-digit arithmetic. All agreed.
+- 2,966 cut files from an ordinary CSV writer, with quotes, commas and line breaks in an extra column
+  and in its name. 42 went wrong, in the ways of bugs 1 and 3.
+- The largest speeds, and the first and last times that the command and the library take. No panic.
+  Advice, a replay and a site each come back the same from their JSON.
+- Replays of 366 days: 3 s newest first, or with a mark for no value in every row, and 9 s with
+  those marks and 40 extra columns. Advice with a week's `calm_minutes` took 2 s with 30 sensors in
+  each direction, and 27 s with 100.
+
+### Bugs
+**1. A line break at the end of a column's name can drop a finished row, and the gale in it.** Unlike
+in bug 1 above, every quote is closed. This wind file has no line ending at its end:
+
+    time,sensor,speed,gust,from,"note
+    "
+    2027-01-06T00:39:00Z,west_tower,50,60,90,
+    2027-01-06T00:39:00Z,east_tower,5,7,90,"ok"
+
+- Right: every class is told CLOSE, with a warning of line 4, since README.md takes only the last row
+  as lost. With the header on one line, or with a line ending at the end, the answer is CLOSE.
+- Seen: exit code 0, "wind unknown", and every class stays open, unconfirmed. The warning calls
+  line 3 the last row. If every note is `""`, it's exit code 2: "a quote isn't closed, on line 1".
+
+**2. A row of empty cells stops all advice.** A spreadsheet writes one for a row that's been cleared,
+as an operator might do to get rid of a bad row:
+
+    time,sensor,speed,gust,from
+    2027-01-06T00:39:00Z,west_tower,50,60,90
+    ,,,,
+
+- Right: CLOSE. NOTES.md says that a row whose measurements are all blank "is skipped as if it were
+  missing". It's skipped if it has a time, even one that's off the minute, and so is an empty line.
+- Seen: exit code 2 and no advice: "time: is empty, but must be a date and time". A row of `,,` in
+  the pavement file does the same.
+
+**3. A last row with a note of several lines can stop all advice, though its quote is closed.** This
+wind file has no line ending at its end:
+
+    time,sensor,speed,gust,from,note
+    2027-01-06T00:39:00Z,west_tower,50,60,90,
+    2027-01-06T00:39:00Z,east_tower,50,60,90,"Checked:
+    cups, vane, mast, cable, heater, box
+    All fine"
+
+- Right: CLOSE, with a warning of line 3. README.md takes the last row as lost "whatever it holds",
+  and NOTES.md lets it span lines. Its exception is only for a quote that's left open. Without
+  `, box`, that's what happens.
+- Seen: exit code 2 and no advice: "a quote isn't closed, on line 3".
+
+### For the owner to decide
+These look deliberate or follow from README.md or NOTES.md, but could hurt someone. The worst is first.
+
+1. **Should a gale at a sheltered sensor get an all clear?** With west_tower at `40,50,30` and the
+   rest at `5,7,30`, every listed class is told REOPEN, and open ones get a plain "stay open", above
+   "sheltered by a tower (40.00 gusting 50.00)". It's the same if the other vanes say 240, so one
+   vane that sticks in its sector hides that sensor for good. An outvoted gale would delay reopening.
+2. **Should taking a dead sensor off the list reopen the bridge at once?** midspan_south reads
+   `24,60,90`, a gust of 30 across the deck, up to 00:38, and then dies. All three listed classes need
+   10 more calm minutes. Take it off the list, and all REOPEN at 00:39, with no warning.
+3. **Should a gale along the deck count as dead calm?** At `30,45,120`, the advice is "0.00 gusting
+   0.00", and motorcycles REOPEN. A gust is taken to come from the mean's bearing, but one that's
+   30 degrees off it is 22.50 across, and their closing limit is 19.
+4. **Should a faulty feed that the advice could do without stop all advice?** `NaN` or `-9999` in a
+   *pavement* cell gives exit code 2, though a blank doesn't, and NOTES.md's line on skipped rows
+   doesn't say that marks are for the wind alone. So does a speed of `-5` from a sensor that's on no
+   direction's list, which NOTES.md says is ignored.
+5. **Should "the present" be when the command starts?** A run on a year's files that starts at second
+   59.5 advises on the next minute, which began while it was reading them. It says "wind unknown", and
+   that a barred class has 0 calm minutes. Earlier in that minute, the same files give REOPEN.
