@@ -852,3 +852,83 @@ test "a worse report between the due times gets a warning, and losing it changes
     expect run_at(25, options) == CommandResult { stdout, stderr }
   })
 }
+
+fn add_rows(file: Str, rows: Str) {
+  earlier = read_file(file) else panic("it was written")
+  write_file(file, earlier + rows)
+}
+
+fn list_motorcycles() {
+  write_file("restrictions", `{"to_asia": ["motorcycle"], "to_europe": []}`)
+}
+
+test "ice that's reported between the due times closes motorcycles, and keeps them closed"
+    with scenarios {
+  with_ten_minute_reports(() => {
+    add_rows("pavement", "{clock(13)},to_asia,icy\n")
+    open = run_at(15)
+    expect open.stderr == "" and open.stdout.contains("""
+      to_asia: 8.00 gusting 10.00, pavement icy
+        motorcycle: CLOSE
+          because west_tower read 8.00 gusting 10.00 at {clock(15)}, pavement icy, limit 6.00 gusting 11.00
+      """)
+    expect to_asia(open).ends_with("; truck: stay open; bus: stay open")
+
+    list_motorcycles()
+    listed = run_at(15)
+    expect listed.stderr == "" and listed.stdout.contains("""
+      to_asia: 8.00 gusting 10.00, pavement icy
+        motorcycle: stay closed
+          needs 10 more calm minutes (has 0), below 3.00 gusting 8.00
+      """)
+    expect to_asia(listed).ends_with("; truck: stay open; bus: stay open")
+  })
+}
+
+test "a replay heeds that ice until the next report, due or not" with scenarios {
+  (further, reopening, totals) = each(
+    ("", "00:29", "16 minutes (wind 7, gap 0, waiting 9), longest 16"),
+    (
+      "2027-01-06T00:16:00Z,to_asia,dry\n",
+      "00:25",
+      "12 minutes (wind 3, gap 0, waiting 9), longest 12",
+    ),
+  )
+  with_ten_minute_reports(() => {
+    add_rows("pavement", "{clock(13)},to_asia,icy\n{further}")
+    output = run_replay(since: 9)
+    expect changes_in(output)
+      == ["00:13 to_asia motorcycle: CLOSE", "{reopening} to_asia motorcycle: REOPEN"]
+    expect entry(output, "motorcycle") == "1 closure, barred {totals}, unconfirmed 0"
+    expect output.count("{never_barred}, unconfirmed 0\n") == 5
+  })
+}
+
+test "one stray dry report doesn't override the icy ones after it" with scenarios {
+  with_ten_minute_reports(() => {
+    write_pavement_minutes("60")
+    list_motorcycles()
+    write_reports(["icy"])
+    for minute in 1..=39 {
+      add_rows("pavement", "{clock(minute)},to_asia,{if minute == 1 { "dry" } else { "icy" }}\n")
+    }
+
+    outcome = run_at(39)
+    expect outcome.stderr == ""
+    expect outcome.stdout.contains("to_asia: 8.00 gusting 10.00, pavement icy\n")
+    expect to_asia(outcome).starts_with("motorcycle: {has_none};")
+  })
+}
+
+test "an extra report doesn't stand in for a due one that's lost" with scenarios {
+  with_ten_minute_reports(() => {
+    list_motorcycles()
+    write_reports(["dry", "dry", "", "dry"])
+    add_rows("pavement", "{clock(13)},to_asia,wet\n")
+    outcome = run_at(22)
+    expect outcome.stderr == ""
+    expect outcome.stdout.contains("to_asia: 8.00 gusting 10.00, pavement unknown (taken as icy)\n")
+    expect to_asia(outcome).starts_with("motorcycle: {has_none};")
+    expect to_asia(outcome).ends_with("; truck: {unconfirmed}; bus: {unconfirmed}")
+  })
+}
