@@ -83,16 +83,14 @@ fn Morning.reported(self) -> List<Minute> {
   minutes
 }
 
-// Lives through the minutes in order, and copies each one's pavement into the next.
+// Lives through the minutes in order, and copies each one's pavement into the next, unless that has
+// a report or is due one.
 fn Morning.filled_in(self) -> List<Minute> {
   var minutes = @reported()
   for age in reverse 0..minutes.size - 1 {
     if @is_due(age) { continue }
     for way in 0..2 {
-      choices = [minutes[age].pavements[way], minutes[age + 1].pavements[way]]
-      for pavement in [Pavement.icy, :wet, :dry] {
-        if choices.has(pavement) { minutes[age].pavements[way] = pavement }
-      }
+      minutes[age].pavements[way] = minutes[age].pavements[way] else minutes[age + 1].pavements[way]
     }
   }
 

@@ -5,7 +5,8 @@ import ./advice { advise_direction }
 import ./history { History, MinuteNumber, minute_number, minute_time }
 import ./reading { Reading }
 import ./rules {
-  crosswind_of, is_held, limits_on, pavement_of, reaches, readings_at, sample_of, wind_of,
+  crosswind_of, has_no_report_since, is_held, limits_on, pavement_of, reaches, readings_at,
+  sample_of, wind_of,
 }
 import ./screening { common_wind_is_trusted, has_majority_against, most_reach }
 import ./site { Direction, Site }
@@ -149,6 +150,42 @@ pub proof fn no_all_clear_without_a_fresh_report(
 
   prove readings_at(site, direction, history, now - age).pavement
     == pavement_of(site, direction, history, now - age)
+}
+
+// Once ice is reported, on time or not, its limits hold until a later report says otherwise.
+// Nothing reopens or gets a plain "stay open" over an unsheltered reading that reaches them.
+pub proof fn reported_ice_is_never_ignored(
+  site: Site,
+  direction: Direction,
+  history: History,
+  in_force: [Text],
+  at: Moment,
+  rank: Size,
+  age: Size,
+  sensor: Text,
+  reading: Reading,
+  reported: MinuteNumber,
+) {
+  require rank < site.classes.size and age < site.calm_minutes and direction.sensors.has(sensor)
+  require history.wind(sensor, minute_number(at) - age) == reading
+  require not (reading.from is some(from) and site.shelters(sensor, from))
+  require reported <= minute_number(at) - age and history.pavement(direction.name, reported) == :icy
+  require has_no_report_since(direction, history, reported, minute_number(at) - age)
+
+  spec now = minute_number(at)
+  spec icy = site.classes[rank].icy
+  claim if advise_direction(site, direction, history, in_force, now) returns advice {
+    action = advice.classes[rank].action
+    if action is :reopen | :stay_open and crosswind_of(site, reading) is some(wind) {
+      limit = if action is :reopen { icy.reopen } else { icy.close }
+      wind.sustained < limit.sustained and wind.gust < limit.gust
+    }
+  }
+
+  prove pavement_of(site, direction, history, now - age) is none | some(:icy)
+  unsheltered_wind_gives_no_all_clear(
+    site, direction, history, in_force, at, rank, age, sensor, reading,
+  )
 }
 
 // If most of the exposed sensors show a wind that's too much for a class even on dry pavement, it's

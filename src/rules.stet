@@ -23,7 +23,7 @@ pub spec fn readings_at(
   }
 }
 
-// A minute's pavement is the mildest that its direction has reported since a report was last due.
+// A minute's pavement is its direction's latest report, from the last due time up to that minute.
 pub spec fn pavement_of(
   site: Site,
   direction: Direction,
@@ -32,14 +32,14 @@ pub spec fn pavement_of(
 ) -> Pavement? {
   opaque
 
-  if was_reported(:dry, site, direction, history, minute) { return :dry }
-  if was_reported(:wet, site, direction, history, minute) { return :wet }
-  if was_reported(:icy, site, direction, history, minute) { return :icy }
+  if was_last_reported(:dry, site, direction, history, minute) { return :dry }
+  if was_last_reported(:wet, site, direction, history, minute) { return :wet }
+  if was_last_reported(:icy, site, direction, history, minute) { return :icy }
   none
 }
 
-// Whether the direction reported this pavement, from the last due time up to `minute`.
-pub spec fn was_reported(
+// Whether this is what the direction last reported, from the last due time up to `minute`.
+pub spec fn was_last_reported(
   pavement: Pavement,
   site: Site,
   direction: Direction,
@@ -49,6 +49,19 @@ pub spec fn was_reported(
   any reported: MinuteNumber {
     due_time(site, minute) <= reported <= minute
       and history.pavement(direction.name, reported) == pavement
+      and has_no_report_since(direction, history, reported, minute)
+  }
+}
+
+// Whether the direction has no report after `reported`, up to `minute`.
+pub spec fn has_no_report_since(
+  direction: Direction,
+  history: History,
+  reported: MinuteNumber,
+  minute: MinuteNumber,
+) -> Bool {
+  every later: MinuteNumber {
+    if reported < later <= minute { history.pavement(direction.name, later) is none }
   }
 }
 
