@@ -1,10 +1,10 @@
 # Notes
 
 ## Open questions
-- **Should a worse pavement report count if it comes between the due times?** Say `pavement_minutes` is 10, and a station reports dry at 00:10 and icy at 00:13. If the icy row is lost, nothing shows that it's missing, and the ticket has the road dry until 00:20. So if that row could bar a class, losing it would relax a restriction, against rule 1. The rule outranks the ticket, so the report is set aside with a warning, and the ice only counts once a due report has it. Counting it at once would be safer on the road, but rule 1 would need an exception for such reports, which is the owner's to make. Stations that keep to their times never meet this.
+None.
 
 ## Rules that must always hold
-1. Losing a sensor never relaxes a restriction, also when it freezes at 0. If it hides the wind that would have closed an open class, that class is called unconfirmed.
+1. Losing a sensor never relaxes a restriction, also when it freezes at 0. If it hides the wind that would have closed an open class, that class is called unconfirmed. The one exception is the loss of a pavement report between the due times, which nothing can show.
 2. A barred class reopens only after the full number of consecutive calm minutes, and a gap in the readings restarts the count.
 3. A more vulnerable class is never allowed where a less vulnerable one is barred.
 4. One minute of trusted wind at a class's closing limit bars that class.
@@ -14,12 +14,11 @@
 8. In every minute, a replay does just what ordinary advice for that minute would, had the earlier advice been followed.
 9. Every CLOSE has a true cause, which is enough to bar that class.
 10. A replay counts each barred minute exactly once, as wind, gap or waiting.
+11. A pavement report counts from its own minute until its direction's next report or the next due time, whichever is first, and for no other minute.
 
 ## Other rules
 - Sensors that disagree make a quorum unless they're outvoted.
 - A dead sensor blocks reopening until it's taken off its direction's list. That also drops any wind that it saw in the last `calm_minutes` minutes.
-- A pavement report carries over only until the next is due. If that one is lost, the pavement is unknown, and a gap, until another comes.
-- A pavement report between the due times counts from its own minute, unless there's been a milder one since the last due time. Then it's set aside, and the command warns on standard error if it would have covered a minute that the advice or the replay looks at.
 - A gap alone doesn't close an open class.
 - A speed with no bearing is taken as square to the deck, and is a gap.
 - Calm from before a restriction counts toward lifting it.

@@ -88,14 +88,12 @@ For each direction, it looks at each of the last `calm_minutes` minutes.
 - Each reading is resolved across the deck. A sensor is set aside if a tower shelters it, or if it's
   *outvoted*: a majority of sensors agree with each other and disagree with it. The rest are
   trusted.
-- **A pavement report carries over** until the next is due, for its own direction. It counts and is
-  shown as each of those minutes' own. If a due report is lost, the pavement is unknown until
-  another comes. Wind is still needed every minute.
-- **A report between the due times** counts from its own minute, unless there's been a milder one
-  since the last due time. Then it's *set aside*, with a warning on standard error, because its loss
-  couldn't be seen and would relax a restriction. **So ice that's reported after a dry or wet report
-  doesn't count until a due report has it.** If your stations also report on a change, watch for
-  that warning.
+- **A pavement report carries over** until its direction's next report or the next due time,
+  whichever is first. It counts and is shown as each of those minutes' own. If a due report is lost,
+  the pavement is unknown until another comes. Wind is still needed every minute.
+- **A report between the due times** counts in the same way, whether it's worse or milder. **Nothing
+  can show that one was lost, so losing it can relax a restriction:** if a station reports dry at
+  00:10, and its icy report at 00:13 never arrives, the road is taken as dry until the next report.
 - **An open class closes** if, in any of those minutes, one trusted sensor's sustained crosswind or
   gust reached the closing limit for that minute's pavement. Unknown pavement is taken as icy. If
   fewer than a quorum are out of the towers' shelter, a sheltered sensor can close it too.
@@ -118,8 +116,7 @@ For each direction, it looks at each of the last `calm_minutes` minutes.
 ## The library
 Add it to your project with `stet add DIR bridge/crosswind`, and start at `advise` in
 crosswind.stet. It reads no files and no clock. For a replay, call
-`replay(site, history, restrictions, since, at)`. The pavement reports that the command would warn of
-are listed by `set_aside_reports(site, history, since, at)`, with `since` equal to `at` for advice.
+`replay(site, history, restrictions, since, at)`.
 
 ```stet
 import bridge/crosswind { History, Reading, Restrictions, Site, advise }
@@ -147,8 +144,8 @@ It's **proved** that `advise` refuses only a name that the site doesn't have, or
 leave out a direction.
 
 The rules below share two gaps:
-- They go by the pavement that a minute is judged on, which isn't always the latest report. **A
-  class can be told REOPEN, or a plain "stay open", over reported ice that's been set aside.**
+- They go by the pavement reports that arrive. **If one between the due times is lost, a class can
+  be told REOPEN, or a plain "stay open", over the ice that it reported.**
 - A reading is frozen, and counts as none, only if its gust is 0. A mean or a vane that's stuck,
   even at 0, is taken as real, and can let a class reopen.
 
@@ -160,9 +157,10 @@ minutes, even if it isn't listed itself. Of the advice, it's proved that:
   `calm_minutes` minutes, bars the class. A held class stays barred if one of those minutes has an
   unsheltered crosswind or gust at the limit for reopening, outvoted or not, or lacks a quorum or a
   reading.
-- A minute is judged on the mildest pavement that its direction reported from the last due time up
-  to that minute, and no other report counts for it. So with no extra report it's the one that was
-  due, and with a `pavement_minutes` of 1 it's the minute's own.
+- A minute is judged on its direction's latest pavement report, from the last due time up to that
+  minute, and no other report counts for it. With no such report, its pavement is unknown.
+- From an icy report until the direction's next report, no minute with an unsheltered crosswind or
+  gust at a class's limit on ice counts toward a REOPEN or a plain "stay open".
 - Nothing reopens or gets a plain "stay open" unless each of the last `calm_minutes` minutes has a
   pavement report that was then less than `pavement_minutes` old.
 - A sensor is sheltered in each of its sectors and nowhere else. Out of them, a whole reading is
@@ -170,13 +168,14 @@ minutes, even if it isn't listed itself. Of the advice, it's proved that:
 - A class is barred if, in one of the last `calm_minutes` minutes, most of the whole, unsheltered
   readings reach its sustained closing limit for dry pavement.
 - A partial reading that's neither sheltered nor outvoted bars a class as a trusted one does.
-- Losing readings never frees a held class or shortens its wait, whether they're missing, partly
-  blank or frozen.
-- If lost readings hide the wind that would have closed a class that isn't held, it's called
+- Losing wind readings or due pavement reports never frees a held class or shortens its wait,
+  whatever extra reports there are. The wind may be missing, partly blank or frozen.
+- If such losses hide the wind that would have closed a class that isn't held, it's called
   unconfirmed. That lasts only while the loss is in the last `calm_minutes` minutes. After that it
   can get a plain "stay open", in a wind that would have kept it barred had it closed.
-- Worse or unknown pavement, in any minutes, never frees a class, shortens its wait or raises the
-  limit that it's told.
+- Worse pavement never frees a class, shortens its wait or raises the limit that it's told. That
+  covers reports that are made worse, due ones that are lost, and added ones that are no milder than
+  their minute's pavement was. Unknown pavement counts as worse than ice.
 - A barred class is told the limit for reopening on the latest pavement, the calm minutes that it
   has and lacks, and just the needs that the latest minute leaves unmet.
 - It's allowed once it has had the minutes that it lacked, each with every reading, a quorum,
@@ -213,7 +212,6 @@ src/faithfulness.stet and src/totals.stet. They cover calls that return, and don
 - Resolving the wind across the deck. The proofs take the crosswind that `Wind.across` gives.
 - Reading the files into a site, restrictions and a history, the default time, the check of the
   clock, and printing.
-- Listing the pavement reports that are set aside, and the warning of them.
 - The order of the needs, and that none is listed twice.
 - What's shown beside the classes: the time, the count of later readings, and each direction's
   pavement, crosswind and sensors.

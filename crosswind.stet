@@ -4,7 +4,6 @@ pub module
 
 import csv
 import ./src/advice
-import ./src/carrying
 import ./src/cause
 import ./src/evidence
 import ./src/history
@@ -40,17 +39,6 @@ pub fn replay(
   replaying.replay(site, history, restrictions, since, at)
 }
 
-// Lists the pavement reports that the advice or the replay for these minutes sets aside, because
-// they came between the due times and after a milder one. Show them to the operator.
-pub fn set_aside_reports(
-  site: Site,
-  history: History,
-  since: Moment,
-  at: Moment,
-) -> List<PavementReport> {
-  carrying.set_aside_reports(site, history, since, at)
-}
-
 // Reads wind readings from CSV. If this fails, the rows before the bad one have been added.
 pub fn add_winds(edit history: History, text: Str)
     fails csv.ParseError | csv.RecordError | RefusedRow {
@@ -83,7 +71,6 @@ pub type Speed = wind.Speed
 pub type Bearing = wind.Bearing
 pub type Hundredths = wind.Hundredths
 pub type Pavement = vehicles.Pavement
-pub type PavementReport = carrying.PavementReport
 pub type Refusal = history.Refusal
 pub type RefusedRow = history_csv.RefusedRow
 

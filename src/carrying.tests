@@ -46,8 +46,9 @@ test "a report between the due times doesn't stand in for the next" {
   expect initials([(0, :icy), (2, :wet), (4, :dry)]) == "iiwwd??????????"
 }
 
-test "a worse report between the due times is set aside, since its loss couldn't be seen" {
-  expect initials([(0, :dry), (3, :icy), (5, :icy)]) == "dddddiiiii?????"
+test "a report between the due times counts until the next, whether it's worse or milder" {
+  expect initials([(0, :dry), (3, :icy), (5, :icy)]) == "dddiiiiiii?????"
+  expect initials([(0, :icy), (1, :dry), (2, :icy), (4, :wet), (5, :dry)]) == "idiiwddddd?????"
 }
 
 test "reports are due from the hour, at every interval, before 1970 too" {
@@ -109,25 +110,4 @@ test "advice and replays are as if the rows had been copied into the minutes bet
     == advise(scene.site(), filled_in, scene.restrictions(), at).directions
   expect replay(morning.site(), reported, scene.restrictions(), at, noon())
     == replay(scene.site(), filled_in, scene.restrictions(), at, noon())
-}
-
-test "the reports that are set aside are listed in order, from the oldest minute's due time" {
-  history = history_of([
-    (0, :dry),
-    (4, :icy),
-    (5, :dry),
-    (8, :icy),
-    (7, :dry),
-    (6, :wet),
-    (15, :wet),
-    (19, :icy),
-  ])
-  expect set_aside_reports(site_with(5), history, noon() + 18m, noon() + 18m) == [
-    PavementReport { at: noon() + 6m, direction: "to_asia", pavement: :wet },
-    PavementReport { at: noon() + 8m, direction: "to_asia", pavement: :icy },
-  ]
-  expect set_aside_reports(site_with(5), history, noon() + 19m, noon() + 19m)
-    == [PavementReport { at: noon() + 19m, direction: "to_asia", pavement: :icy }]
-  expect set_aside_reports(site_with(5), history, noon(), noon() + 1h).size == 4
-  expect set_aside_reports(site_with(1), history, noon(), noon() + 1h).is_empty()
 }

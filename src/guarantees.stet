@@ -3,13 +3,15 @@ import ./advice { DirectionAdvice, advise_direction }
 import ./evidence { Evidence, Quorum }
 import ./history { History, MinuteNumber, minute_number }
 import ./reopening { Reopening }
-import ./rules { Readings, due_time, is_held, pavement_of, readings_at }
+import ./rules {
+  Readings, due_time, has_no_report_since, is_due, is_held, pavement_of, readings_at,
+}
 import ./site { Direction, Site }
 import ./vehicles { Class, Pavement }
 
 // Losing a sensor never relaxes a restriction: if the full history keeps a class barred, so does
-// that history with any readings lost or frozen at 0, and for at least as long. The class may be
-// listed itself, or held by a restriction on a less vulnerable one.
+// that history with any wind lost or frozen at 0 and any due reports lost, and for at least as
+// long. The class may be listed itself, or held by a restriction on a less vulnerable one.
 pub proof fn losing_readings_lifts_nothing(
   site: Site,
   direction: Direction,
@@ -20,7 +22,7 @@ pub proof fn losing_readings_lifts_nothing(
   rank: Size,
 ) {
   require rank < site.classes.size and is_held(site.classes, rank, in_force)
-  require only_loses_readings(full, partial)
+  require only_loses_readings(site, direction, full, partial)
 
   spec now = minute_number(at)
   claim if advise_direction(site, direction, full, in_force, now) returns informed {
@@ -40,7 +42,7 @@ pub proof fn losing_readings_lifts_nothing(
       readings_at(site, direction, full, now - age).are_calm(site, site.classes[rank])
     }
   } by {
-    complete_minute_is_no_milder(site, direction, full, partial, now - age, site.classes[rank])
+    complete_minute_is_unchanged(site, direction, full, partial, now - age)
   }
 
   // So the run of calm minutes can only be shorter.
@@ -63,7 +65,7 @@ pub proof fn losing_readings_gives_no_all_clear(
   at: Moment,
   rank: Size,
 ) {
-  require rank < site.classes.size and only_loses_readings(full, partial)
+  require rank < site.classes.size and only_loses_readings(site, direction, full, partial)
 
   spec now = minute_number(at)
   claim if advise_direction(site, direction, full, in_force, now) returns informed {
@@ -74,15 +76,11 @@ pub proof fn losing_readings_gives_no_all_clear(
 
   prove every age in 0..site.calm_minutes {
     if readings_at(site, direction, partial, now - age).are_complete(site) {
-      is_no_milder(
-        readings_at(site, direction, partial, now - age),
-        readings_at(site, direction, full, now - age),
-        site,
-        site.classes[rank],
-      )
+      readings_at(site, direction, partial, now - age)
+        == readings_at(site, direction, full, now - age)
     }
   } by {
-    complete_minute_is_no_milder(site, direction, full, partial, now - age, site.classes[rank])
+    complete_minute_is_unchanged(site, direction, full, partial, now - age)
   }
 }
 
@@ -91,37 +89,46 @@ spec fn wait(advice: DirectionAdvice, rank: Size) -> Int {
   advice.classes.get(rank)?.reopening?.minutes_to_go else 0
 }
 
-// Whether each reading in `partial` is missing, is frozen at 0 or is a part of the one in `full`.
-spec fn only_loses_readings(full: History, partial: History) -> Bool {
-  every name: Text, minute: MinuteNumber {
-    (partial.wind(name, minute) is none
-        or (partial.wind(name, minute) is some(frozen) and frozen.gust == some(0))
-        or (partial.wind(name, minute) is some(kept)
-          and full.wind(name, minute) is some(whole)
-          and kept.is_part_of(whole)))
-      and (partial.pavement(name, minute) is none
-        or partial.pavement(name, minute) == full.pavement(name, minute))
-  }
+// Whether each wind reading in `partial` is missing, is frozen at 0 or is a part of the one in
+// `full`, and it has all of the direction's pavement reports but for some that were due. Losing one
+// between the due times is the exception to these rules, since nothing can show it.
+spec fn only_loses_readings(
+  site: Site,
+  direction: Direction,
+  full: History,
+  partial: History,
+) -> Bool {
+  (every name: Text, minute: MinuteNumber {
+    partial.wind(name, minute) is none
+      or (partial.wind(name, minute) is some(frozen) and frozen.gust == some(0))
+      or (partial.wind(name, minute) is some(kept)
+        and full.wind(name, minute) is some(whole)
+        and kept.is_part_of(whole))
+  })
+    and every minute: MinuteNumber {
+      partial.pavement(direction.name, minute) == full.pavement(direction.name, minute)
+        or (partial.pavement(direction.name, minute) is none and is_due(site, minute))
+    }
 }
 
-// A minute that's still complete has lost no wind, but may have lost the milder of two pavement
-// reports.
-proof fn complete_minute_is_no_milder(
+// A minute that's still complete has lost no wind, and is judged on the same pavement.
+proof fn complete_minute_is_unchanged(
   site: Site,
   direction: Direction,
   full: History,
   partial: History,
   minute: MinuteNumber,
-  class: Class,
 ) {
-  require only_loses_readings(full, partial)
+  require only_loses_readings(site, direction, full, partial)
 
   spec informed = readings_at(site, direction, full, minute)
   spec deprived = readings_at(site, direction, partial, minute)
-  claim if deprived.are_complete(site) { deprived.samples == informed.samples }
-  claim if deprived.are_complete(site) { is_no_milder(deprived, informed, site, class) }
+  claim if deprived.are_complete(site) { deprived == informed }
 
-  worse_reports_carry_no_milder(site, direction, full, partial, minute)
+  prove if deprived.are_complete(site) { deprived.samples == informed.samples }
+  prove deprived.pavement is none or deprived.pavement == informed.pavement by {
+    due_times_are_apart(site, minute)
+  }
 }
 
 // Worse pavement never relaxes a restriction. In the same wind, whichever minutes it's worse in,
@@ -135,7 +142,7 @@ pub proof fn worse_pavement_lifts_nothing(
   at: Moment,
   rank: Size,
 ) {
-  require rank < site.classes.size and only_pavement_worsens(better, worse)
+  require rank < site.classes.size and only_pavement_worsens(site, direction, better, worse)
 
   spec now = minute_number(at)
   claim if advise_direction(site, direction, better, in_force, now) returns before {
@@ -168,10 +175,29 @@ pub proof fn worse_pavement_lifts_nothing(
   }
 }
 
-spec fn only_pavement_worsens(better: History, worse: History) -> Bool {
-  every name: Text, minute: MinuteNumber {
-    worse.wind(name, minute) == better.wind(name, minute)
-      and hazard(worse.pavement(name, minute)) >= hazard(better.pavement(name, minute))
+// Whether the wind is the same, and the direction's reports only get worse.
+spec fn only_pavement_worsens(
+  site: Site,
+  direction: Direction,
+  better: History,
+  worse: History,
+) -> Bool {
+  (every name: Text, minute: MinuteNumber { worse.wind(name, minute) == better.wind(name, minute) })
+    and every minute: MinuteNumber { report_is_no_milder(site, direction, better, worse, minute) }
+}
+
+// A report in `worse`, whether it's changed or added, is no milder than that minute's pavement was.
+// Only one that was due may be lost.
+spec fn report_is_no_milder(
+  site: Site,
+  direction: Direction,
+  better: History,
+  worse: History,
+  minute: MinuteNumber,
+) -> Bool {
+  match worse.pavement(direction.name, minute) {
+    some(report) => hazard(report) >= hazard(pavement_of(site, direction, better, minute))
+    none => better.pavement(direction.name, minute) is none or is_due(site, minute)
   }
 }
 
@@ -197,7 +223,7 @@ proof fn worse_minute_is_no_milder(
   minute: MinuteNumber,
   class: Class,
 ) {
-  require only_pavement_worsens(better, worse)
+  require only_pavement_worsens(site, direction, better, worse)
 
   spec before = readings_at(site, direction, better, minute)
   spec after = readings_at(site, direction, worse, minute)
@@ -215,12 +241,24 @@ proof fn worse_reports_carry_no_milder(
   minute: MinuteNumber,
 ) {
   require every reported: MinuteNumber {
-    hazard(worse.pavement(direction.name, reported))
-      >= hazard(better.pavement(direction.name, reported))
+    report_is_no_milder(site, direction, better, worse, reported)
   }
 
   claim hazard(pavement_of(site, direction, worse, minute))
     >= hazard(pavement_of(site, direction, better, minute))
+
+  due_times_are_apart(site, minute)
+}
+
+// No other report falls due between a minute and its due time.
+proof fn due_times_are_apart(site: Site, minute: MinuteNumber) {
+  claim every between: MinuteNumber {
+    if due_time(site, minute) <= between <= minute {
+      due_time(site, between) == due_time(site, minute)
+    }
+  } by {
+    cases site.pavement_minutes
+  }
 }
 
 // The same holds of each minute's verdict, and unknown pavement is the worst.
@@ -238,8 +276,30 @@ pub proof fn worse_pavement_is_stricter(
   claim if worse.is_calm(class, quorum) { better.is_calm(class, quorum) }
 }
 
-// A report never counts for a minute before its own or for another direction, or once the next is
-// due: whatever those reports are, the minute's pavement is the same.
+// A report counts from its own minute until its direction's next report or the next due time,
+// whatever came before it.
+pub proof fn report_counts_until_the_next(
+  site: Site,
+  direction: Direction,
+  history: History,
+  reported: MinuteNumber,
+  minute: MinuteNumber,
+) {
+  require reported <= minute and history.pavement(direction.name, reported) is not none
+  require has_no_report_since(direction, history, reported, minute)
+  require every later: MinuteNumber {
+    if reported < later <= minute { not is_due(site, later) }
+  }
+
+  claim pavement_of(site, direction, history, minute) == history.pavement(direction.name, reported)
+
+  due_times_are_apart(site, minute)
+  prove is_due(site, due_time(site, minute))
+  prove due_time(site, minute) <= reported
+}
+
+// A report never counts for a minute before its own or for another direction, or once the next has
+// come or is due: whatever those reports are, the minute's pavement is the same.
 pub proof fn other_reports_never_count(
   site: Site,
   direction: Direction,
@@ -248,12 +308,38 @@ pub proof fn other_reports_never_count(
   minute: MinuteNumber,
 ) {
   require every reported: MinuteNumber {
-    if due_time(site, minute) <= reported <= minute {
+    if due_time(site, minute) <= reported <= minute
+        and has_no_report_since(direction, history, reported, minute) {
       other.pavement(direction.name, reported) == history.pavement(direction.name, reported)
     }
   }
 
   claim pavement_of(site, direction, other, minute) == pavement_of(site, direction, history, minute)
+
+  some_report_is_last(direction, history, max(due_time(site, minute), Int.min_value()), minute)
+}
+
+// Of the reports from `first` to `minute`, if there are any, one is the last.
+proof fn some_report_is_last(
+  direction: Direction,
+  history: History,
+  first: MinuteNumber,
+  minute: MinuteNumber,
+) {
+  require first <= minute
+  decreases minute - first
+
+  claim any last: MinuteNumber {
+    first <= last <= minute
+      and has_no_report_since(direction, history, last, minute)
+      and (last == first or history.pavement(direction.name, last) is not none)
+  }
+
+  if first < minute and history.pavement(direction.name, minute) is none {
+    some_report_is_last(direction, history, first, minute - 1)
+  } else {
+    prove has_no_report_since(direction, history, minute, minute)
+  }
 }
 
 // A barred class reopens once it has had what it was told, if the earlier readings stand. That's

@@ -56,6 +56,6 @@ test "another project can say how often its pavement stations report" {
   expect crosswind.advise(site, history, open, hour + 10m).directions[0].pavement is none
 
   history.add_pavement("to_asia", hour + 3m, :icy)
-  expect crosswind.set_aside_reports(site, history, hour + 9m, hour + 9m)
-    == [crosswind.PavementReport { at: hour + 3m, direction: "to_asia", pavement: :icy }]
+  expect crosswind.advise(site, history, open, hour + 2m).directions[0].pavement == :wet
+  expect crosswind.advise(site, history, open, hour + 9m).directions[0].pavement == :icy
 }

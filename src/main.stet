@@ -7,7 +7,6 @@ import json
 import system
 import time
 import ./advice { Restrictions, advise }
-import ./carrying { PavementReport, set_aside_reports }
 import ./history { History, minute_number, minute_time }
 import ./history_csv
 import ./last_row
@@ -77,15 +76,6 @@ fn checked_now(history: History) -> Moment {
   now
 }
 
-fn warn_of_set_aside(reports: [PavementReport]) {
-  latest = reports.last() else return
-  io.print_error(
-    "crosswind: warning: set aside {reports.size.with_noun("report")} of worse pavement "
-      + "from between the times that pavement_minutes gives. "
-      + "The latest is {latest.pavement.name}, for {latest.direction} at {time.Timestamp.of(latest.at)}"
-  )
-}
-
 fn output_for(options: Options) -> Text {
   site = load(options.site, text => Site.from_json(text))
   restrictions = load(options.restrictions, text => json.decode_strict<Restrictions>(text))
@@ -100,12 +90,10 @@ fn output_for(options: Options) -> Text {
       fail BadInput { message: "{e}" }
     }
 
-    warn_of_set_aside(set_aside_reports(site, history, since.moment(), at))
     return if options.json { "{json.encode(replayed)}\n" } else { report_replay(replayed) }
   }
 
   advice = advise(site, history, restrictions, at) catch e { fail BadInput { message: "{e}" } }
-  warn_of_set_aside(set_aside_reports(site, history, at, at))
   if options.json { "{json.encode(advice)}\n" } else { report(advice) }
 }
 

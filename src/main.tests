@@ -839,20 +839,6 @@ test "the clock is checked by a report's own time, however far it carries" with 
   })
 }
 
-test "a worse report between the due times gets a warning, and losing it changes no advice"
-    with scenarios {
-  with_ten_minute_reports(() => {
-    (options, count) =
-      each(("", "1 report"), ("--json", "1 report"), ("--since {clock(9)}", "2 reports"))
-    stdout = run_at(25, options).stdout
-    rows = read_file("pavement") else panic("it was written")
-    write_file("pavement", "{rows}{clock(23)},to_asia,icy\n{clock(3)},to_europe,wet\n")
-    stderr = "crosswind: warning: set aside {count} of worse pavement from between the times that "
-      + "pavement_minutes gives. The latest is icy, for to_asia at {clock(23)}\n"
-    expect run_at(25, options) == CommandResult { stdout, stderr }
-  })
-}
-
 fn add_rows(file: Str, rows: Str) {
   earlier = read_file(file) else panic("it was written")
   write_file(file, earlier + rows)

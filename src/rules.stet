@@ -75,6 +75,8 @@ pub spec fn due_time(site: Site, minute: MinuteNumber) -> MinuteNumber {
   minute - past_the_hour % site.pavement_minutes
 }
 
+pub spec fn is_due(site: Site, minute: MinuteNumber) -> Bool { due_time(site, minute) == minute }
+
 pub spec fn sample_of(site: Site, sensor: Str, history: History, minute: MinuteNumber) -> Sample {
   reading = history.wind(sensor, minute) else return :silent
   if reading.gust == some(0) { return :silent }
