@@ -918,3 +918,28 @@ test "an extra report doesn't stand in for a due one that's lost" with scenarios
     expect to_asia(outcome).ends_with("; truck: {unconfirmed}; bus: {unconfirmed}")
   })
 }
+
+// The tests below are of a file's form, and ask for the advice at 00:39, on dry pavement.
+const wind_columns = "time,sensor,speed,gust,from"
+
+fn run_on_wind(text: Str) -> CommandResult {
+  write_storm((_, _) => "16,20")
+  write_file("wind", text)
+  run_at(39)
+}
+
+fn closes_every_class(outcome: CommandResult) -> Bool { to_asia(outcome).count(": CLOSE;") == 3 }
+
+test "a column's name that ends in a line break doesn't lose the row before the last"
+    with scenarios {
+  with_example(() => {
+    outcome = run_on_wind("""
+      {wind_columns},"note
+      "
+      {clock(39)},west_tower,{gale},
+      {clock(39)},east_tower,{calm},{each(`"ok"`, `"o`)}
+      """)
+    expect closes_every_class(outcome)
+    expect outcome.stderr == lost_row_warning("wind", 4)
+  })
+}
