@@ -943,3 +943,52 @@ test "a column's name that ends in a line break doesn't lose the row before the 
     expect outcome.stderr == lost_row_warning("wind", 4)
   })
 }
+
+// What a column that the program ignores may have as its name, or in a row.
+table Note    | written: Str {
+  empty       | ""
+  word        | "rüzgâr"
+  quoted      | `"ok"`
+  empty_quote | `""`
+  doubled     | `"a, ""b"""`
+  two_lines   | "\"two\nlines\""
+  ends_line   | "\"note\n\""
+  like_a_row  | "\"a\r\nb,c,d,e,f,g,h\n\n\"\"\""
+}
+
+// A file with a header and three readings, each of which has a note.
+data Sheet { source: Source, notes: [Note; 4], is_note_first: Bool, has_bom: Bool, is_crlf: Bool }
+
+fn Sheet.rows(self) -> List<Text> {
+  header = if @source is :pavement { "time,direction,pavement" } else { wind_columns }
+  ending = if @is_crlf { "\r\n" } else { "\n" }
+  List.filled_by(@notes.size, row => {
+    cells = if row == 0 { header } else { "{clock(row)},{@source.cells}" }
+    note = @notes[row].written
+    mark = if row == 0 and @has_bom { "\u{feff}" } else { "" }
+    if @is_note_first { "{mark}{note},{cells}{ending}" } else { "{mark}{cells},{note}{ending}" }
+  })
+}
+
+// Every reading is from after the advice, so that its warning counts those that were read.
+test "whatever a file's form, each finished row is read, or there's no advice" (sheet: Sheet)
+    with scenarios {
+  rows = sheet.rows()
+  whole = rows.join("")
+  with_example(() => {
+    write_file("wind", "")
+    write_file("pavement", "")
+    for size in whole.size - rows[3].size..=whole.size {
+      write_file(sheet.source.file, whole.bytes[..size])
+      outcome = run_at(0)
+      if outcome.exit_code == 2 {
+        // Only a last row of several lines may be refused.
+        expect outcome.stdout == "" and size < whole.size and rows[3].count("\n") > 1
+      } else {
+        finished = if size == whole.size { 3 } else { 2 }
+        expect outcome.stdout.lines()[1]
+          == "Warning: ignored {finished} readings from after that time."
+      }
+    }
+  })
+}
