@@ -5,10 +5,11 @@
 pub fn find_unfinished(file: [u8]) -> Size? {
   if file.ends_with("\n") { return none }
   content = (file.strip_prefix("\u{feff}") else file).trim_start()
-  (header, some(rows)) = content.cut('\n') else return none
+  (header, some(_)) = content.cut('\n') else return none
 
-  var at = file.size - rows.size, start = at, is_quoted = false
-  for line in rows.split('\n') {
+  // The header is followed too, since a column's name may be quoted.
+  var at = file.size - content.size, start = at, is_quoted = false
+  for line in content.split('\n') {
     // A quoted cell may go on for several lines. But if a stray quote could take in whole rows,
     // they'd all be dropped, and the file wouldn't be refused.
     looks_like_row = not line.has('"') and commas(line) >= commas(header)
@@ -17,7 +18,7 @@ pub fn find_unfinished(file: [u8]) -> Size? {
     at += line.size + 1
   }
 
-  start
+  if start == file.size - content.size { none } else { start }
 }
 
 fn commas(line: [u8]) -> Int { line.count(byte => byte == ',') }
