@@ -330,6 +330,10 @@ fn lost_row_warning(file: Str, line: Int) -> Text {
   "crosswind: warning: {file}: line {line}: the last row has no line ending, so it's taken as lost\n"
 }
 
+fn refused_for_no_ending(file: Str, line: Int) -> CommandResult {
+  refused("{file}: line {line}: the last row spans several lines and has no line ending")
+}
+
 test "a half-written last row is lost, with a warning" with scenarios {
   with_example(() => {
     write_readings((_, _) => calm)
@@ -941,6 +945,35 @@ test "a column's name that ends in a line break doesn't lose the row before the 
       """)
     expect closes_every_class(outcome)
     expect outcome.stderr == lost_row_warning("wind", 4)
+  })
+}
+
+test "a stray quote that takes in finished rows is refused" with scenarios {
+  with_example(() => {
+    wind = """
+      {wind_columns},note
+      {clock(38)},west_tower,{calm},"
+      {clock(39)},west_tower,{gale},""
+      {clock(39)},east_tower,5
+      """
+    expect run_on_wind(wind) == refused_for_no_ending("wind", 2)
+  })
+}
+
+test "a last row of several lines needs its line ending, though its quotes are closed"
+    with scenarios {
+  with_example(() => {
+    wind = """
+      {wind_columns},note
+      {clock(39)},west_tower,{gale},
+      {clock(39)},east_tower,{gale},"Checked:
+      cups, vane, mast, cable, heater, box
+      All fine"
+      """
+    expect run_on_wind(wind) == refused_for_no_ending("wind", 3)
+
+    ended = run_on_wind("{wind}\n")
+    expect closes_every_class(ended) and ended.stderr == ""
   })
 }
 
