@@ -3,6 +3,11 @@
 
 // Returns where the last row starts, if it has no line ending and isn't the header.
 pub fn find_unfinished(file: [u8]) -> Size? {
+  // Only what follows the last line ending is ever taken as lost.
+  claim if succeeds and result is some(lost) {
+    0 < lost < file.size and file[lost - 1] == '\n' and not file[lost..].has('\n')
+  }
+
   if file.ends_with("\n") { return none }
   content = (file.strip_prefix("\u{feff}") else file).trim_start()
   (header, some(_)) = content.cut('\n') else return none

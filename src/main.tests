@@ -989,15 +989,24 @@ table Note    | written: Str {
   like_a_row  | "\"a\r\nb,c,d,e,f,g,h\n\n\"\"\""
 }
 
-// A file with a header and three readings, each of which has a note.
-data Sheet { source: Source, notes: [Note; 4], is_note_first: Bool, has_bom: Bool, is_crlf: Bool }
+type EarlierRow = Int where 0 <= it < 3
+
+// A file with a header and three readings, each of which has a note or a stray quote.
+data Sheet {
+  source: Source,
+  notes: [Note; 4],
+  stray_quote: EarlierRow?,
+  is_note_first: Bool,
+  has_bom: Bool,
+  is_crlf: Bool,
+}
 
 fn Sheet.rows(self) -> List<Text> {
   header = if @source is :pavement { "time,direction,pavement" } else { wind_columns }
   ending = if @is_crlf { "\r\n" } else { "\n" }
   List.filled_by(@notes.size, row => {
     cells = if row == 0 { header } else { "{clock(row)},{@source.cells}" }
-    note = @notes[row].written
+    note = if @stray_quote == some(row) { `"` } else { @notes[row].written }
     mark = if row == 0 and @has_bom { "\u{feff}" } else { "" }
     if @is_note_first { "{mark}{note},{cells}{ending}" } else { "{mark}{cells},{note}{ending}" }
   })
@@ -1008,19 +1017,27 @@ test "whatever a file's form, each finished row is read, or there's no advice" (
     with scenarios {
   rows = sheet.rows()
   whole = rows.join("")
+  start = whole.size - rows[3].size
+  line = whole[..start].count("\n") + 1
+  file = sheet.source.file
   with_example(() => {
     write_file("wind", "")
     write_file("pavement", "")
-    for size in whole.size - rows[3].size..=whole.size {
-      write_file(sheet.source.file, whole.bytes[..size])
+    for size in start..=whole.size {
+      write_file(file, whole.bytes[..size])
       outcome = run_at(0)
-      if outcome.exit_code == 2 {
-        // Only a last row of several lines may be refused.
-        expect outcome.stdout == "" and size < whole.size and rows[3].count("\n") > 1
+      is_cut = start < size < whole.size
+      if sheet.stray_quote is not none {
+        expect outcome.exit_code == 2 and outcome.stdout == ""
+      } else if is_cut and whole[size - 1] == '\n' {
+        expect outcome == refused("{file}: a quote isn't closed, on line {line}")
+      } else if is_cut and whole.bytes[start..size].has('\n') {
+        expect outcome == refused_for_no_ending(file, line)
       } else {
         finished = if size == whole.size { 3 } else { 2 }
         expect outcome.stdout.lines()[1]
           == "Warning: ignored {finished} readings from after that time."
+        expect outcome.stderr == if is_cut { lost_row_warning(file, line) } else { "" }
       }
     }
   })
