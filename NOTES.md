@@ -1,7 +1,7 @@
 # Notes
 
 ## Open questions
-None.
+- **Should a note that holds whole rows be refused?** Two stray quotes in an extra column, one that opens a cell and a later one that ends a cell, make valid CSV. The lines between them are then one note, so a gale in them goes unseen, with no warning. They're taken as a note and not as finished rows under rule 12, since a note may have any lines, and only a guess could tell the two apart. Files with no extra column can lose rows this way only inside a name, in a row with no measurement.
 
 ## Rules that must always hold
 1. Losing a sensor never relaxes a restriction, also when it freezes at 0. If it hides the wind that would have closed an open class, that class is called unconfirmed. The one exception is the loss of a pavement report between the due times, which nothing can show.
@@ -15,6 +15,7 @@ None.
 9. Every CLOSE has a true cause, which is enough to bar that class.
 10. A replay counts each barred minute exactly once, as wind, gap or waiting.
 11. A pavement report counts from its own minute until its direction's next report or the next due time, whichever is first, and for no other minute.
+12. A finished row that has a measurement is never dropped in reading a file: it's read, or there's no advice.
 
 ## Other rules
 - Sensors that disagree make a quorum unless they're outvoted.
@@ -38,7 +39,7 @@ None.
 - One bad row, however old, means no advice: a time that's not on a whole minute, a number out of range, a gust below its mean, or two different readings for one minute. So does a sensor, direction or class that the site doesn't have.
 - A mark for no value may have spaces around it, as a number may, and `-9999.` is one too.
 - A row whose measurements are all blank, or marks for no value, is skipped as if it were missing, even if it's off the minute or names something that the site doesn't have.
-- A last row that the command takes as lost may span lines, inside quotes. But a quote that's left open is a bad row if the file ends in a line ending, or if it takes in a line that looks like a row.
+- A line ending is LF or CR LF, so a lone CR finishes no row. A quote that's left open is a bad row if the file ends in a line ending.
 - An empty CSV file has no readings. Any other needs a header with every column, and may have more.
 - The limit that a barred class is told is for the latest minute's pavement. If the pavement gets worse, the wind has to be lower still.
 - A sensor that's in the site but on no direction's list is ignored.

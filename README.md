@@ -80,8 +80,13 @@ bearings in degrees from north, with at most two decimal places.
 
 **End every CSV row with a line ending.** The command takes a last row without one as half written,
 and so as lost, whatever it holds. It warns on standard error, and gives its advice. A file's only
-line is still checked as its header. The library's `add_winds` and `add_pavements` believe a last
-row with no line ending, so pass them only rows that are finished.
+line is still checked as its header.
+
+Only what follows the last line ending can be lost. **If a last row has no line ending and began on
+an earlier line, there's no advice, even if its quotes are all closed.** The exit code is 2, and the
+message gives the line where it begins. That's because a half-written note can't always be told from
+a stray quote that takes in finished rows. The library's `add_winds` and `add_pavements` believe a
+last row with no line ending, so pass them only rows that are finished.
 
 ## How it decides
 For each direction, it looks at each of the last `calm_minutes` minutes.
@@ -203,6 +208,9 @@ It's also **proved** that a reading that's added to a history is filed under its
 direction and its own minute, and changes no other. Two for one minute are merged, and lose no
 measurement. A reading is refused, and changes nothing, exactly when it's off the minute,
 contradicts an earlier one or would leave that minute with a gust below its mean.
+
+It's **proved** that the function which finds a half-written last row only ever picks what follows
+the file's last line ending. That the rest is then read, or refused, is only tested.
 
 The claims on the advice are in src/advice.stet, src/guarantees.stet and src/harms.stet, and
 src/rules.stet and src/cause.stet define their terms. Those on a replay are in src/replaying.stet,

@@ -1,7 +1,17 @@
 // Finds a CSV file's last row if a logger may still be writing it. This works on bytes, since the
 // row may stop in the middle of a character.
 
-// Returns where the last row starts, if it has no line ending and isn't the header.
+// A half-written note of several lines can't be told from a stray quote that takes in whole rows.
+pub data UnendedRow { line: Int }
+
+pub UnendedRow is Shown {
+  fn text(self) -> LogLine {
+    "line {@line}: the last row spans several lines and has no line ending"
+  }
+}
+
+// Returns where the last row starts, if it has no line ending and isn't the file's only line. It
+// fails if that row began on an earlier line.
 pub fn find_unfinished(file: [u8]) -> Size? {
   // Only what follows the last line ending is ever taken as lost.
   claim if succeeds and result is some(lost) {
@@ -10,23 +20,28 @@ pub fn find_unfinished(file: [u8]) -> Size? {
 
   if file.ends_with("\n") { return none }
   content = (file.strip_prefix("\u{feff}") else file).trim_start()
-  (header, some(_)) = content.cut('\n') else return none
+  if not content.has('\n') { return none }
 
-  // The header is followed too, since a column's name may be quoted.
-  var at = file.size - content.size, start = at, is_quoted = false
+  start = file.size - last_row(content).size
+  last_line = (try file.find_last('\n')) + 1
+  if start < last_line {
+    fail UnendedRow { line: file[..start].count(byte => byte == '\n') + 1 }
+  }
+
+  last_line
+}
+
+// Any quoted cell may go on for several lines, even a column's name.
+fn last_row(content: [u8]) -> [u8] {
+  var at = 0, start = 0, is_quoted = false
   for line in content.split('\n') {
-    // A quoted cell may go on for several lines. But if a stray quote could take in whole rows,
-    // they'd all be dropped, and the file wouldn't be refused.
-    looks_like_row = not line.has('"') and commas(line) >= commas(header)
-    if not is_quoted or looks_like_row { start = at }
+    if not is_quoted { start = at }
     is_quoted = ends_in_quotes(line, is_quoted)
     at += line.size + 1
   }
 
-  if start == file.size - content.size { none } else { start }
+  content[start..]
 }
-
-fn commas(line: [u8]) -> Int { line.count(byte => byte == ',') }
 
 // A quote opens only at the start of a cell, or as the second of a pair.
 fn ends_in_quotes(line: [u8], starts_in_quotes: Bool) -> Bool {

@@ -16,6 +16,14 @@ test "another project can get advice" {
     == [[:stay_closed, :close, :stay_open_unconfirmed], [:close, :close, :close]]
 }
 
+test "the library believes a last row with no line ending, even one of several lines" {
+  now = Clock.now().round_down(1m)
+  var history = History()
+  crosswind.add_winds(edit history, "time,sensor,speed,gust,from,note\n{now},a,30,35,30,\"b\nc\"")
+  crosswind.add_pavements(edit history, "time,direction,pavement,note\n{now},a,icy,\"b\nc\"")
+  expect history.winds.has("a") and history.pavements.has("a")
+}
+
 test "another project can replay its readings" {
   site = Site.from_json(site_json)
   now = Clock.now().round_down(1m)

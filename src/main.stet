@@ -46,7 +46,7 @@ fn load<T: Owned, E: Shown>(file: cli.File, parse: fn(Str) -> T fails E) -> T {
 fn load_rows<E: Shown>(file: cli.File, add: fn(Str) fails E) {
   path = file.path()
   bytes = io.read(path) catch e { fail BadInput { message: "{e}" } }
-  unfinished = last_row.find_unfinished(bytes)
+  unfinished = last_row.find_unfinished(bytes) catch e { fail BadInput { message: "{path}: {e}" } }
   text = bytes[..unfinished else bytes.size].utf8()
     else fail BadInput { message: "{io.error(path, :not_utf8)}" }
   add(text) catch e { fail BadInput { message: "{path}: {e}" } }

@@ -352,7 +352,7 @@ test "a half-written last row is lost, with a warning" with scenarios {
 // A column that the program ignores can hold anything that CSV allows.
 const notes: List<Text> = ["", "rüzgâr", `"a, ""b"""`, "\"two\nlines\"", "\"a,\"\"\r\n\r\nb\""]
 
-test "wherever a last row is cut off, the advice is that of the rows before it" with scenarios {
+test "wherever a last row is cut off, any advice is that of the rows before it" with scenarios {
   (file, header, row) = each(
     ("wind", "time,sensor,speed,gust,from", "midspan_south,50,60,90"),
     ("pavement", "time,direction,pavement", "to_asia,icy"),
@@ -374,6 +374,8 @@ test "wherever a last row is cut off, the advice is that of the rows before it" 
       expect run_command(at_noon)
         == if last[size - 1] == '\n' {
           refused("{file}: a quote isn't closed, on line {line}")
+        } else if last.bytes[..size].has('\n') {
+          refused_for_no_ending(file, line)
         } else {
           CommandResult { stdout, stderr: lost_row_warning(file, line) }
         }
@@ -389,13 +391,19 @@ test "a cut-off last row excuses neither a bad row before it nor a bad header" w
   with_example(() => {
     header = "time,sensor,speed,gust,from"
     row = "2027-01-07T12:00:00Z,west_tower"
-    for bad in ["{row},5,7", "{row},5\",7,90", "{row},\"5,7,90\n{row},5,7,90"] {
+    for bad in ["{row},5,7", "{row},5\",7,90"] {
       write_file("wind", "{header}\n{bad}\n")
       finished = run_command(at_noon)
       expect finished.exit_code == 2
       write_file("wind", "{header}\n{bad}\n2027-01")
       expect run_command(at_noon) == finished
     }
+
+    stray = "{header}\n{row},\"5,7,90\n{row},5,7,90\n"
+    write_file("wind", stray)
+    expect run_command(at_noon) == refused("wind: a quote isn't closed, on line 2")
+    write_file("wind", "{stray}2027-01")
+    expect run_command(at_noon) == refused_for_no_ending("wind", 2)
 
     write_file("wind", concat(["{header}\n", [0xff], "\n2027-01"]))
     expect run_command(at_noon) == refused(`"wind": it isn't UTF-8 text`)
@@ -407,6 +415,8 @@ test "a cut-off last row excuses neither a bad row before it nor a bad header" w
       write_file("wind", "{blank}{header}")
       outcome = run_command(at_noon)
       expect outcome.exit_code == 0 and outcome.stderr == ""
+      write_file("wind", "{blank}{header},\"two\nlines\"")
+      expect run_command(at_noon) == refused_for_no_ending("wind", blank.count("\n") + 1)
     }
   })
 }
