@@ -1052,3 +1052,30 @@ test "whatever a file's form, each finished row is read, or there's no advice" (
     }
   })
 }
+
+fn run_on_gale_and(last_row: Str) -> CommandResult {
+  run_on_wind("{wind_columns}\n{clock(39)},west_tower,{gale}\n{last_row}\n")
+}
+
+test "a row that's been cleared doesn't stop the advice, in either file" with scenarios {
+  with_example(() => {
+    outcome = run_on_gale_and(each(",,,,", ",west_tower,NaN,,-9999"))
+    expect closes_every_class(outcome) and outcome.stderr == ""
+
+    add_rows("pavement", ",,\n")
+    expect run_at(39) == outcome
+  })
+}
+
+test "a measurement with no time is still a bad row, and so is a bad time or a short row"
+    with scenarios {
+  a_time = "a date and time, such as 2026-01-02T03:04:05Z"
+  (row, reason) = each(
+    (",east_tower,5,7,90", "time: is empty, but must be {a_time}"),
+    ("soon,east_tower,,,", "time: must be {a_time}"),
+    (",,", "a row has a different number of cells than the header"),
+  )
+  with_example(() => {
+    expect run_on_gale_and(row) == refused("wind: {reason}, on line 3")
+  })
+}
