@@ -90,6 +90,48 @@ test "a mark for no value is read just as a blank is, whatever is beside it" {
   }
 }
 
+// What a row may have for its time, and whether it's skipped if it has no measurement.
+table Time   | written: Str           | may_skip: Bool {
+  on_minute  | "2027-01-07T12:01:00Z" | true
+  off_minute | "2027-01-07T12:01:30Z" | true
+  blank      | ""                     | true
+  quoted     | `""`                   | true
+  word       | "soon"                 | false
+  mark       | "NaN"                  | false
+}
+
+test "a wind row with no measurement is as if missing, and any other is read or refused" {
+  time = each(Time.all)
+  name = each("", "b")
+  (before, after) = ("2027-01-07T12:00:00Z,a,7,8,90\n", "2027-01-07T12:02:00Z,a,7,8,90\n")
+  missing = outcome(before + after)
+  for speed in Cell.all {
+    for gust in Cell.all {
+      for from in Cell.all {
+        row = "{time.written},{name},{speed.written},{gust.written},{from.written}\n"
+        seen = outcome(before + row + after)
+        is_blank = [speed, gust, from].all(cell => cell.meant == "")
+        expect (seen == missing) == (is_blank and time.may_skip)
+        if seen != missing and time != :on_minute { expect seen.1.contains("line 3") }
+      }
+    }
+  }
+}
+
+test "the same goes for a pavement row" {
+  time = each(Time.all)
+  (cell, is_blank) = each(("", true), (`""`, true), ("icy", false), ("NaN", false))
+  (before, after) = ("2027-01-07T12:00:00Z,a,dry\n", "2027-01-07T12:02:00Z,a,wet\n")
+  rows = "{before}{time.written},{each("", "b")},{cell}\n{after}"
+  if is_blank and time.may_skip {
+    expect pavements(rows) == pavements(before + after)
+  } else if cell == "icy" and time == :on_minute {
+    expect pavements(rows).pavements.size == 2
+  } else {
+    expect pavements(rows) fails _
+  }
+}
+
 test "nothing else is a mark for no value, and nor is one in another column" {
   cell = each("-999", "-99990", "-9999.01", "-9999.10", "-9999.0.0", "-NaN", "NaN0", "NA", "inf")
   for cells in ["{cell},8,90", "NaN,{cell},90", "7,-9999,{cell}"] {
