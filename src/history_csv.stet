@@ -21,6 +21,7 @@ pub RefusedRow is Shown {
 pub fn add_winds(edit history: History, text: Str) {
   var reader = csv.named_reader(text, ',')
   while reader.next() {
+    if is_cleared(reader, measurements, cell => cell.is_empty() or is_no_value(cell)) { continue }
     row = decode_wind(reader)
     if row.speed is none and row.gust is none and row.from is none { continue }
     reading = Reading { sustained: row.speed, gust: row.gust, from: row.from }
@@ -33,6 +34,13 @@ pub fn add_winds(edit history: History, text: Str) {
 }
 
 const measurements: List<Str> = ["speed", "gust", "from"]
+
+// Whether the current row has no time and no measurement, as when it's cleared in a spreadsheet.
+fn is_cleared(reader: csv.Reader, columns: [Str], is_lost: fn(Str) -> Bool) -> Bool {
+  reader.get("time") is some(time)
+    and time.is_empty()
+    and columns.all(column => reader.get(column) is some(cell) and is_lost(cell))
+}
 
 // Decodes the current row, with a logger's marks for "no value" as blanks.
 fn decode_wind(reader: csv.Reader) -> WindRow {
@@ -57,6 +65,7 @@ fn is_no_value(cell: Str) -> Bool {
 pub fn add_pavements(edit history: History, text: Str) {
   var reader = csv.named_reader(text, ',')
   while reader.next() {
+    if is_cleared(reader, ["pavement"], cell => cell.is_empty()) { continue }
     row = reader.decode<PavementRow>()
     pavement = row.pavement else continue
     history.add_pavement(row.direction, row.time, pavement) catch refusal {
