@@ -1059,7 +1059,7 @@ fn run_on_gale_and(last_row: Str) -> CommandResult {
 
 test "a row that's been cleared doesn't stop the advice, in either file" with scenarios {
   with_example(() => {
-    outcome = run_on_gale_and(each(",,,,", ",west_tower,NaN,,-9999"))
+    outcome = run_on_gale_and(each(",,,,", " , , , , ", ",west_tower,NaN,,-9999"))
     expect closes_every_class(outcome) and outcome.stderr == ""
 
     add_rows("pavement", ",,\n")
@@ -1077,5 +1077,25 @@ test "a measurement with no time is still a bad row, and so is a bad time or a s
   )
   with_example(() => {
     expect run_on_gale_and(row) == refused("wind: {reason}, on line 3")
+  })
+}
+
+test "a measurement that holds only spaces is blank" with scenarios {
+  with_example(() => {
+    start = "{wind_columns}\n{clock(39)},west_tower"
+    padded = run_on_wind("{start}, 50.0,     , 90\n")
+    expect closes_every_class(padded) and padded == run_on_wind("{start}, 50.0,, 90\n")
+  })
+}
+
+test "a pavement that holds only spaces is unknown" with scenarios {
+  with_example(() => {
+    write_storm((_, _) => "16,20")
+    lose_row("pavement", "to_asia", 39)
+    add_rows("pavement", "{clock(39)},to_asia,   \n")
+    outcome = run_at(39)
+    expect to_asia(outcome).starts_with("motorcycle: CLOSE;")
+    expect to_asia(outcome).ends_with("; truck: {unconfirmed}; bus: {unconfirmed}")
+    expect outcome.stdout.contains("to_asia: 8.00 gusting 10.00, pavement unknown (taken as icy)\n")
   })
 }
