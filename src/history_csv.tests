@@ -57,6 +57,9 @@ test "a blank row is skipped whatever it names, and the rows after it are read" 
 // What a wind row may have in a cell, and what that has to count as.
 table Cell     | written: Str | meant: Str {
   blank        | ""           | ""
+  spaces       | "     "      | ""
+  quoted_space | `" "`        | ""
+  padded_low   | "  7 "       | "7"
   low          | "7"          | "7"
   high         | "8"          | "8"
   negative     | "-5"         | "-5"
@@ -77,7 +80,7 @@ fn outcome(rows: Str) -> (History?, Text) {
   (history, "")
 }
 
-test "a mark for no value is read just as a blank is, whatever is beside it" {
+test "a mark for no value or a cell of spaces is read just as a blank is, whatever is beside it" {
   time = each("2027-01-07T11:59:00Z", "2027-01-07T12:00:00Z", "2027-01-07T12:00:30Z")
   start = "2027-01-07T12:00:00Z,a,7,,\n{time},a"
   for speed in Cell.all {
@@ -96,6 +99,7 @@ table Time   | written: Str           | may_skip: Bool {
   off_minute | "2027-01-07T12:01:30Z" | true
   blank      | ""                     | true
   quoted     | `""`                   | true
+  spaces     | "   "                  | true
   word       | "soon"                 | false
   mark       | "NaN"                  | false
 }
@@ -120,7 +124,15 @@ test "a wind row with no measurement is as if missing, and any other is read or 
 
 test "the same goes for a pavement row" {
   time = each(Time.all)
-  (cell, is_blank) = each(("", true), (`""`, true), ("icy", false), ("NaN", false))
+  (cell, is_blank) = each(
+    ("", true),
+    (`""`, true),
+    (" ", true),
+    (`"   "`, true),
+    (" icy", false),
+    ("icy", false),
+    ("NaN", false),
+  )
   (before, after) = ("2027-01-07T12:00:00Z,a,dry\n", "2027-01-07T12:02:00Z,a,wet\n")
   rows = "{before}{time.written},{each("", "b")},{cell}\n{after}"
   if is_blank and time.may_skip {
