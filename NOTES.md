@@ -38,6 +38,7 @@
 - Readings may be in any order, and may be repeated. One row may supply measurements that another for the same minute left blank.
 - One bad row, however old, means no advice: a time that's not on a whole minute, a number out of range, a gust below its mean, or two different readings for one minute. So does a sensor, direction or class that the site doesn't have.
 - A mark for no value may have spaces around it, as a number may, and `-9999.` is one too.
+- A blank may be padded with spaces, but not with tabs. A time or a pavement that's there can't be padded.
 - A row whose measurements are all blank is skipped as if it were missing, even if its time is blank or off the minute, or it names something that the site doesn't have. It's still a bad row if its time can't be read, or it has the wrong number of cells.
 - Marks for no value are only for a wind's measurements. One in a time or a pavement makes a bad row.
 - A line ending is LF or CR LF, so a lone CR finishes no row. A quote that's left open is a bad row if the file ends in a line ending.

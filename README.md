@@ -78,8 +78,9 @@ bearings in degrees from north, with at most two decimal places.
 - **The pavement** has a row for each direction's report: `dry`, `wet` or `icy`. One is *due* on the
   hour in UTC, and every `pavement_minutes` after it.
 
-In either file, a row with a blank time and no measurement is skipped, so a bad row can be cleared
-in a spreadsheet. A measurement with a blank time is a bad row.
+A time, a wind measurement or a pavement that holds only spaces is blank. In either file, a row with
+a blank time and no measurement is skipped, so a bad row can be cleared in a spreadsheet. A
+measurement with a blank time is a bad row.
 
 **End every CSV row with a line ending.** The command takes a last row without one as half written,
 and so as lost, whatever it holds. It warns on standard error, and gives its advice. A file's only

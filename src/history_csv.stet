@@ -11,6 +11,8 @@ data PavementRow { time: Moment, direction: Text, pavement: Pavement? }
 WindRow is csv.Csv
 PavementRow is csv.Csv
 
+const wind_measurements: List<Str> = ["speed", "gust", "from"]
+
 pub data RefusedRow { line: Int, refusal: Refusal }
 
 pub RefusedRow is Shown {
@@ -21,8 +23,11 @@ pub RefusedRow is Shown {
 pub fn add_winds(edit history: History, text: Str) {
   var reader = csv.named_reader(text, ',')
   while reader.next() {
-    if is_cleared(reader, measurements, cell => cell.is_empty() or is_no_value(cell)) { continue }
-    row = decode_wind(reader)
+    row = decode_row<WindRow>(
+      reader,
+      wind_measurements,
+      cell => is_blank(cell) or is_no_value(cell),
+    ) else continue
     if row.speed is none and row.gust is none and row.from is none { continue }
     reading = Reading { sustained: row.speed, gust: row.gust, from: row.from }
     history.add_wind(row.sensor, row.time, reading) catch refusal {
@@ -33,25 +38,33 @@ pub fn add_winds(edit history: History, text: Str) {
   check_header(reader.names, csv.column_names<WindRow>())
 }
 
-const measurements: List<Str> = ["speed", "gust", "from"]
+// Decodes the current row, with none for each measurement that `is_lost`. There's no row if it has
+// neither a time nor a measurement, as when it's been cleared in a spreadsheet.
+fn decode_row<T: csv.Csv + Owned>(
+  reader: csv.Reader,
+  measurements: [Str],
+  is_lost: fn(Str) -> Bool,
+) -> T? {
+  if reader.get("time") is some(time)
+      and is_blank(time)
+      and measurements.all(column => reader.get(column) is some(cell) and is_lost(cell)) {
+    return none
+  }
 
-// Whether the current row has no time and no measurement, as when it's cleared in a spreadsheet.
-fn is_cleared(reader: csv.Reader, columns: [Str], is_lost: fn(Str) -> Bool) -> Bool {
-  reader.get("time") is some(time)
-    and time.is_empty()
-    and columns.all(column => reader.get(column) is some(cell) and is_lost(cell))
-}
-
-// Decodes the current row, with a logger's marks for "no value" as blanks.
-fn decode_wind(reader: csv.Reader) -> WindRow {
-  marked = measurements.filter(column => reader.get(column) is some(cell) and is_no_value(cell))
-  if marked.is_empty() { return reader.decode<WindRow>() }
+  // An empty cell decodes as none by itself.
+  hidden = measurements.filter(
+    column => reader.get(column) is some(cell) and not cell.is_empty() and is_lost(cell)
+  )
+  if hidden.is_empty() { return reader.decode<T>() }
 
   // A reader's cells can't be changed, so this hides their columns. The rest are checked as usual.
-  var unmarked = copy reader
-  unmarked.rename_columns(column => if marked.has(column) { "" } else { column })
-  unmarked.decode<WindRow>(csv.RecordOptions { allow_missing: marked })
+  var rest = copy reader
+  rest.rename_columns(column => if hidden.has(column) { "" } else { column })
+  rest.decode<T>(csv.RecordOptions { allow_missing: hidden })
 }
+
+// A logger with fixed-width columns pads a blank with spaces.
+fn is_blank(cell: Str) -> Bool { cell.bytes.all(byte => byte == ' ') }
 
 // Like a number, a mark may have spaces around it.
 fn is_no_value(cell: Str) -> Bool {
@@ -65,8 +78,7 @@ fn is_no_value(cell: Str) -> Bool {
 pub fn add_pavements(edit history: History, text: Str) {
   var reader = csv.named_reader(text, ',')
   while reader.next() {
-    if is_cleared(reader, ["pavement"], cell => cell.is_empty()) { continue }
-    row = reader.decode<PavementRow>()
+    row = decode_row<PavementRow>(reader, ["pavement"], is_blank) else continue
     pavement = row.pavement else continue
     history.add_pavement(row.direction, row.time, pavement) catch refusal {
       fail RefusedRow { line: reader.line, refusal }
