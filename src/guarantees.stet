@@ -256,8 +256,6 @@ proof fn due_times_are_apart(site: Site, minute: MinuteNumber) {
     if due_time(site, minute) <= between <= minute {
       due_time(site, between) == due_time(site, minute)
     }
-  } by {
-    cases site.pavement_minutes
   }
 }
 
@@ -293,9 +291,7 @@ pub proof fn report_counts_until_the_next(
 
   claim pavement_of(site, direction, history, minute) == history.pavement(direction.name, reported)
 
-  due_times_are_apart(site, minute)
   prove is_due(site, due_time(site, minute))
-  prove due_time(site, minute) <= reported
 }
 
 // A report never counts for a minute before its own or for another direction, or once the next has

@@ -182,7 +182,6 @@ pub proof fn reported_ice_is_never_ignored(
     }
   }
 
-  prove pavement_of(site, direction, history, now - age) is none | some(:icy)
   unsheltered_wind_gives_no_all_clear(
     site, direction, history, in_force, at, rank, age, sensor, reading,
   )
