@@ -173,6 +173,15 @@ pub proof fn worse_pavement_lifts_nothing(
   } by {
     worse_minute_is_no_milder(site, direction, better, worse, now - age, site.classes[rank])
   }
+
+  // So the run of calm minutes can only be shorter. Without this, the proof takes the longer
+  // search.
+  prove every was: Reopening, told: Reopening {
+    if was.is_accurate(site, direction, better, now, site.classes[rank])
+        and told.is_accurate(site, direction, worse, now, site.classes[rank]) {
+      told.minutes_to_go >= was.minutes_to_go
+    }
+  }
 }
 
 // Whether the wind is the same, and the direction's reports only get worse.
