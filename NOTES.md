@@ -1,7 +1,7 @@
 # Notes
 
 ## Open questions
-- **Should a note that holds whole rows be refused?** Two stray quotes in an extra column, one that opens a cell and a later one that ends a cell, make valid CSV. The lines between them are then one note, so a gale in them goes unseen, with no warning. They're taken as a note and not as finished rows under rule 12, since a note may have any lines, and only a guess could tell the two apart. Files with no extra column can lose rows this way only inside a name, in a row with no measurement.
+- **Should a note that holds whole rows be refused?** Two stray quotes in an extra column, one that opens a cell and a later one that ends a cell, make valid CSV. The lines between them are then one note, so a gale in them goes unseen, with no warning. They're taken as a note and not as finished rows under rule 12, since a note may have any lines, and only a guess could tell the two apart.
 
 ## Rules that must always hold
 1. Losing a sensor never relaxes a restriction, also when it freezes at 0. If it hides the wind that would have closed an open class, that class is called unconfirmed. The one exception is the loss of a pavement report between the due times, which nothing can show.

@@ -92,6 +92,9 @@ message gives the line where it begins. That's because a half-written note can't
 a stray quote that takes in finished rows. The library's `add_winds` and `add_pavements` believe a
 last row with no line ending, so pass them only rows that are finished.
 
+A quoted cell may have any number of lines. So two stray quotes that happen to make valid CSV turn
+the rows between them into one cell, and those rows aren't read.
+
 ## How it decides
 For each direction, it looks at each of the last `calm_minutes` minutes.
 - Each reading is resolved across the deck. A sensor is set aside if a tower shelters it, or if it's

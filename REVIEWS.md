@@ -1,4 +1,6 @@
 # Reviews
+The five bugs below have since been fixed, and the first review's questions 1 and 2 are settled.
+README.md says what holds today.
 
 ## 2027-01-08, of 873d571
 Two small bugs, both in reading CSV. Nothing was found in the decisions that departs from README.md,
