@@ -162,11 +162,19 @@ fn write_readings(cells: fn(Str, Int) -> Text, end: Moment = noon(), minutes: In
   write_file("pavement", pavement)
 }
 
-// Runs the command with every class barred for to_asia, or with none.
-fn run_with(is_barred: Bool, arguments: Str = at_noon) -> CommandResult {
-  classes = if is_barred { `["motorcycle", "truck", "bus"]` } else { "[]" }
-  write_file("restrictions", `{"to_europe": [], "to_asia": ` + classes + `}`)
-  run_command(arguments)
+const all_classes: List<Str> = ["motorcycle", "truck", "bus"]
+
+// Lists these classes as barred for to_asia, and none for to_europe.
+fn write_restrictions(classes: [Str]) {
+  names = classes.map(class => "\"{class}\"").join(", ")
+  write_file("restrictions", `{"to_europe": [], "to_asia": [` + names + `]}`)
+}
+
+fn with_nothing_listed(scene: fn()) {
+  with_example(() => {
+    write_restrictions([])
+    scene()
+  })
 }
 
 // Returns the lines about to_asia's classes, joined by "; ", without the limits.
@@ -197,8 +205,11 @@ test "two frozen sensors don't outvote a gale" with scenarios {
     write_readings((sensor, _) => if sensor.ends_with("tower") { "0,0,90" } else { gale })
     needs = "needs a reading from west_tower; needs a reading from east_tower; "
       + "needs 1 more trusted sensor; needs the sustained wind to drop; needs the gusts to drop"
-    expect to_asia(run_with(is_barred: true)) == every_class("{has_none}; {needs}")
-    expect to_asia(run_with(is_barred: false)) == by_closing_limit(limit => {
+    write_restrictions(all_classes)
+    expect to_asia(run_command(at_noon)) == every_class("{has_none}; {needs}")
+
+    write_restrictions([])
+    expect to_asia(run_command(at_noon)) == by_closing_limit(limit => {
       "CLOSE; because midspan_south {read_gale}, limit {limit}; "
         + "needs 10 more calm minutes (has 0); {needs}"
     })
@@ -213,22 +224,29 @@ test "a minute with a frozen sensor is a gap, but the least gust is a reading" w
       calm
     })
 
-    expect to_asia(run_with(is_barred: true)) == every_class(has_three)
-    expect to_asia(run_with(is_barred: false)) == every_class(unconfirmed)
+    write_restrictions(all_classes)
+    expect to_asia(run_command(at_noon)) == every_class(has_three)
+
+    write_restrictions([])
+    expect to_asia(run_command(at_noon)) == every_class(unconfirmed)
 
     write_readings((_, _) => "0,0.01,90")
-    expect to_asia(run_with(is_barred: true)) == every_class("REOPEN")
+    write_restrictions(all_classes)
+    expect to_asia(run_command(at_noon)) == every_class("REOPEN")
   })
 }
 
 test "an outvoted gale isn't a calm, and its sensor is named" with scenarios {
   with_example(() => {
     write_readings((sensor, _) => if sensor == "midspan_south" { gale } else { calm })
-    expect to_asia(run_with(is_barred: true))
+    write_restrictions(all_classes)
+    expect to_asia(run_command(at_noon))
       == every_class("{has_none}; needs the wind to drop at midspan_south, though it's outvoted")
-    expect run_with(is_barred: true, "{at_noon} --json").stdout
+    expect run_command("{at_noon} --json").stdout
       .contains(`"needs":[{"lower_wind_at":"midspan_south"}]`)
-    expect to_asia(run_with(is_barred: false))
+
+    write_restrictions([])
+    expect to_asia(run_command(at_noon))
       == by_closing_limit(limit => "{unconfirmed}; {because_outvoted} {read_gale}, limit {limit}")
   })
 }
@@ -241,9 +259,12 @@ test "an earlier outvoted wind counts for each class whose limit it reached" wit
       calm
     })
 
-    expect to_asia(run_with(is_barred: true))
+    write_restrictions(all_classes)
+    expect to_asia(run_command(at_noon))
       == "motorcycle: {has_three}; truck: {has_three}; bus: REOPEN"
-    expect to_asia(run_with(is_barred: false))
+
+    write_restrictions([])
+    expect to_asia(run_command(at_noon))
       == "motorcycle: {unconfirmed}; {because_outvoted} read 15.00 gusting 18.00 at "
         + "2027-01-07T11:57:00Z, pavement dry, limit 14.00 gusting 19.00; "
         + "truck: stay open; bus: stay open"
@@ -253,7 +274,8 @@ test "an earlier outvoted wind counts for each class whose limit it reached" wit
 test "an outvoted reading that's low delays nothing" with scenarios {
   with_example(() => {
     write_readings((sensor, _) => if sensor == "midspan_south" { "2,3,90" } else { "16,20,90" })
-    outcome = run_with(is_barred: true)
+    write_restrictions(all_classes)
+    outcome = run_command(at_noon)
     expect outcome.stdout.contains("sensor midspan_south: outvoted")
     expect to_asia(outcome) == every_class("REOPEN")
   })
@@ -270,9 +292,10 @@ test "a logger whose clock is three hours ahead gets no advice, except under --a
   with_example(() => {
     now = Clock.now().round_down(1m)
     write_readings((_, age) => if age == 0 { gale } else { calm }, end: now + 3h, minutes: 190)
-    expect run_with(is_barred: true, inputs) == refused_for_the_clock(now + 3h)
+    write_restrictions(all_classes)
+    expect run_command(inputs) == refused_for_the_clock(now + 3h)
 
-    outcome = run_with(is_barred: true, "{inputs} --at {now}")
+    outcome = run_command("{inputs} --at {now}")
     expect outcome.stdout.lines()[1] == "Warning: ignored 1,080 readings from after that time."
     expect to_asia(outcome) == every_class("REOPEN")
   })
@@ -282,7 +305,8 @@ test "a logger whose clock is a minute ahead only gets a warning" with scenarios
   with_example(() => {
     end = Clock.now().round_down(1m) + 1m
     write_readings((_, age) => if age == 0 { gale } else { calm }, end, minutes: 11)
-    outcome = run_with(is_barred: true, inputs)
+    write_restrictions(all_classes)
+    outcome = run_command(inputs)
     expect outcome.stdout.lines()[1] == "Warning: ignored 6 readings from after that time."
     expect to_asia(outcome) == every_class("REOPEN")
   })
@@ -319,8 +343,9 @@ test "the present gets advice just when no reading is more than two minutes ahea
       latest = max(latest, at)
     }
 
-    outcome = run_with(is_barred: true, inputs)
-    as_of_now = run_with(is_barred: true, "{inputs} --at {now}")
+    write_restrictions(all_classes)
+    outcome = run_command(inputs)
+    as_of_now = run_command("{inputs} --at {now}")
     expect to_asia(as_of_now) == every_class("REOPEN")
     expect outcome == if latest > now + 2m { refused_for_the_clock(latest) } else { as_of_now }
   })
@@ -337,13 +362,14 @@ fn refused_for_no_ending(file: Str, line: Int) -> CommandResult {
 test "a half-written last row is lost, with a warning" with scenarios {
   with_example(() => {
     write_readings((_, _) => calm)
-    finished = run_with(is_barred: true)
+    write_restrictions(all_classes)
+    finished = run_command(at_noon)
     expect to_asia(finished) == every_class("REOPEN")
     expect finished.stderr == ""
 
     wind = read_file("wind") else panic("it was written")
     write_file("wind", wind.trim_suffix("{calm}\n") + each("5,7,9", "5", "5,7,90"))
-    outcome = run_with(is_barred: true)
+    outcome = run_command(at_noon)
     expect to_asia(outcome) == every_class("{has_none}; needs a reading from midspan_south")
     expect outcome.stderr == lost_row_warning("wind", 41)
   })
@@ -365,7 +391,8 @@ test "wherever a last row is cut off, any advice is that of the rows before it" 
   with_example(() => {
     write_readings((_, _) => calm)
     write_file(file, before)
-    stdout = run_with(is_barred: true).stdout
+    write_restrictions(all_classes)
+    stdout = run_command(at_noon).stdout
     line = before.count("\n") + 1
     for size in 1..last.size {
       write_file(file, concat([before, last.bytes[..size]]))
@@ -431,16 +458,16 @@ fn write_latest(west_tower: Str, east_tower: Str, midspan_south: Str) {
 }
 
 test "a logger's marks for no value don't stop the advice in a storm" with scenarios {
-  with_example(() => {
+  with_nothing_listed(() => {
     write_latest(",,", ",,", "50,,90")
-    blank = run_with(is_barred: false)
+    blank = run_command(at_noon)
     expect to_asia(blank).count(": CLOSE;") == 3
 
     write_latest("NaN,NAN,nan", "-9999,-9999.0,-9999", "50,NaN,90")
-    expect run_with(is_barred: false) == blank
+    expect run_command(at_noon) == blank
 
     write_latest("NaN,NAN,nan", "-9999,-9999.0,-9999", "50,-5,90")
-    expect run_with(is_barred: false) == refused("wind: gust: can't be negative, on line 41")
+    expect run_command(at_noon) == refused("wind: gust: can't be negative, on line 41")
   })
 }
 
@@ -451,7 +478,6 @@ fn clock(minute: Int) -> Text { "2027-01-06T00:{minute.zero_pad(2)}:00Z" }
 fn write_storm(speeds: fn(Str, Int) -> Text) {
   end = time.parse(clock(39)) else panic("that's a time")
   write_readings((sensor, age) => "{speeds(sensor, 39 - age)},90", end, minutes: 40)
-  write_file("restrictions", `{"to_europe": [], "to_asia": []}`)
 }
 
 fn squall(sensor: Str, minute: Int) -> Text {
@@ -467,7 +493,7 @@ fn run_replay(options: Str = "", since: Int = 10, at: Int = 39) -> Text {
 const never_barred = "0 closures, barred 0 minutes (wind 0, gap 0, waiting 0), longest 0"
 
 test "a squall is replayed in text" with scenarios {
-  with_example(() => {
+  with_nothing_listed(() => {
     write_storm(squall)
     expect run_replay() == """
       Replay from {clock(10)} to {clock(39)} (30 minutes). Speeds are crosswinds in m/s.
@@ -513,14 +539,14 @@ test "a squall is replayed in JSON" with scenarios {
     `],"restrictions":{"to_asia":[],"to_europe":[]}}`,
   ]
 
-  with_example(() => {
+  with_nothing_listed(() => {
     write_storm(squall)
     expect run_replay("--json") == "{expected.join("")}\n"
   })
 }
 
 test "a replay has from one minute to 366 days" with scenarios {
-  with_example(() => {
+  with_nothing_listed(() => {
     write_storm((_, _) => "5,7")
     replay_since = "{inputs} --at {clock(39)} --since"
 
@@ -561,7 +587,7 @@ test "a replay has the refusals and warnings of ordinary advice" with scenarios 
     expect process.wait_for_exit(1m) == 3
 
     write_readings((_, _) => calm, end: now)
-    write_file("restrictions", `{"to_asia": ["trucks"], "to_europe": []}`)
+    write_restrictions(["trucks"])
     expect run_command(to_the_present) == refused("the site has no class called trucks")
   })
 }
@@ -590,7 +616,7 @@ fn because_of_squall(minute: Int) -> Text {
 }
 
 test "a lost row is counted as a gap, unless other sensors show the wind" with scenarios {
-  with_example(() => {
+  with_nothing_listed(() => {
     write_storm(squall)
     lose_row("wind", "midspan_south", 20)
     output = run_replay()
@@ -608,7 +634,7 @@ test "a lost row is counted as a gap, unless other sensors show the wind" with s
 }
 
 test "readings before a replay count, and its restrictions carry on into the next" with scenarios {
-  with_example(() => {
+  with_nothing_listed(() => {
     write_storm(squall)
     output = run_replay(since: 16, at: 20)
     expect output.lines()[1] == "Warning: ignored 114 readings from after that time."
@@ -628,9 +654,9 @@ test "readings before a replay count, and its restrictions carry on into the nex
 }
 
 test "a held class closes in the minute that its holders reopen" with scenarios {
-  with_example(() => {
+  with_nothing_listed(() => {
     write_storm((_, minute) => if minute == 10 { "24,28" } else { "5,7" })
-    write_file("restrictions", `{"to_asia": ["bus", "truck"], "to_europe": []}`)
+    write_restrictions(["bus", "truck"])
     output = run_replay()
     expect changes_in(output) == [
       "00:10 to_asia motorcycle: CLOSE",
@@ -647,7 +673,7 @@ test "a held class closes in the minute that its holders reopen" with scenarios 
 }
 
 test "a lost pavement report can close a class, and isn't blamed on the wind" with scenarios {
-  with_example(() => {
+  with_nothing_listed(() => {
     write_storm((_, _) => "16,20")
     lose_row("pavement", "to_asia", 15)
     output = run_replay()
@@ -664,7 +690,7 @@ test "a lost pavement report can close a class, and isn't blamed on the wind" wi
 }
 
 test "an outvoted gale is counted as wind, and ordinary advice names it" with scenarios {
-  with_example(() => {
+  with_nothing_listed(() => {
     write_storm((sensor, minute) => {
       if sensor == "midspan_south" and minute == 20 { "50,60" } else { squall(sensor, minute) }
     })
@@ -691,7 +717,7 @@ test "an outvoted gale is counted as wind, and ordinary advice names it" with sc
 
 test "changes in one minute are in the order of the directions, each with its own cause"
     with scenarios {
-  with_example(() => {
+  with_nothing_listed(() => {
     write_storm((sensor, minute) => match (sensor, minute) {
       ("midspan_south", 35) => "30,36"
       ("east_tower", 35) => "32,36"
@@ -728,7 +754,7 @@ fn write_reports(to_asia_reports: [Str]) {
 
 // The wind is calm for every class on dry pavement, and closes motorcycles on ice.
 fn with_ten_minute_reports(scene: fn()) {
-  with_example(() => {
+  with_nothing_listed(() => {
     write_storm((_, _) => "16,20")
     write_pavement_minutes("10")
     write_reports(["dry"; 4])
@@ -766,7 +792,8 @@ test "nothing carries over if pavement_minutes is 1 or is left out" with scenari
 
 test "minutes with a carried pavement are calm" with scenarios {
   with_ten_minute_reports(() => {
-    expect to_asia(run_with(is_barred: true, "{inputs} --at {clock(15)}")) == every_class("REOPEN")
+    write_restrictions(all_classes)
+    expect to_asia(run_command("{inputs} --at {clock(15)}")) == every_class("REOPEN")
   })
 }
 
@@ -813,7 +840,7 @@ test "a cause has its own minute's carried pavement, and a limit has the latest"
 
 test "wind doesn't carry over" with scenarios {
   with_ten_minute_reports(() => {
-    write_file("restrictions", `{"to_asia": ["motorcycle"], "to_europe": []}`)
+    write_restrictions(["motorcycle"])
     lose_row("wind", "midspan_south", 25)
     expect to_asia(run_at(29))
       == "motorcycle: stay closed; needs 6 more calm minutes (has 4); "
@@ -858,10 +885,6 @@ fn add_rows(file: Str, rows: Str) {
   write_file(file, earlier + rows)
 }
 
-fn list_motorcycles() {
-  write_file("restrictions", `{"to_asia": ["motorcycle"], "to_europe": []}`)
-}
-
 test "ice that's reported between the due times closes motorcycles, and keeps them closed"
     with scenarios {
   with_ten_minute_reports(() => {
@@ -874,7 +897,7 @@ test "ice that's reported between the due times closes motorcycles, and keeps th
       """)
     expect to_asia(open).ends_with("; truck: stay open; bus: stay open")
 
-    list_motorcycles()
+    write_restrictions(["motorcycle"])
     listed = run_at(15)
     expect listed.stderr == "" and listed.stdout.contains("""
       to_asia: 8.00 gusting 10.00, pavement icy
@@ -907,7 +930,7 @@ test "a replay heeds that ice until the next report, due or not" with scenarios 
 test "one stray dry report doesn't override the icy ones after it" with scenarios {
   with_ten_minute_reports(() => {
     write_pavement_minutes("60")
-    list_motorcycles()
+    write_restrictions(["motorcycle"])
     write_reports(["icy"])
     for minute in 1..=39 {
       add_rows("pavement", "{clock(minute)},to_asia,{if minute == 1 { "dry" } else { "icy" }}\n")
@@ -922,7 +945,7 @@ test "one stray dry report doesn't override the icy ones after it" with scenario
 
 test "an extra report doesn't stand in for a due one that's lost" with scenarios {
   with_ten_minute_reports(() => {
-    list_motorcycles()
+    write_restrictions(["motorcycle"])
     write_reports(["dry", "dry", "", "dry"])
     add_rows("pavement", "{clock(13)},to_asia,wet\n")
     outcome = run_at(22)
@@ -946,7 +969,7 @@ fn closes_every_class(outcome: CommandResult) -> Bool { to_asia(outcome).count("
 
 test "a column's name that ends in a line break doesn't lose the row before the last"
     with scenarios {
-  with_example(() => {
+  with_nothing_listed(() => {
     outcome = run_on_wind("""
       {wind_columns},"note
       "
@@ -959,7 +982,7 @@ test "a column's name that ends in a line break doesn't lose the row before the 
 }
 
 test "a stray quote that takes in finished rows is refused" with scenarios {
-  with_example(() => {
+  with_nothing_listed(() => {
     wind = """
       {wind_columns},note
       {clock(38)},west_tower,{calm},"
@@ -972,7 +995,7 @@ test "a stray quote that takes in finished rows is refused" with scenarios {
 
 test "a last row of several lines needs its line ending, though its quotes are closed"
     with scenarios {
-  with_example(() => {
+  with_nothing_listed(() => {
     wind = """
       {wind_columns},note
       {clock(39)},west_tower,{gale},
@@ -1058,7 +1081,7 @@ fn run_on_gale_and(last_row: Str) -> CommandResult {
 }
 
 test "a row that's been cleared doesn't stop the advice, in either file" with scenarios {
-  with_example(() => {
+  with_nothing_listed(() => {
     outcome = run_on_gale_and(each(",,,,", " , , , , ", ",west_tower,NaN,,-9999"))
     expect closes_every_class(outcome) and outcome.stderr == ""
 
@@ -1075,13 +1098,13 @@ test "a measurement with no time is still a bad row, and so is a bad time or a s
     ("soon,east_tower,,,", "time: must be {a_time}"),
     (",,", "a row has a different number of cells than the header"),
   )
-  with_example(() => {
+  with_nothing_listed(() => {
     expect run_on_gale_and(row) == refused("wind: {reason}, on line 3")
   })
 }
 
 test "a measurement that holds only spaces is blank" with scenarios {
-  with_example(() => {
+  with_nothing_listed(() => {
     start = "{wind_columns}\n{clock(39)},west_tower"
     padded = run_on_wind("{start}, 50.0,     , 90\n")
     expect closes_every_class(padded) and padded == run_on_wind("{start}, 50.0,, 90\n")
@@ -1089,7 +1112,7 @@ test "a measurement that holds only spaces is blank" with scenarios {
 }
 
 test "a pavement that holds only spaces is unknown" with scenarios {
-  with_example(() => {
+  with_nothing_listed(() => {
     write_storm((_, _) => "16,20")
     lose_row("pavement", "to_asia", 39)
     add_rows("pavement", "{clock(39)},to_asia,   \n")
