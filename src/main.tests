@@ -3,7 +3,7 @@ import time
 import server/scenarios {
   CommandResult, move_clock, read_file, run_command, start_command, write_file,
 }
-import ./fixtures { example_site_json, noon }
+import ./fixtures { example_site_json }
 
 const example_restrictions: Str = embed "../example/restrictions.json"
 const example_wind: Str = embed "../example/wind.csv"
@@ -142,19 +142,40 @@ test "damaged input gives advice or a reason, and never both" (
 
 // The tests below make their own readings for the example's site. Half of a wind from 90 degrees
 // crosses its deck.
-const at_noon = "site restrictions wind pavement --at 2027-01-07T12:00:00Z"
 const calm = "5,7,90"
+
+// It's calm for every class on dry pavement, and closes motorcycles on ice.
+const breeze = "16,20,90"
 const gale = "50,60,90"
 
-// Writes the minutes up to `end`, on dry pavement, with midspan_south's row last. `cells` gives
-// a sensor's speed, gust and bearing so many minutes before `end`.
-fn write_readings(cells: fn(Str, Int) -> Text, end: Moment = noon(), minutes: Int = 10) {
+// Every time is so many minutes after this.
+fn midnight() -> Moment {
+  time.parse("2027-01-06T00:00:00Z") else panic("that's a time")
+}
+
+// A minute's time, as the command prints it.
+fn clock(minute: Int, origin: Moment = midnight()) -> Text {
+  "{time.Timestamp.of(origin + 1m * minute)}"
+}
+
+fn run_at(minute: Int, options: Str = "") -> CommandResult {
+  run_command("{inputs} --at {clock(minute)} {options}")
+}
+
+// Writes both files for the minutes from `first` to `last`, on dry pavement, with midspan_south's
+// row last. `cells` gives a sensor's speed, gust and bearing in a minute.
+fn write_readings(
+  cells: fn(Str, Int) -> Text,
+  first: Int = 0,
+  last: Int = 39,
+  origin: Moment = midnight(),
+) {
   var wind = "time,sensor,speed,gust,from\n", pavement = "time,direction,pavement\n"
-  for age in reverse 0..minutes {
-    at = end - 1m * age
+  for minute in first..=last {
+    at = clock(minute, origin)
     pavement.add("{at},to_europe,dry\n{at},to_asia,dry\n")
     for sensor in ["west_tower", "east_tower", "midspan_north", "midspan_south"] {
-      wind.add("{at},{sensor},{cells(sensor, age)}\n")
+      wind.add("{at},{sensor},{cells(sensor, minute)}\n")
     }
   }
 
@@ -195,21 +216,24 @@ fn by_closing_limit(advice: fn(Str) -> Text) -> Text {
 }
 
 const because_outvoted = "because midspan_south, though it's outvoted,"
-const read_gale = "read 25.00 gusting 30.00 at 2027-01-07T12:00:00Z, pavement dry"
+const read_gale = "read 25.00 gusting 30.00 at 2027-01-06T00:39:00Z, pavement dry"
 const unconfirmed = "stay open (UNCONFIRMED: too little evidence)"
 const has_none = "stay closed; needs 10 more calm minutes (has 0)"
 const has_three = "stay closed; needs 7 more calm minutes (has 3)"
 
 test "two frozen sensors don't outvote a gale" with scenarios {
   with_example(() => {
-    write_readings((sensor, _) => if sensor.ends_with("tower") { "0,0,90" } else { gale })
+    write_readings(
+      (sensor, _) => if sensor.ends_with("tower") { "0,0,90" } else { gale },
+      first: 30,
+    )
     needs = "needs a reading from west_tower; needs a reading from east_tower; "
       + "needs 1 more trusted sensor; needs the sustained wind to drop; needs the gusts to drop"
     write_restrictions(all_classes)
-    expect to_asia(run_command(at_noon)) == every_class("{has_none}; {needs}")
+    expect to_asia(run_at(39)) == every_class("{has_none}; {needs}")
 
     write_restrictions([])
-    expect to_asia(run_command(at_noon)) == by_closing_limit(limit => {
+    expect to_asia(run_at(39)) == by_closing_limit(limit => {
       "CLOSE; because midspan_south {read_gale}, limit {limit}; "
         + "needs 10 more calm minutes (has 0); {needs}"
     })
@@ -218,64 +242,67 @@ test "two frozen sensors don't outvote a gale" with scenarios {
 
 test "a minute with a frozen sensor is a gap, but the least gust is a reading" with scenarios {
   with_example(() => {
-    write_readings((sensor, age) => if sensor == "midspan_south" and age == 3 {
-      "0,0,90"
-    } else {
-      calm
-    })
+    write_readings(
+      (sensor, minute) => if sensor == "midspan_south" and minute == 36 { "0,0,90" } else { calm },
+      first: 30,
+    )
 
     write_restrictions(all_classes)
-    expect to_asia(run_command(at_noon)) == every_class(has_three)
+    expect to_asia(run_at(39)) == every_class(has_three)
 
     write_restrictions([])
-    expect to_asia(run_command(at_noon)) == every_class(unconfirmed)
+    expect to_asia(run_at(39)) == every_class(unconfirmed)
 
-    write_readings((_, _) => "0,0.01,90")
+    write_readings((_, _) => "0,0.01,90", first: 30)
     write_restrictions(all_classes)
-    expect to_asia(run_command(at_noon)) == every_class("REOPEN")
+    expect to_asia(run_at(39)) == every_class("REOPEN")
   })
 }
 
 test "an outvoted gale isn't a calm, and its sensor is named" with scenarios {
   with_example(() => {
-    write_readings((sensor, _) => if sensor == "midspan_south" { gale } else { calm })
+    write_readings((sensor, _) => if sensor == "midspan_south" { gale } else { calm }, first: 30)
     write_restrictions(all_classes)
-    expect to_asia(run_command(at_noon))
+    expect to_asia(run_at(39))
       == every_class("{has_none}; needs the wind to drop at midspan_south, though it's outvoted")
-    expect run_command("{at_noon} --json").stdout
-      .contains(`"needs":[{"lower_wind_at":"midspan_south"}]`)
+    expect run_at(39, "--json").stdout.contains(`"needs":[{"lower_wind_at":"midspan_south"}]`)
 
     write_restrictions([])
-    expect to_asia(run_command(at_noon))
+    expect to_asia(run_at(39))
       == by_closing_limit(limit => "{unconfirmed}; {because_outvoted} {read_gale}, limit {limit}")
   })
 }
 
 test "an earlier outvoted wind counts for each class whose limit it reached" with scenarios {
   with_example(() => {
-    write_readings((sensor, age) => if sensor == "midspan_south" and age == 3 {
-      "30,36,90"
-    } else {
-      calm
-    })
+    write_readings(
+      (sensor, minute) => if sensor == "midspan_south" and minute == 36 {
+        "30,36,90"
+      } else {
+        calm
+      },
+      first: 30,
+    )
 
     write_restrictions(all_classes)
-    expect to_asia(run_command(at_noon))
-      == "motorcycle: {has_three}; truck: {has_three}; bus: REOPEN"
+    expect to_asia(run_at(39)) == "motorcycle: {has_three}; truck: {has_three}; bus: REOPEN"
 
     write_restrictions([])
-    expect to_asia(run_command(at_noon))
+    expect to_asia(run_at(39))
       == "motorcycle: {unconfirmed}; {because_outvoted} read 15.00 gusting 18.00 at "
-        + "2027-01-07T11:57:00Z, pavement dry, limit 14.00 gusting 19.00; "
+        + "{clock(36)}, pavement dry, limit 14.00 gusting 19.00; "
         + "truck: stay open; bus: stay open"
   })
 }
 
 test "an outvoted reading that's low delays nothing" with scenarios {
   with_example(() => {
-    write_readings((sensor, _) => if sensor == "midspan_south" { "2,3,90" } else { "16,20,90" })
+    write_readings(
+      (sensor, _) => if sensor == "midspan_south" { "2,3,90" } else { breeze },
+      first: 30,
+    )
     write_restrictions(all_classes)
-    outcome = run_command(at_noon)
+    outcome = run_at(39)
     expect outcome.stdout.contains("sensor midspan_south: outvoted")
     expect to_asia(outcome) == every_class("REOPEN")
   })
@@ -291,7 +318,12 @@ fn refused_for_the_clock(latest: Moment) -> CommandResult {
 test "a logger whose clock is three hours ahead gets no advice, except under --at" with scenarios {
   with_example(() => {
     now = Clock.now().round_down(1m)
-    write_readings((_, age) => if age == 0 { gale } else { calm }, end: now + 3h, minutes: 190)
+    write_readings(
+      (_, minute) => if minute == 180 { gale } else { calm },
+      first: -9,
+      last: 180,
+      origin: now,
+    )
     write_restrictions(all_classes)
     expect run_command(inputs) == refused_for_the_clock(now + 3h)
 
@@ -303,8 +335,13 @@ test "a logger whose clock is three hours ahead gets no advice, except under --a
 
 test "a logger whose clock is a minute ahead only gets a warning" with scenarios {
   with_example(() => {
-    end = Clock.now().round_down(1m) + 1m
-    write_readings((_, age) => if age == 0 { gale } else { calm }, end, minutes: 11)
+    now = Clock.now().round_down(1m)
+    write_readings(
+      (_, minute) => if minute == 1 { gale } else { calm },
+      first: -9,
+      last: 1,
+      origin: now,
+    )
     write_restrictions(all_classes)
     outcome = run_command(inputs)
     expect outcome.stdout.lines()[1] == "Warning: ignored 6 readings from after that time."
@@ -332,7 +369,7 @@ test "the present gets advice just when no reading is more than two minutes ahea
   with_example(() => {
     now = Clock.now().round_down(1m)
     move_clock(1s * second)
-    write_readings((_, _) => calm, end: now)
+    write_readings((_, _) => calm, first: -9, last: 0, origin: now)
 
     var latest = now
     for row in rows {
@@ -361,15 +398,15 @@ fn refused_for_no_ending(file: Str, line: Int) -> CommandResult {
 
 test "a half-written last row is lost, with a warning" with scenarios {
   with_example(() => {
-    write_readings((_, _) => calm)
+    write_readings((_, _) => calm, first: 30)
     write_restrictions(all_classes)
-    finished = run_command(at_noon)
+    finished = run_at(39)
     expect to_asia(finished) == every_class("REOPEN")
     expect finished.stderr == ""
 
     wind = read_file("wind") else panic("it was written")
     write_file("wind", wind.trim_suffix("{calm}\n") + each("5,7,9", "5", "5,7,90"))
-    outcome = run_command(at_noon)
+    outcome = run_at(39)
     expect to_asia(outcome) == every_class("{has_none}; needs a reading from midspan_south")
     expect outcome.stderr == lost_row_warning("wind", 41)
   })
@@ -385,20 +422,20 @@ test "wherever a last row is cut off, any advice is that of the rows before it" 
   )
   note = notes[each(0..notes.size)]
   ending = each("\n", "\r\n")
-  before = "{header},note{ending}2027-01-07T11:59:00Z,{row},{note}{ending}"
-  last = "\"2027-01-07T12:00:00Z\",{row},{note}{ending}"
+  before = "{header},note{ending}{clock(38)},{row},{note}{ending}"
+  last = "\"{clock(39)}\",{row},{note}{ending}"
 
   with_example(() => {
-    write_readings((_, _) => calm)
+    write_readings((_, _) => calm, first: 30)
     write_file(file, before)
     write_restrictions(all_classes)
-    stdout = run_command(at_noon).stdout
+    stdout = run_at(39).stdout
     line = before.count("\n") + 1
     for size in 1..last.size {
       write_file(file, concat([before, last.bytes[..size]]))
 
       // A cut just after a line break in a cell looks like a finished row with a stray quote.
-      expect run_command(at_noon)
+      expect run_at(39)
         == if last[size - 1] == '\n' {
           refused("{file}: a quote isn't closed, on line {line}")
         } else if last.bytes[..size].has('\n') {
@@ -409,7 +446,7 @@ test "wherever a last row is cut off, any advice is that of the rows before it" 
     }
 
     write_file(file, before + last)
-    finished = run_command(at_noon)
+    finished = run_at(39)
     expect finished.exit_code == 0 and finished.stderr == "" and finished.stdout != stdout
   })
 }
@@ -417,71 +454,65 @@ test "wherever a last row is cut off, any advice is that of the rows before it" 
 test "a cut-off last row excuses neither a bad row before it nor a bad header" with scenarios {
   with_example(() => {
     header = "time,sensor,speed,gust,from"
-    row = "2027-01-07T12:00:00Z,west_tower"
+    row = "{clock(39)},west_tower"
     for bad in ["{row},5,7", "{row},5\",7,90"] {
       write_file("wind", "{header}\n{bad}\n")
-      finished = run_command(at_noon)
+      finished = run_at(39)
       expect finished.exit_code == 2
       write_file("wind", "{header}\n{bad}\n2027-01")
-      expect run_command(at_noon) == finished
+      expect run_at(39) == finished
     }
 
     stray = "{header}\n{row},\"5,7,90\n{row},5,7,90\n"
     write_file("wind", stray)
-    expect run_command(at_noon) == refused("wind: a quote isn't closed, on line 2")
+    expect run_at(39) == refused("wind: a quote isn't closed, on line 2")
     write_file("wind", "{stray}2027-01")
-    expect run_command(at_noon) == refused_for_no_ending("wind", 2)
+    expect run_at(39) == refused_for_no_ending("wind", 2)
 
     write_file("wind", concat(["{header}\n", [0xff], "\n2027-01"]))
-    expect run_command(at_noon) == refused(`"wind": it isn't UTF-8 text`)
+    expect run_at(39) == refused(`"wind": it isn't UTF-8 text`)
 
     for blank in ["", "\r\n", "\u{feff}\n"] {
       write_file("wind", "{blank}{row},{gale}")
-      expect run_command(at_noon)
-        == refused("wind: time: there's no column with this name, on line 1")
+      expect run_at(39) == refused("wind: time: there's no column with this name, on line 1")
       write_file("wind", "{blank}{header}")
-      outcome = run_command(at_noon)
+      outcome = run_at(39)
       expect outcome.exit_code == 0 and outcome.stderr == ""
       write_file("wind", "{blank}{header},\"two\nlines\"")
-      expect run_command(at_noon) == refused_for_no_ending("wind", blank.count("\n") + 1)
+      expect run_at(39) == refused_for_no_ending("wind", blank.count("\n") + 1)
     }
   })
 }
 
 fn write_latest(west_tower: Str, east_tower: Str, midspan_south: Str) {
-  write_readings((sensor, age) => match (sensor, age) {
-    ("west_tower", 0) => west_tower
-    ("east_tower", 0) => east_tower
-    ("midspan_south", 0) => midspan_south
-    else => calm
-  })
+  write_readings(
+    (sensor, minute) => match (sensor, minute) {
+      ("west_tower", 39) => west_tower
+      ("east_tower", 39) => east_tower
+      ("midspan_south", 39) => midspan_south
+      else => calm
+    },
+    first: 30,
+  )
 }
 
 test "a logger's marks for no value don't stop the advice in a storm" with scenarios {
   with_nothing_listed(() => {
     write_latest(",,", ",,", "50,,90")
-    blank = run_command(at_noon)
+    blank = run_at(39)
     expect to_asia(blank).count(": CLOSE;") == 3
 
     write_latest("NaN,NAN,nan", "-9999,-9999.0,-9999", "50,NaN,90")
-    expect run_command(at_noon) == blank
+    expect run_at(39) == blank
 
     write_latest("NaN,NAN,nan", "-9999,-9999.0,-9999", "50,-5,90")
-    expect run_command(at_noon) == refused("wind: gust: can't be negative, on line 41")
+    expect run_at(39) == refused("wind: gust: can't be negative, on line 41")
   })
 }
 
-// The replays below are of 00:00 to 00:39 on 2027-01-06, when all winds are from 90 degrees.
-fn clock(minute: Int) -> Text { "2027-01-06T00:{minute.zero_pad(2)}:00Z" }
-
-// `speeds` gives a sensor's speed and gust in a minute.
-fn write_storm(speeds: fn(Str, Int) -> Text) {
-  end = time.parse(clock(39)) else panic("that's a time")
-  write_readings((sensor, age) => "{speeds(sensor, 39 - age)},90", end, minutes: 40)
-}
-
 fn squall(sensor: Str, minute: Int) -> Text {
-  if minute is not 12..=14 { "5,7" } else if sensor == "midspan_south" { "30,36" } else { "24,28" }
+  if minute is not 12..=14 { return calm }
+  if sensor == "midspan_south" { "30,36,90" } else { "24,28,90" }
 }
 
 fn run_replay(options: Str = "", since: Int = 10, at: Int = 39) -> Text {
@@ -494,7 +525,7 @@ const never_barred = "0 closures, barred 0 minutes (wind 0, gap 0, waiting 0), l
 
 test "a squall is replayed in text" with scenarios {
   with_nothing_listed(() => {
-    write_storm(squall)
+    write_readings(squall)
     expect run_replay() == """
       Replay from {clock(10)} to {clock(39)} (30 minutes). Speeds are crosswinds in m/s.
 
@@ -540,14 +571,14 @@ test "a squall is replayed in JSON" with scenarios {
   ]
 
   with_nothing_listed(() => {
-    write_storm(squall)
+    write_readings(squall)
     expect run_replay("--json") == "{expected.join("")}\n"
   })
 }
 
 test "a replay has from one minute to 366 days" with scenarios {
   with_nothing_listed(() => {
-    write_storm((_, _) => "5,7")
+    write_readings((_, _) => calm)
     replay_since = "{inputs} --at {clock(39)} --since"
 
     shortest = run_command("{replay_since} 2027-01-06T00:39:30Z").stdout
@@ -572,10 +603,10 @@ test "a replay has the refusals and warnings of ordinary advice" with scenarios 
   with_example(() => {
     now = Clock.now().round_down(1m)
     to_the_present = "{inputs} --since {now - 4m}"
-    write_readings((_, _) => calm, end: now + 3m)
+    write_readings((_, _) => calm, first: -6, last: 3, origin: now)
     expect run_command(to_the_present) == refused_for_the_clock(now + 3m)
 
-    write_readings((_, _) => calm, end: now + 2m)
+    write_readings((_, _) => calm, first: -7, last: 2, origin: now)
     write_file("pavement", "time,direction,pavement\n2027-01")
     outcome = run_command(to_the_present)
     expect outcome.stdout.contains(" to {time.Timestamp.of(now)} (5 minutes)")
@@ -586,7 +617,7 @@ test "a replay has the refusals and warnings of ordinary advice" with scenarios 
     process.close_output()
     expect process.wait_for_exit(1m) == 3
 
-    write_readings((_, _) => calm, end: now)
+    write_readings((_, _) => calm, first: -9, last: 0, origin: now)
     write_restrictions(["trucks"])
     expect run_command(to_the_present) == refused("the site has no class called trucks")
   })
@@ -595,7 +626,7 @@ test "a replay has the refusals and warnings of ordinary advice" with scenarios 
 // Takes out a sensor's or a direction's row for one minute.
 fn lose_row(file: Str, name: Str, minute: Int) {
   rows = (read_file(file) else panic("it was written")).lines().map(row => "{row}\n")
-  start = "{clock(minute).replace("Z", ".000Z")},{name},"
+  start = "{clock(minute)},{name},"
   expect rows.count(row => row.starts_with(start)) == 1
   write_file(file, rows.filter(row => not row.starts_with(start)).join(""))
 }
@@ -617,7 +648,7 @@ fn because_of_squall(minute: Int) -> Text {
 
 test "a lost row is counted as a gap, unless other sensors show the wind" with scenarios {
   with_nothing_listed(() => {
-    write_storm(squall)
+    write_readings(squall)
     lose_row("wind", "midspan_south", 20)
     output = run_replay()
     expect changes_in(output)
@@ -626,7 +657,7 @@ test "a lost row is counted as a gap, unless other sensors show the wind" with s
       == "1 closure, barred 18 minutes (wind 3, gap 1, waiting 14), longest 18, unconfirmed 0"
     expect entry(output, each("truck", "bus")) == "{never_barred}, unconfirmed 10"
 
-    write_storm(squall)
+    write_readings(squall)
     lose_row("wind", "midspan_south", 13)
     expect entry(run_replay(), "motorcycle")
       == "1 closure, barred 12 minutes (wind 3, gap 0, waiting 9), longest 12, unconfirmed 0"
@@ -635,7 +666,7 @@ test "a lost row is counted as a gap, unless other sensors show the wind" with s
 
 test "readings before a replay count, and its restrictions carry on into the next" with scenarios {
   with_nothing_listed(() => {
-    write_storm(squall)
+    write_readings(squall)
     output = run_replay(since: 16, at: 20)
     expect output.lines()[1] == "Warning: ignored 114 readings from after that time."
     expect changes_in(output) == ["00:16 to_asia motorcycle: CLOSE"]
@@ -655,7 +686,7 @@ test "readings before a replay count, and its restrictions carry on into the nex
 
 test "a held class closes in the minute that its holders reopen" with scenarios {
   with_nothing_listed(() => {
-    write_storm((_, minute) => if minute == 10 { "24,28" } else { "5,7" })
+    write_readings((_, minute) => if minute == 10 { "24,28,90" } else { calm })
     write_restrictions(["bus", "truck"])
     output = run_replay()
     expect changes_in(output) == [
@@ -674,7 +705,7 @@ test "a held class closes in the minute that its holders reopen" with scenarios 
 
 test "a lost pavement report can close a class, and isn't blamed on the wind" with scenarios {
   with_nothing_listed(() => {
-    write_storm((_, _) => "16,20")
+    write_readings((_, _) => breeze)
     lose_row("pavement", "to_asia", 15)
     output = run_replay()
     expect changes_in(output)
@@ -691,8 +722,8 @@ test "a lost pavement report can close a class, and isn't blamed on the wind" wi
 
 test "an outvoted gale is counted as wind, and ordinary advice names it" with scenarios {
   with_nothing_listed(() => {
-    write_storm((sensor, minute) => {
-      if sensor == "midspan_south" and minute == 20 { "50,60" } else { squall(sensor, minute) }
+    write_readings((sensor, minute) => {
+      if sensor == "midspan_south" and minute == 20 { gale } else { squall(sensor, minute) }
     })
 
     output = run_replay()
@@ -703,13 +734,13 @@ test "an outvoted gale is counted as wind, and ordinary advice names it" with sc
     (class, limit) = each(("truck", "18.00 gusting 23.00"), ("bus", "22.00 gusting 27.00"))
     expect entry(output, class) == "{never_barred}, unconfirmed 10"
 
-    advice = run_command("{inputs} --at {clock(22)}").stdout
+    advice = run_at(22).stdout
     expect advice.contains("  motorcycle: CLOSE\n    {because_of_squall(14)}    needs 8 more")
     expect advice.contains(
       "  {class}: {unconfirmed}\n    {because_outvoted} read 25.00 gusting 30.00 at {clock(20)}, "
         + "pavement dry, limit {limit}\n"
     )
-    expect run_command("{inputs} --at {clock(22)} --json").stdout.contains(
+    expect run_at(22, "--json").stdout.contains(
       `"cause":{"outvoted":{"at":"2027-01-06T00:20:00.000Z","sensor":"midspan_south","crosswind":`
     )
   })
@@ -718,10 +749,10 @@ test "an outvoted gale is counted as wind, and ordinary advice names it" with sc
 test "changes in one minute are in the order of the directions, each with its own cause"
     with scenarios {
   with_nothing_listed(() => {
-    write_storm((sensor, minute) => match (sensor, minute) {
-      ("midspan_south", 35) => "30,36"
-      ("east_tower", 35) => "32,36"
-      (_, 35) => "28,30"
+    write_readings((sensor, minute) => match (sensor, minute) {
+      ("midspan_south", 35) => "30,36,90"
+      ("east_tower", 35) => "32,36,90"
+      (_, 35) => "28,30,90"
       else => squall(sensor, minute)
     })
 
@@ -752,18 +783,13 @@ fn write_reports(to_asia_reports: [Str]) {
   write_file("pavement", rows)
 }
 
-// The wind is calm for every class on dry pavement, and closes motorcycles on ice.
 fn with_ten_minute_reports(scene: fn()) {
   with_nothing_listed(() => {
-    write_storm((_, _) => "16,20")
+    write_readings((_, _) => breeze)
     write_pavement_minutes("10")
     write_reports(["dry"; 4])
     scene()
   })
-}
-
-fn run_at(minute: Int, options: Str = "") -> CommandResult {
-  run_command("{inputs} --at {clock(minute)} {options}")
 }
 
 test "a carried pavement is shown as any other, and isn't a later reading" with scenarios {
@@ -793,7 +819,7 @@ test "nothing carries over if pavement_minutes is 1 or is left out" with scenari
 test "minutes with a carried pavement are calm" with scenarios {
   with_ten_minute_reports(() => {
     write_restrictions(all_classes)
-    expect to_asia(run_command("{inputs} --at {clock(15)}")) == every_class("REOPEN")
+    expect to_asia(run_at(15)) == every_class("REOPEN")
   })
 }
 
@@ -824,7 +850,7 @@ test "losing that report bars them for just as long, as a gap" with scenarios {
 
 test "a cause has its own minute's carried pavement, and a limit has the latest" with scenarios {
   with_ten_minute_reports(() => {
-    write_storm((_, minute) => if minute == 17 { "24,28" } else { "16,20" })
+    write_readings((_, minute) => if minute == 17 { "24,28,90" } else { breeze })
     write_reports(["dry", "wet", "dry", "dry"])
     output = run_at(22).stdout
     expect output.contains("""
@@ -960,7 +986,7 @@ test "an extra report doesn't stand in for a due one that's lost" with scenarios
 const wind_columns = "time,sensor,speed,gust,from"
 
 fn run_on_wind(text: Str) -> CommandResult {
-  write_storm((_, _) => "16,20")
+  write_readings((_, _) => breeze)
   write_file("wind", text)
   run_at(39)
 }
@@ -1113,7 +1139,7 @@ test "a measurement that holds only spaces is blank" with scenarios {
 
 test "a pavement that holds only spaces is unknown" with scenarios {
   with_nothing_listed(() => {
-    write_storm((_, _) => "16,20")
+    write_readings((_, _) => breeze)
     lose_row("pavement", "to_asia", 39)
     add_rows("pavement", "{clock(39)},to_asia,   \n")
     outcome = run_at(39)
