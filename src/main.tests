@@ -3,6 +3,12 @@ import time
 import server/scenarios {
   CommandResult, move_clock, read_file, run_command, start_command, write_file,
 }
+import ./command/helpers {
+  Source, add_rows, all_classes, because_outvoted, breeze, calm, changes_in, clock,
+  closes_every_class, entry, every_class, gale, has_none, inputs, lose_row, lost_row_warning,
+  never_barred, pavement_columns, refused, refused_for_the_clock, run_at, run_on_wind, run_replay,
+  to_asia, unconfirmed, wind_columns, with_nothing_listed, write_readings, write_restrictions,
+}
 import ./fixtures { example_site_json }
 
 const example_restrictions: Str = embed "../example/restrictions.json"
@@ -10,10 +16,10 @@ const example_wind: Str = embed "../example/wind.csv"
 const example_pavement: Str = embed "../example/pavement.csv"
 const example_advice: Str = embed "../example/advice.txt"
 
-const inputs = "site restrictions wind pavement"
 const example = "site restrictions wind pavement --at 2027-01-07T08:30:00+03:00"
 
-fn with_example(scene: fn()) {
+// Runs a scene on a machine that has the example's four files.
+pub fn with_example(scene: fn()) {
   scenarios.run(
     main,
     autostart: false,
@@ -25,10 +31,6 @@ fn with_example(scene: fn()) {
     ],
     scene,
   )
-}
-
-fn refused(message: Str) -> CommandResult {
-  CommandResult { exit_code: 2, stderr: "crosswind: {message}\n" }
 }
 
 test "the example gives its advice" with scenarios {
@@ -60,7 +62,7 @@ test "a gale closes a class, and an outvoted sensor is named" with scenarios {
     rows = ["west_tower,23,30,210", "midspan_north,2,3,210", "east_tower,24,31,240"]
     write_file(
       "wind",
-      "time,sensor,speed,gust,from\n" + rows.map(row => "2027-01-07T05:30:00Z,{row}\n").join(""),
+      "{wind_columns}\n" + rows.map(row => "2027-01-07T05:30:00Z,{row}\n").join(""),
     )
     output = run_command(example).stdout
     expect output.contains("bus: CLOSE\n")
@@ -76,7 +78,7 @@ test "bad input gives a reason and no advice" with scenarios {
     write_file("restrictions", `{"to_asia": []}`)
     expect run_command(example) == refused("the restrictions don't say what's barred for to_europe")
 
-    write_file("wind", "time,sensor,speed,gust,from\n2027-01-07T05:30:00Z,west_tower,9,8,0\n")
+    write_file("wind", "{wind_columns}\n2027-01-07T05:30:00Z,west_tower,9,8,0\n")
     expect run_command(example) == refused("wind: line 2: the gust is below the mean speed")
   })
 }
@@ -140,85 +142,13 @@ test "damaged input gives advice or a reason, and never both" (
   })
 }
 
-// The tests below make their own readings for the example's site. Half of a wind from 90 degrees
-// crosses its deck.
-const calm = "5,7,90"
-
-// It's calm for every class on dry pavement, and closes motorcycles on ice.
-const breeze = "16,20,90"
-const gale = "50,60,90"
-
-// Every time is so many minutes after this.
-fn midnight() -> Moment {
-  time.parse("2027-01-06T00:00:00Z") else panic("that's a time")
-}
-
-// A minute's time, as the command prints it.
-fn clock(minute: Int, origin: Moment = midnight()) -> Text {
-  "{time.Timestamp.of(origin + 1m * minute)}"
-}
-
-fn run_at(minute: Int, options: Str = "") -> CommandResult {
-  run_command("{inputs} --at {clock(minute)} {options}")
-}
-
-// Writes both files for the minutes from `first` to `last`, on dry pavement, with midspan_south's
-// row last. `cells` gives a sensor's speed, gust and bearing in a minute.
-fn write_readings(
-  cells: fn(Str, Int) -> Text,
-  first: Int = 0,
-  last: Int = 39,
-  origin: Moment = midnight(),
-) {
-  var wind = "time,sensor,speed,gust,from\n", pavement = "time,direction,pavement\n"
-  for minute in first..=last {
-    at = clock(minute, origin)
-    pavement.add("{at},to_europe,dry\n{at},to_asia,dry\n")
-    for sensor in ["west_tower", "east_tower", "midspan_north", "midspan_south"] {
-      wind.add("{at},{sensor},{cells(sensor, minute)}\n")
-    }
-  }
-
-  write_file("wind", wind)
-  write_file("pavement", pavement)
-}
-
-const all_classes: List<Str> = ["motorcycle", "truck", "bus"]
-
-// Lists these classes as barred for to_asia, and none for to_europe.
-fn write_restrictions(classes: [Str]) {
-  names = classes.map(class => "\"{class}\"").join(", ")
-  write_file("restrictions", `{"to_europe": [], "to_asia": [` + names + `]}`)
-}
-
-fn with_nothing_listed(scene: fn()) {
-  with_example(() => {
-    write_restrictions([])
-    scene()
-  })
-}
-
-// Returns the lines about to_asia's classes, joined by "; ", without the limits.
-fn to_asia(outcome: CommandResult) -> Text {
-  expect outcome.exit_code == 0
-  lines = outcome.stdout.lines()
-  heading = lines.find_where(line => line.starts_with("to_asia:")) else panic("it has a heading")
-  end = lines.find_where(line => line.starts_with("  sensor ")) else panic("it has sensors")
-  lines[heading + 1..end].map(line => "{line.trim().cut_text(", below").0}").join("; ")
-}
-
-fn every_class(advice: Str) -> Text { "motorcycle: {advice}; truck: {advice}; bus: {advice}" }
-
 // The same, for advice that names each class's closing limit on dry pavement.
 fn by_closing_limit(advice: fn(Str) -> Text) -> Text {
   "motorcycle: {advice("14.00 gusting 19.00")}; truck: {advice("18.00 gusting 23.00")}; "
     + "bus: {advice("22.00 gusting 27.00")}"
 }
 
-const because_outvoted = "because midspan_south, though it's outvoted,"
 const read_gale = "read 25.00 gusting 30.00 at 2027-01-06T00:39:00Z, pavement dry"
-const unconfirmed = "stay open (UNCONFIRMED: too little evidence)"
-const has_none = "stay closed; needs 10 more calm minutes (has 0)"
 const has_three = "stay closed; needs 7 more calm minutes (has 3)"
 
 test "two frozen sensors don't outvote a gale" with scenarios {
@@ -308,13 +238,6 @@ test "an outvoted reading that's low delays nothing" with scenarios {
   })
 }
 
-fn refused_for_the_clock(latest: Moment) -> CommandResult {
-  refused(
-    "the latest reading is for {time.Timestamp.of(latest)}, which is in the future. "
-      + "Check the clock, and the offsets of the readings' times"
-  )
-}
-
 test "a logger whose clock is three hours ahead gets no advice, except under --at" with scenarios {
   with_example(() => {
     now = Clock.now().round_down(1m)
@@ -349,14 +272,6 @@ test "a logger whose clock is a minute ahead only gets a warning" with scenarios
   })
 }
 
-// Each kind of reading, with the cells that follow its time.
-table Source | file: Str  | cells: Str {
-  whole      | "wind"     | "west_tower,5,7,90"
-  partial    | "wind"     | "east_tower,,,90"
-  frozen     | "wind"     | "midspan_north,0,0,90"
-  pavement   | "pavement" | "to_europe,icy"
-}
-
 // Around the limit, and thousands of years past it.
 const leads = [-20, 1, 2, 3, 4, 180, 4_000_000_000]
 type Lead = Int where 0 <= it < leads.size
@@ -375,8 +290,7 @@ test "the present gets advice just when no reading is more than two minutes ahea
     for row in rows {
       (source, lead) = row else continue
       at = now + 1m * leads[lead]
-      earlier = read_file(source.file) else panic("it was written")
-      write_file(source.file, "{earlier}{at},{source.cells}\n")
+      add_rows(source.file, "{at},{source.cells}\n")
       latest = max(latest, at)
     }
 
@@ -386,10 +300,6 @@ test "the present gets advice just when no reading is more than two minutes ahea
     expect to_asia(as_of_now) == every_class("REOPEN")
     expect outcome == if latest > now + 2m { refused_for_the_clock(latest) } else { as_of_now }
   })
-}
-
-fn lost_row_warning(file: Str, line: Int) -> Text {
-  "crosswind: warning: {file}: line {line}: the last row has no line ending, so it's taken as lost\n"
 }
 
 fn refused_for_no_ending(file: Str, line: Int) -> CommandResult {
@@ -417,8 +327,8 @@ const notes: List<Text> = ["", "rüzgâr", `"a, ""b"""`, "\"two\nlines\"", "\"a,
 
 test "wherever a last row is cut off, any advice is that of the rows before it" with scenarios {
   (file, header, row) = each(
-    ("wind", "time,sensor,speed,gust,from", "midspan_south,50,60,90"),
-    ("pavement", "time,direction,pavement", "to_asia,icy"),
+    ("wind", wind_columns, "midspan_south,50,60,90"),
+    ("pavement", pavement_columns, "to_asia,icy"),
   )
   note = notes[each(0..notes.size)]
   ending = each("\n", "\r\n")
@@ -453,7 +363,7 @@ test "wherever a last row is cut off, any advice is that of the rows before it" 
 
 test "a cut-off last row excuses neither a bad row before it nor a bad header" with scenarios {
   with_example(() => {
-    header = "time,sensor,speed,gust,from"
+    header = wind_columns
     row = "{clock(39)},west_tower"
     for bad in ["{row},5,7", "{row},5\",7,90"] {
       write_file("wind", "{header}\n{bad}\n")
@@ -514,14 +424,6 @@ fn squall(sensor: Str, minute: Int) -> Text {
   if minute is not 12..=14 { return calm }
   if sensor == "midspan_south" { "30,36,90" } else { "24,28,90" }
 }
-
-fn run_replay(options: Str = "", since: Int = 10, at: Int = 39) -> Text {
-  outcome = run_command("{inputs} --since {clock(since)} --at {clock(at)} {options}")
-  expect outcome.exit_code == 0 and outcome.stderr == ""
-  outcome.stdout
-}
-
-const never_barred = "0 closures, barred 0 minutes (wind 0, gap 0, waiting 0), longest 0"
 
 test "a squall is replayed in text" with scenarios {
   with_nothing_listed(() => {
@@ -607,7 +509,7 @@ test "a replay has the refusals and warnings of ordinary advice" with scenarios 
     expect run_command(to_the_present) == refused_for_the_clock(now + 3m)
 
     write_readings((_, _) => calm, first: -7, last: 2, origin: now)
-    write_file("pavement", "time,direction,pavement\n2027-01")
+    write_file("pavement", "{pavement_columns}\n2027-01")
     outcome = run_command(to_the_present)
     expect outcome.stdout.contains(" to {time.Timestamp.of(now)} (5 minutes)")
     expect outcome.stdout.lines()[1] == "Warning: ignored 8 readings from after that time."
@@ -621,24 +523,6 @@ test "a replay has the refusals and warnings of ordinary advice" with scenarios 
     write_restrictions(["trucks"])
     expect run_command(to_the_present) == refused("the site has no class called trucks")
   })
-}
-
-// Takes out a sensor's or a direction's row for one minute.
-fn lose_row(file: Str, name: Str, minute: Int) {
-  rows = (read_file(file) else panic("it was written")).lines().map(row => "{row}\n")
-  start = "{clock(minute)},{name},"
-  expect rows.count(row => row.starts_with(start)) == 1
-  write_file(file, rows.filter(row => not row.starts_with(start)).join(""))
-}
-
-// Returns a replay's changes, without their dates or causes.
-fn changes_in(output: Str) -> List<Text> {
-  output.lines().filter_map(line => (try line.strip_prefix("2027-01-06T")).replace(":00Z", ""))
-}
-
-// Returns what a replay says after a label, such as a class's name, under to_asia.
-fn entry(output: Str, label: Str) -> Text? {
-  try output.lines().filter_map(line => line.strip_prefix("  {label}: ")).first()
 }
 
 fn because_of_squall(minute: Int) -> Text {
@@ -775,7 +659,7 @@ fn write_pavement_minutes(value: Str) {
 
 // Writes the reports from 00:00 on, ten minutes apart. to_europe's are dry, and a blank is lost.
 fn write_reports(to_asia_reports: [Str]) {
-  var rows = "time,direction,pavement\n"
+  var rows = "{pavement_columns}\n"
   for index, pavement in to_asia_reports {
     rows.add("{clock(10 * index)},to_asia,{pavement}\n{clock(10 * index)},to_europe,dry\n")
   }
@@ -896,7 +780,7 @@ test "the clock is checked by a report's own time, however far it carries" with 
     hour = Clock.now().round_down(1h) + 2h
     write_pavement_minutes("60")
     write_file("wind", "")
-    write_file("pavement", "time,direction,pavement\n{hour},to_asia,dry\n")
+    write_file("pavement", "{pavement_columns}\n{hour},to_asia,dry\n")
 
     move_clock(hour - 3m - Clock.now())
     expect run_command(inputs) == refused_for_the_clock(hour)
@@ -904,11 +788,6 @@ test "the clock is checked by a report's own time, however far it carries" with 
     expect run_command(inputs).stdout.lines()[1]
       == "Warning: ignored 1 reading from after that time."
   })
-}
-
-fn add_rows(file: Str, rows: Str) {
-  earlier = read_file(file) else panic("it was written")
-  write_file(file, earlier + rows)
 }
 
 test "ice that's reported between the due times closes motorcycles, and keeps them closed"
@@ -982,17 +861,6 @@ test "an extra report doesn't stand in for a due one that's lost" with scenarios
   })
 }
 
-// The tests below are of a file's form, and ask for the advice at 00:39, on dry pavement.
-const wind_columns = "time,sensor,speed,gust,from"
-
-fn run_on_wind(text: Str) -> CommandResult {
-  write_readings((_, _) => breeze)
-  write_file("wind", text)
-  run_at(39)
-}
-
-fn closes_every_class(outcome: CommandResult) -> Bool { to_asia(outcome).count(": CLOSE;") == 3 }
-
 test "a column's name that ends in a line break doesn't lose the row before the last"
     with scenarios {
   with_nothing_listed(() => {
@@ -1061,7 +929,7 @@ data Sheet {
 }
 
 fn Sheet.rows(self) -> List<Text> {
-  header = if @source is :pavement { "time,direction,pavement" } else { wind_columns }
+  header = if @source is :pavement { pavement_columns } else { wind_columns }
   ending = if @is_crlf { "\r\n" } else { "\n" }
   List.filled_by(@notes.size, row => {
     cells = if row == 0 { header } else { "{clock(row)},{@source.cells}" }
