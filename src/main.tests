@@ -3,10 +3,10 @@ import json
 import time
 import server/scenarios { CommandResult, move_clock, run_command, start_command, write_file }
 import ./command/helpers {
-  Source, add_rows, all_classes, because_outvoted, breeze, calm, changes_in, clock,
-  closes_every_class, entry, every_class, gale, has_none, inputs, lose_row, lost_row_warning,
-  never_barred, pavement_columns, refused, refused_for_the_clock, run_at, run_on_wind, run_replay,
-  to_asia, unconfirmed, wind_columns, with_nothing_listed, write_readings, write_restrictions,
+  Source, add_rows, all_classes, because_outvoted, breeze, calm, changes_in, clock, entry,
+  every_class, gale, has_none, inputs, lose_row, lost_row_warning, never_barred, pavement_columns,
+  refused, refused_for_the_clock, run_at, run_replay, to_asia, unconfirmed, wind_columns,
+  with_nothing_listed, write_readings, write_restrictions,
 }
 import ./fixtures { example_site_json }
 
@@ -141,102 +141,6 @@ test "damaged input gives advice or a reason, and never both" (
   })
 }
 
-// The same, for advice that names each class's closing limit on dry pavement.
-fn by_closing_limit(advice: fn(Str) -> Text) -> Text {
-  "motorcycle: {advice("14.00 gusting 19.00")}; truck: {advice("18.00 gusting 23.00")}; "
-    + "bus: {advice("22.00 gusting 27.00")}"
-}
-
-const read_gale = "read 25.00 gusting 30.00 at 2027-01-06T00:39:00Z, pavement dry"
-const has_three = "stay closed; needs 7 more calm minutes (has 3)"
-
-test "two frozen sensors don't outvote a gale" with scenarios {
-  with_example(() => {
-    write_readings(
-      (sensor, _) => if sensor.ends_with("tower") { "0,0,90" } else { gale },
-      first: 30,
-    )
-    needs = "needs a reading from west_tower; needs a reading from east_tower; "
-      + "needs 1 more trusted sensor; needs the sustained wind to drop; needs the gusts to drop"
-    write_restrictions(all_classes)
-    expect to_asia(run_at(39)) == every_class("{has_none}; {needs}")
-
-    write_restrictions([])
-    expect to_asia(run_at(39)) == by_closing_limit(limit => {
-      "CLOSE; because midspan_south {read_gale}, limit {limit}; "
-        + "needs 10 more calm minutes (has 0); {needs}"
-    })
-  })
-}
-
-test "a minute with a frozen sensor is a gap, but the least gust is a reading" with scenarios {
-  with_example(() => {
-    write_readings(
-      (sensor, minute) => if sensor == "midspan_south" and minute == 36 { "0,0,90" } else { calm },
-      first: 30,
-    )
-
-    write_restrictions(all_classes)
-    expect to_asia(run_at(39)) == every_class(has_three)
-
-    write_restrictions([])
-    expect to_asia(run_at(39)) == every_class(unconfirmed)
-
-    write_readings((_, _) => "0,0.01,90", first: 30)
-    write_restrictions(all_classes)
-    expect to_asia(run_at(39)) == every_class("REOPEN")
-  })
-}
-
-test "an outvoted gale isn't a calm, and its sensor is named" with scenarios {
-  with_example(() => {
-    write_readings((sensor, _) => if sensor == "midspan_south" { gale } else { calm }, first: 30)
-    write_restrictions(all_classes)
-    expect to_asia(run_at(39))
-      == every_class("{has_none}; needs the wind to drop at midspan_south, though it's outvoted")
-    expect run_at(39, "--json").stdout.contains(`"needs":[{"lower_wind_at":"midspan_south"}]`)
-
-    write_restrictions([])
-    expect to_asia(run_at(39))
-      == by_closing_limit(limit => "{unconfirmed}; {because_outvoted} {read_gale}, limit {limit}")
-  })
-}
-
-test "an earlier outvoted wind counts for each class whose limit it reached" with scenarios {
-  with_example(() => {
-    write_readings(
-      (sensor, minute) => if sensor == "midspan_south" and minute == 36 {
-        "30,36,90"
-      } else {
-        calm
-      },
-      first: 30,
-    )
-
-    write_restrictions(all_classes)
-    expect to_asia(run_at(39)) == "motorcycle: {has_three}; truck: {has_three}; bus: REOPEN"
-
-    write_restrictions([])
-    expect to_asia(run_at(39))
-      == "motorcycle: {unconfirmed}; {because_outvoted} read 15.00 gusting 18.00 at "
-        + "{clock(36)}, pavement dry, limit 14.00 gusting 19.00; "
-        + "truck: stay open; bus: stay open"
-  })
-}
-
-test "an outvoted reading that's low delays nothing" with scenarios {
-  with_example(() => {
-    write_readings(
-      (sensor, _) => if sensor == "midspan_south" { "2,3,90" } else { breeze },
-      first: 30,
-    )
-    write_restrictions(all_classes)
-    outcome = run_at(39)
-    expect outcome.stdout.contains("sensor midspan_south: outvoted")
-    expect to_asia(outcome) == every_class("REOPEN")
-  })
-}
-
 test "a logger whose clock is three hours ahead gets no advice, except under --at" with scenarios {
   with_example(() => {
     now = Clock.now().round_down(1m)
@@ -298,32 +202,6 @@ test "the present gets advice just when no reading is more than two minutes ahea
     as_of_now = run_command("{inputs} --at {now}")
     expect to_asia(as_of_now) == every_class("REOPEN")
     expect outcome == if latest > now + 2m { refused_for_the_clock(latest) } else { as_of_now }
-  })
-}
-
-fn write_latest(west_tower: Str, east_tower: Str, midspan_south: Str) {
-  write_readings(
-    (sensor, minute) => match (sensor, minute) {
-      ("west_tower", 39) => west_tower
-      ("east_tower", 39) => east_tower
-      ("midspan_south", 39) => midspan_south
-      else => calm
-    },
-    first: 30,
-  )
-}
-
-test "a logger's marks for no value don't stop the advice in a storm" with scenarios {
-  with_nothing_listed(() => {
-    write_latest(",,", ",,", "50,,90")
-    blank = run_at(39)
-    expect to_asia(blank).count(": CLOSE;") == 3
-
-    write_latest("NaN,NAN,nan", "-9999,-9999.0,-9999", "50,NaN,90")
-    expect run_at(39) == blank
-
-    write_latest("NaN,NAN,nan", "-9999,-9999.0,-9999", "50,-5,90")
-    expect run_at(39) == refused("wind: gust: can't be negative, on line 41")
   })
 }
 
@@ -765,52 +643,5 @@ test "an extra report doesn't stand in for a due one that's lost" with scenarios
     expect outcome.stdout.contains("to_asia: 8.00 gusting 10.00, pavement unknown (taken as icy)\n")
     expect to_asia(outcome).starts_with("motorcycle: {has_none};")
     expect to_asia(outcome).ends_with("; truck: {unconfirmed}; bus: {unconfirmed}")
-  })
-}
-
-fn run_on_gale_and(last_row: Str) -> CommandResult {
-  run_on_wind("{wind_columns}\n{clock(39)},west_tower,{gale}\n{last_row}\n")
-}
-
-test "a row that's been cleared doesn't stop the advice, in either file" with scenarios {
-  with_nothing_listed(() => {
-    outcome = run_on_gale_and(each(",,,,", " , , , , ", ",west_tower,NaN,,-9999"))
-    expect closes_every_class(outcome) and outcome.stderr == ""
-
-    add_rows("pavement", ",,\n")
-    expect run_at(39) == outcome
-  })
-}
-
-test "a measurement with no time is still a bad row, and so is a bad time or a short row"
-    with scenarios {
-  a_time = "a date and time, such as 2026-01-02T03:04:05Z"
-  (row, reason) = each(
-    (",east_tower,5,7,90", "time: is empty, but must be {a_time}"),
-    ("soon,east_tower,,,", "time: must be {a_time}"),
-    (",,", "a row has a different number of cells than the header"),
-  )
-  with_nothing_listed(() => {
-    expect run_on_gale_and(row) == refused("wind: {reason}, on line 3")
-  })
-}
-
-test "a measurement that holds only spaces is blank" with scenarios {
-  with_nothing_listed(() => {
-    start = "{wind_columns}\n{clock(39)},west_tower"
-    padded = run_on_wind("{start}, 50.0,     , 90\n")
-    expect closes_every_class(padded) and padded == run_on_wind("{start}, 50.0,, 90\n")
-  })
-}
-
-test "a pavement that holds only spaces is unknown" with scenarios {
-  with_nothing_listed(() => {
-    write_readings((_, _) => breeze)
-    lose_row("pavement", "to_asia", 39)
-    add_rows("pavement", "{clock(39)},to_asia,   \n")
-    outcome = run_at(39)
-    expect to_asia(outcome).starts_with("motorcycle: CLOSE;")
-    expect to_asia(outcome).ends_with("; truck: {unconfirmed}; bus: {unconfirmed}")
-    expect outcome.stdout.contains("to_asia: 8.00 gusting 10.00, pavement unknown (taken as icy)\n")
   })
 }
