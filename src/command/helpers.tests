@@ -2,6 +2,7 @@
 // real main on the example's site, with readings of its own.
 import time
 import server/scenarios { CommandResult, read_file, run_command, write_file }
+import ../fixtures { example_site_json }
 import ../main { with_example }
 
 // Times
@@ -42,6 +43,12 @@ pub fn with_nothing_listed(scene: fn()) {
     write_restrictions([])
     scene()
   })
+}
+
+// Writes the example's site with this as its `pavement_minutes`.
+pub fn write_pavement_minutes(value: Str) {
+  field = "\"pavement_minutes\": {value}"
+  write_file("site", example_site_json.replace(`"quorum"`, "{field}, \"quorum\""))
 }
 
 // Lists these classes as barred for to_asia, and none for to_europe.
