@@ -1,10 +1,7 @@
-// These tests run the real main on a simulated machine.
-import server/scenarios { CommandResult, move_clock, run_command, start_command, write_file }
-import ./command/helpers {
-  Source, add_rows, all_classes, calm, every_class, gale, inputs, lost_row_warning,
-  pavement_columns, refused, refused_for_the_clock, to_asia, wind_columns, write_pavement_minutes,
-  write_readings, write_restrictions,
-}
+// These tests run the real main on the example's files, on a simulated machine. Those that write
+// their own readings are in command/, by subject.
+import server/scenarios { CommandResult, run_command, start_command, write_file }
+import ./command/helpers { inputs, lost_row_warning, refused, wind_columns }
 import ./fixtures { example_site_json }
 
 const example_restrictions: Str = embed "../example/restrictions.json"
@@ -35,21 +32,15 @@ test "the example gives its advice" with scenarios {
   })
 }
 
-test "without --at the advice is for the present, so the example reopens nothing" with scenarios {
+test "--json gives the same advice to a program" with scenarios {
   with_example(() => {
-    output = run_command(inputs).stdout
-    expect output == run_command("{inputs} --at {Clock.now()}").stdout
-    expect output.contains("to_asia: wind unknown, pavement unknown (taken as icy)")
-    expect output.contains("needs a pavement reading")
-    expect not output.contains("REOPEN")
-  })
-}
-
-test "readings from later than the advice get a warning" with scenarios {
-  with_example(() => {
-    output = run_command("{inputs} --at 2027-01-07T05:29:59Z").stdout
-    expect output.lines()[1] == "Warning: ignored 5 readings from after that time."
-    expect output.contains("bus: stay closed\n    needs 1 more calm minute (has 9)")
+    output = run_command("{example} --json").stdout
+    expect output.starts_with(`{"at":"2027-01-07T05:30:00.000Z","later_readings":0,"directions":[`)
+    expect output.contains(`{"name":"to_asia","pavement":"wet","crosswind":{"sustained":11.72,`)
+    expect output.contains(`{"name":"midspan_north","standing":"silent"}`)
+    expect output.contains(`{"name":"bus","action":"reopen"}`)
+    expect output.contains(`"calm_minutes":4,"minutes_to_go":6,"needs":[]`)
+    expect output.contains(`"needs":[{"reading_from":"midspan_north"},{"more_trusted_sensors":1}]`)
   })
 }
 
@@ -94,18 +85,6 @@ test "advice that can't be delivered isn't a success" with scenarios {
   })
 }
 
-test "--json gives the same advice to a program" with scenarios {
-  with_example(() => {
-    output = run_command("{example} --json").stdout
-    expect output.starts_with(`{"at":"2027-01-07T05:30:00.000Z","later_readings":0,"directions":[`)
-    expect output.contains(`{"name":"to_asia","pavement":"wet","crosswind":{"sustained":11.72,`)
-    expect output.contains(`{"name":"midspan_north","standing":"silent"}`)
-    expect output.contains(`{"name":"bus","action":"reopen"}`)
-    expect output.contains(`"calm_minutes":4,"minutes_to_go":6,"needs":[]`)
-    expect output.contains(`"needs":[{"reading_from":"midspan_north"},{"more_trusted_sensors":1}]`)
-  })
-}
-
 table Input    | file: Str      | text: Str {
   site         | "site"         | example_site_json
   restrictions | "restrictions" | example_restrictions
@@ -135,84 +114,5 @@ test "damaged input gives advice or a reason, and never both" (
     } else {
       expect outcome.stderr == if loses_row { lost_row_warning(input.file, last_line) } else { "" }
     }
-  })
-}
-
-test "a logger whose clock is three hours ahead gets no advice, except under --at" with scenarios {
-  with_example(() => {
-    now = Clock.now().round_down(1m)
-    write_readings(
-      (_, minute) => if minute == 180 { gale } else { calm },
-      first: -9,
-      last: 180,
-      origin: now,
-    )
-    write_restrictions(all_classes)
-    expect run_command(inputs) == refused_for_the_clock(now + 3h)
-
-    outcome = run_command("{inputs} --at {now}")
-    expect outcome.stdout.lines()[1] == "Warning: ignored 1,080 readings from after that time."
-    expect to_asia(outcome) == every_class("REOPEN")
-  })
-}
-
-test "a logger whose clock is a minute ahead only gets a warning" with scenarios {
-  with_example(() => {
-    now = Clock.now().round_down(1m)
-    write_readings(
-      (_, minute) => if minute == 1 { gale } else { calm },
-      first: -9,
-      last: 1,
-      origin: now,
-    )
-    write_restrictions(all_classes)
-    outcome = run_command(inputs)
-    expect outcome.stdout.lines()[1] == "Warning: ignored 6 readings from after that time."
-    expect to_asia(outcome) == every_class("REOPEN")
-  })
-}
-
-// Around the limit, and thousands of years past it.
-const leads = [-20, 1, 2, 3, 4, 180, 4_000_000_000]
-type Lead = Int where 0 <= it < leads.size
-type Second = Int where 0 <= it < 60
-
-test "the present gets advice just when no reading is more than two minutes ahead" (
-  rows: [(Source, Lead)?; 3],
-  second: Second,
-) with scenarios {
-  with_example(() => {
-    now = Clock.now().round_down(1m)
-    move_clock(1s * second)
-    write_readings((_, _) => calm, first: -9, last: 0, origin: now)
-
-    var latest = now
-    for row in rows {
-      (source, lead) = row else continue
-      at = now + 1m * leads[lead]
-      add_rows(source.file, "{at},{source.cells}\n")
-      latest = max(latest, at)
-    }
-
-    write_restrictions(all_classes)
-    outcome = run_command(inputs)
-    as_of_now = run_command("{inputs} --at {now}")
-    expect to_asia(as_of_now) == every_class("REOPEN")
-    expect outcome == if latest > now + 2m { refused_for_the_clock(latest) } else { as_of_now }
-  })
-}
-
-test "the clock is checked by a report's own time, however far it carries" with scenarios {
-  with_example(() => {
-    hour = Clock.now().round_down(1h) + 2h
-    write_pavement_minutes("60")
-    write_file("wind", "")
-    write_file("pavement", "{pavement_columns}\n{hour},to_asia,dry\n")
-
-    move_clock(hour - 3m - Clock.now())
-    expect run_command(inputs) == refused_for_the_clock(hour)
-    move_clock(1m)
-    expect run_command(inputs).stdout.lines()[1]
-      == "Warning: ignored 1 reading from after that time."
   })
 }
