@@ -1,7 +1,9 @@
 // These tests run the real main on the example's files, on a simulated machine. Those that write
 // their own readings are in command/, by subject.
 import server/scenarios { CommandResult, run_command, start_command, write_file }
-import ./command/helpers { inputs, lost_row_warning, refused, wind_columns }
+import ./command/helpers {
+  entry, inputs, lost_row_warning, refused, wind_columns, with_nothing_listed,
+}
 import ./fixtures { example_site_json }
 
 const example_restrictions: Str = embed "../example/restrictions.json"
@@ -29,6 +31,25 @@ pub fn with_example(scene: fn()) {
 test "the example gives its advice" with scenarios {
   with_example(() => {
     expect run_command(example) == CommandResult { stdout: example_advice }
+  })
+}
+
+test "the example's replay with nothing listed closes motorcycles and trucks, and says why"
+    with scenarios {
+  with_nothing_listed(() => {
+    output = run_command("{example} --since 2027-01-07T08:21:00+03:00").stdout
+    expect output.lines().filter(line => line.starts_with("2027")) == [
+      "2027-01-07T05:21:00Z to_asia motorcycle: CLOSE",
+      "2027-01-07T05:21:00Z to_asia truck: CLOSE",
+      "2027-01-07T05:21:00Z to_europe motorcycle: CLOSE",
+      "2027-01-07T05:21:00Z to_europe truck: CLOSE",
+    ]
+    expect output.contains(
+      "to_asia truck: CLOSE\n  because midspan_south read 16.55 gusting 20.49 at "
+        + "2027-01-07T05:21:00Z, pavement wet, limit 16.00 gusting 21.00\n"
+    )
+    expect entry(output, "truck")
+      == "1 closure, barred 10 minutes (wind 6, gap 0, waiting 4), longest 10, unconfirmed 0"
   })
 }
 

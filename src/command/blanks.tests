@@ -1,8 +1,9 @@
 // Blank cells, a logger's marks for no value, and rows that have no measurement.
-import server/scenarios { CommandResult }
+import server/scenarios { CommandResult, write_file }
+import ../main { with_example }
 import ./helpers {
-  add_rows, breeze, calm, clock, closes_every_class, gale, lose_row, refused, run_at, run_on_wind,
-  to_asia, unconfirmed, wind_columns, with_nothing_listed, write_readings,
+  add_rows, breeze, calm, clock, closes_every_class, gale, lose_row, pavement_columns, refused,
+  run_at, run_on_wind, to_asia, unconfirmed, wind_columns, with_nothing_listed, write_readings,
 }
 
 fn write_latest(west_tower: Str, east_tower: Str, midspan_south: Str) {
@@ -52,6 +53,21 @@ test "a pavement that holds only spaces is unknown" with scenarios {
     expect to_asia(outcome).starts_with("motorcycle: CLOSE;")
     expect to_asia(outcome).ends_with("; truck: {unconfirmed}; bus: {unconfirmed}")
     expect outcome.stdout.contains("to_asia: 8.00 gusting 10.00, pavement unknown (taken as icy)\n")
+  })
+}
+
+test "a cell that holds only a tab isn't blank" with scenarios {
+  (file, text, column) = each(
+    ("wind", "{wind_columns}\n{clock(39)},west_tower,50,\t,90\n", "gust"),
+    ("wind", "{wind_columns}\n\t,west_tower,,,\n", "time"),
+    ("pavement", "{pavement_columns}\n{clock(39)},to_asia,\t\n", "pavement"),
+  )
+  with_example(() => {
+    write_file(file, text)
+    outcome = run_at(39)
+    expect outcome.exit_code == 2 and outcome.stdout == ""
+    expect outcome.stderr.starts_with("crosswind: {file}: {column}: ")
+    expect outcome.stderr.ends_with(", on line 2\n")
   })
 }
 

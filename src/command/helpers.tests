@@ -22,6 +22,7 @@ pub fn clock(minute: Int, origin: Moment = midnight()) -> Text {
 pub const wind_columns = "time,sensor,speed,gust,from"
 pub const pavement_columns = "time,direction,pavement"
 pub const all_classes: List<Str> = ["motorcycle", "truck", "bus"]
+pub const all_sensors: List<Str> = ["west_tower", "east_tower", "midspan_north", "midspan_south"]
 
 // Half of a wind from 90 degrees crosses the example's deck.
 pub const calm = "5,7,90"
@@ -69,9 +70,7 @@ pub fn write_readings(
   for minute in first..=last {
     at = clock(minute, origin)
     pavement.add("{at},to_europe,dry\n{at},to_asia,dry\n")
-    for sensor in ["west_tower", "east_tower", "midspan_north", "midspan_south"] {
-      wind.add("{at},{sensor},{cells(sensor, minute)}\n")
-    }
+    for sensor in all_sensors { wind.add("{at},{sensor},{cells(sensor, minute)}\n") }
   }
 
   write_file("wind", wind)

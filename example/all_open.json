@@ -1,0 +1,4 @@
+{
+  "to_asia": [],
+  "to_europe": []
+}
