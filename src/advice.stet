@@ -257,7 +257,7 @@ internal fn advise_direction(
       history,
       now,
       class,
-      is_restricted(site.classes, rank, in_force),
+      class_is_held(site.classes, rank, in_force),
     )
   }
 
@@ -296,7 +296,7 @@ fn advise_class(
 ) -> ClassAdvice {
   claim result.name == classes[rank].name
   claim result.action.is_barred
-    == window.bars(classes[rank], is_restricted(classes, rank, in_force))
+    == window.bars(classes[rank], class_is_held(classes, rank, in_force))
   claim (result.action is :stay_closed | :reopen) == in_force.has(classes[rank].name)
   claim if result.action is :stay_open | :stay_open_unconfirmed {
     (result.action is :stay_open) == window.confirms(classes[rank])
@@ -310,7 +310,7 @@ fn advise_class(
   class = classes[rank]
   action = choose_action(
     was_barred: in_force.has(class.name),
-    is_barred: window.bars(class, is_restricted(classes, rank, in_force)),
+    is_barred: window.bars(class, class_is_held(classes, rank, in_force)),
     is_confirmed: window.confirms(class),
   )
   ClassAdvice {
@@ -325,8 +325,9 @@ fn advise_class(
   }
 }
 
-// A restriction on one class also covers every class that's more vulnerable.
-fn is_restricted(classes: Classes, rank: Size, in_force: [Text]) -> Bool {
+// A restriction on one class also holds every class that's more vulnerable. The claims have their
+// own definition of that, `is_held`, which is kept apart so that it checks this one.
+fn class_is_held(classes: Classes, rank: Size, in_force: [Text]) -> Bool {
   claim result == is_held(classes, rank, in_force)
 
   any sturdier in rank..classes.size { in_force.has(classes[sturdier].name) }
@@ -344,8 +345,8 @@ internal table choose_action(was_barred: Bool, is_barred: Bool, is_confirmed: Bo
 proof fn classes_stay_in_order(classes: Classes, window: Window, in_force: [Text]) {
   claim every sturdy in 0..classes.size {
     every vulnerable in 0..sturdy {
-      if window.bars(classes[sturdy], is_restricted(classes, sturdy, in_force)) {
-        window.bars(classes[vulnerable], is_restricted(classes, vulnerable, in_force))
+      if window.bars(classes[sturdy], class_is_held(classes, sturdy, in_force)) {
+        window.bars(classes[vulnerable], class_is_held(classes, vulnerable, in_force))
       }
     }
   }
@@ -357,11 +358,11 @@ proof fn barred_class_is_told_truly(
   history: History,
   now: MinuteNumber,
   class: Class,
-  is_covered: Bool,
+  held: Bool,
 ) {
   claim if observe(site, direction, history, now) returns window {
     if reopening(class, window, direction.sensors) returns told {
-      if window.bars(class, is_covered) { told.is_accurate(site, direction, history, now, class) }
+      if window.bars(class, held) { told.is_accurate(site, direction, history, now, class) }
     }
   }
 }

@@ -95,7 +95,7 @@ pub fn follow(
   claim every offset, action in result { action == course.action(first + offset) }
 
   var actions: List<Action> = [opening]
-  var calm = window.calm_minutes(class), clear = window.clear_minutes(class)
+  var calm = window.calm_run(class), clear = window.clear_run(class)
   for offset in 1..minutes.size {
     invariant actions.size == offset
     invariant every done, action in actions { action == course.action(first + done) }

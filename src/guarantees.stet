@@ -16,39 +16,39 @@ pub proof fn losing_readings_lifts_nothing(
   site: Site,
   direction: Direction,
   full: History,
-  partial: History,
+  reduced: History,
   in_force: [Text],
   at: Moment,
   rank: Size,
 ) {
   require rank < site.classes.size and is_held(site.classes, rank, in_force)
-  require only_loses_readings(site, direction, full, partial)
+  require only_loses_readings(site, direction, full, reduced)
 
   spec now = minute_number(at)
   claim if advise_direction(site, direction, full, in_force, now) returns informed {
-    if advise_direction(site, direction, partial, in_force, now) returns deprived {
+    if advise_direction(site, direction, reduced, in_force, now) returns deprived {
       if informed.bars(rank) { deprived.bars(rank) }
     }
   }
 
   claim if advise_direction(site, direction, full, in_force, now) returns informed {
-    if advise_direction(site, direction, partial, in_force, now) returns deprived {
+    if advise_direction(site, direction, reduced, in_force, now) returns deprived {
       wait(deprived, rank) >= wait(informed, rank)
     }
   }
 
   prove every age in 0..site.calm_minutes {
-    if readings_at(site, direction, partial, now - age).are_calm(site, site.classes[rank]) {
+    if readings_at(site, direction, reduced, now - age).are_calm(site, site.classes[rank]) {
       readings_at(site, direction, full, now - age).are_calm(site, site.classes[rank])
     }
   } by {
-    complete_minute_is_unchanged(site, direction, full, partial, now - age)
+    complete_minute_is_unchanged(site, direction, full, reduced, now - age)
   }
 
   // So the run of calm minutes can only be shorter.
   prove every informed: Reopening, deprived: Reopening {
     if informed.is_accurate(site, direction, full, now, site.classes[rank])
-        and deprived.is_accurate(site, direction, partial, now, site.classes[rank]) {
+        and deprived.is_accurate(site, direction, reduced, now, site.classes[rank]) {
       deprived.minutes_to_go >= informed.minutes_to_go
     }
   }
@@ -60,27 +60,27 @@ pub proof fn losing_readings_gives_no_all_clear(
   site: Site,
   direction: Direction,
   full: History,
-  partial: History,
+  reduced: History,
   in_force: [Text],
   at: Moment,
   rank: Size,
 ) {
-  require rank < site.classes.size and only_loses_readings(site, direction, full, partial)
+  require rank < site.classes.size and only_loses_readings(site, direction, full, reduced)
 
   spec now = minute_number(at)
   claim if advise_direction(site, direction, full, in_force, now) returns informed {
-    if advise_direction(site, direction, partial, in_force, now) returns deprived {
+    if advise_direction(site, direction, reduced, in_force, now) returns deprived {
       if informed.bars(rank) { deprived.classes[rank].action is not :stay_open | :reopen }
     }
   }
 
   prove every age in 0..site.calm_minutes {
-    if readings_at(site, direction, partial, now - age).are_complete(site) {
-      readings_at(site, direction, partial, now - age)
+    if readings_at(site, direction, reduced, now - age).are_complete(site) {
+      readings_at(site, direction, reduced, now - age)
         == readings_at(site, direction, full, now - age)
     }
   } by {
-    complete_minute_is_unchanged(site, direction, full, partial, now - age)
+    complete_minute_is_unchanged(site, direction, full, reduced, now - age)
   }
 }
 
@@ -89,25 +89,25 @@ spec fn wait(advice: DirectionAdvice, rank: Size) -> Int {
   advice.classes.get(rank)?.reopening?.minutes_to_go else 0
 }
 
-// Whether each wind reading in `partial` is missing, is frozen at 0 or is a part of the one in
+// Whether each wind reading in `reduced` is missing, is frozen at 0 or is a part of the one in
 // `full`, and it has all of the direction's pavement reports but for some that were due. Losing one
 // between the due times is the exception to these rules, since nothing can show it.
 spec fn only_loses_readings(
   site: Site,
   direction: Direction,
   full: History,
-  partial: History,
+  reduced: History,
 ) -> Bool {
   (every name: Text, minute: MinuteNumber {
-    partial.wind(name, minute) is none
-      or (partial.wind(name, minute) is some(frozen) and frozen.gust == some(0))
-      or (partial.wind(name, minute) is some(kept)
+    reduced.wind(name, minute) is none
+      or (reduced.wind(name, minute) is some(frozen) and frozen.gust == some(0))
+      or (reduced.wind(name, minute) is some(kept)
         and full.wind(name, minute) is some(whole)
         and kept.is_part_of(whole))
   })
     and every minute: MinuteNumber {
-      partial.pavement(direction.name, minute) == full.pavement(direction.name, minute)
-        or (partial.pavement(direction.name, minute) is none and is_due(site, minute))
+      reduced.pavement(direction.name, minute) == full.pavement(direction.name, minute)
+        or (reduced.pavement(direction.name, minute) is none and is_due(site, minute))
     }
 }
 
@@ -116,13 +116,13 @@ proof fn complete_minute_is_unchanged(
   site: Site,
   direction: Direction,
   full: History,
-  partial: History,
+  reduced: History,
   minute: MinuteNumber,
 ) {
-  require only_loses_readings(site, direction, full, partial)
+  require only_loses_readings(site, direction, full, reduced)
 
   spec informed = readings_at(site, direction, full, minute)
-  spec deprived = readings_at(site, direction, partial, minute)
+  spec deprived = readings_at(site, direction, reduced, minute)
   claim if deprived.are_complete(site) { deprived == informed }
 
   prove if deprived.are_complete(site) { deprived.samples == informed.samples }

@@ -10,6 +10,7 @@ import ./window { Window }
 pub data Reopening {
   // The limit on the latest minute's pavement, which the crosswind has to stay below.
   below: Wind,
+  // The run so far, which has to reach the site's `calm_minutes`.
   calm_minutes: Int,
   minutes_to_go: Int,
   // Why the latest minute wasn't calm. If there's nothing here, it's only a matter of time.
@@ -82,7 +83,7 @@ internal spec fn Need.is_unmet(
 // `sensors` has the names of the window's sensors.
 pub fn reopening(class: Class, window: Window, sensors: [Text]) -> Reopening {
   claim result.below == limits_on(class, window.minutes[0].pavement).reopen
-  claim result.calm_minutes == window.calm_minutes(class)
+  claim result.calm_minutes == window.calm_run(class)
   claim result.calm_minutes + result.minutes_to_go == window.minutes.size
   claim every site: Site, readings: Readings, need: Need {
     if site.quorum == window.quorum and reflects(window.minutes[0], site, readings) {
@@ -135,6 +136,6 @@ pub fn reopening(class: Class, window: Window, sensors: [Text]) -> Reopening {
     }
   }
 
-  calm_minutes = window.calm_minutes(class)
-  Reopening { below, calm_minutes, minutes_to_go: window.minutes.size - calm_minutes, needs }
+  run = window.calm_run(class)
+  Reopening { below, calm_minutes: run, minutes_to_go: window.minutes.size - run, needs }
 }

@@ -8,19 +8,19 @@ pub data Window { minutes: List<Evidence>, quorum: Quorum } where minutes.size >
 
 // An open class is barred by any minute in the window, and not just the latest, since it can't have
 // had its calm minutes since. So the advice is the same if nobody asked in that very minute.
-pub fn Window.bars(self, class: Class, is_restricted: Bool) -> Bool {
-  claim if is_restricted {
+pub fn Window.bars(self, class: Class, is_held: Bool) -> Bool {
+  claim if is_held {
     result == not @minutes.all(minute => minute.is_calm(class, @quorum))
   }
 
-  claim if not is_restricted {
+  claim if not is_held {
     result == @minutes.any(minute => minute.closes(class, @quorum))
   }
 
-  if is_restricted {
-    @calm_minutes(class) < @minutes.size
+  if is_held {
+    @calm_run(class) < @minutes.size
   } else {
-    @last_closing(class) is not none
+    @minutes.any(minute => minute.closes(class, @quorum))
   }
 }
 
@@ -30,7 +30,7 @@ pub fn Window.confirms(self, class: Class) -> Bool {
 }
 
 // Counts the consecutive calm minutes that end with the latest.
-pub fn Window.calm_minutes(self, class: Class) -> Size {
+pub fn Window.calm_run(self, class: Class) -> Size {
   claim result <= @minutes.size
   claim every age in 0..result { @minutes[age].is_calm(class, @quorum) }
   claim result == @minutes.size or not @minutes[result].is_calm(class, @quorum)
@@ -39,13 +39,8 @@ pub fn Window.calm_minutes(self, class: Class) -> Size {
 }
 
 // Counts the consecutive minutes that end with the latest and leave no doubt.
-pub fn Window.clear_minutes(self, class: Class) -> Size {
+pub fn Window.clear_run(self, class: Class) -> Size {
   @minutes.find_where(minute => not minute.is_clear(class, @quorum)) else @minutes.size
-}
-
-// Returns how many minutes ago the wind last reached the class's closing limit.
-pub fn Window.last_closing(self, class: Class) -> Size? {
-  @minutes.find_where(minute => minute.closes(class, @quorum))
 }
 
 // Reopening takes stricter evidence than closing: no calm minute would close an open class.

@@ -1,4 +1,6 @@
+import ./cause { cause_of_closing }
 import ./fixtures { steady, truck }
+import ./history { minute_time }
 import ./screening { Standing }
 import ./wind { Speed }
 
@@ -20,23 +22,27 @@ fn window(picture: Str) -> Window {
 }
 
 test "a barred class reopens only when every minute is calm" {
-  expect not window(".....").bars(truck(), is_restricted: true)
-  expect window(each("~....", "..~..", "....~", "!....")).bars(truck(), is_restricted: true)
+  expect not window(".....").bars(truck(), is_held: true)
+  expect window(each("~....", "..~..", "....~", "!....")).bars(truck(), is_held: true)
 }
 
 test "a gap restarts the count" {
-  expect window(".....").calm_minutes(truck()) == 5
-  expect window("?....").calm_minutes(truck()) == 4
-  expect window("..?..").calm_minutes(truck()) == 2
-  expect window("....?").calm_minutes(truck()) == 0
-  expect window(each("?....", "..?..", "....?", "?????")).bars(truck(), is_restricted: true)
+  expect window(".....").calm_run(truck()) == 5
+  expect window("?....").calm_run(truck()) == 4
+  expect window("..?..").calm_run(truck()) == 2
+  expect window("....?").calm_run(truck()) == 0
+  expect window(each("?....", "..?..", "....?", "?????")).bars(truck(), is_held: true)
 }
 
 test "one minute at the limit bars an open class" {
-  expect window(each("....!", "!....", "!????")).bars(truck(), is_restricted: false)
-  expect window("!.!..").last_closing(truck()) == 2
+  expect window(each("....!", "!....", "!????")).bars(truck(), is_held: false)
+}
+
+test "the latest minute at the limit is the cause" {
+  cause = cause_of_closing([truck()], 0, [], window("!.!.."), ["mast"], now: 10)
+  expect cause is some(:reading(cited)) and cited.at == minute_time(8)
 }
 
 test "neither a gap nor wind between the limits bars an open class" {
-  expect not window(each(".....", "~~~~~", "?????")).bars(truck(), is_restricted: false)
+  expect not window(each(".....", "~~~~~", "?????")).bars(truck(), is_held: false)
 }
