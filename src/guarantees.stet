@@ -1,4 +1,5 @@
-// Rules that compare two situations, and so can't be claims on any one call.
+// Rules that users rely on, and that can't be claims on any one call. They're in four groups:
+// losing readings, worse pavement, which pavement report counts, and reopening as told.
 import ./advice { DirectionAdvice, advise_direction }
 import ./evidence { Evidence, Quorum }
 import ./history { History, MinuteNumber, minute_number }
@@ -8,6 +9,25 @@ import ./rules {
 }
 import ./site { Direction, Site }
 import ./vehicles { Class, Pavement }
+
+part proofs/guarantees
+
+// How many more calm minutes a class is told that it needs.
+spec fn wait(advice: DirectionAdvice, rank: Size) -> Int {
+  advice.classes.get(rank)?.reopening?.minutes_to_go else 0
+}
+
+// Orders pavements from the mildest to the worst, which is an unknown one.
+spec fn hazard(pavement: Pavement?) -> Int {
+  match pavement {
+    some(:dry) => 0
+    some(:wet) => 1
+    some(:icy) => 2
+    none => 3
+  }
+}
+
+// Losing readings
 
 // Losing a sensor never relaxes a restriction: if the full history keeps a class barred, so does
 // that history with any wind lost or frozen at 0 and any due reports lost, and for at least as
@@ -84,11 +104,6 @@ pub proof fn losing_readings_gives_no_all_clear(
   }
 }
 
-// How many more calm minutes a class is told that it needs.
-spec fn wait(advice: DirectionAdvice, rank: Size) -> Int {
-  advice.classes.get(rank)?.reopening?.minutes_to_go else 0
-}
-
 // Whether each wind reading in `reduced` is missing, is frozen at 0 or is a part of the one in
 // `full`, and it has all of the direction's pavement reports but for some that were due. Losing one
 // between the due times is the exception to these rules, since nothing can show it.
@@ -111,25 +126,7 @@ spec fn only_loses_readings(
     }
 }
 
-// A minute that's still complete has lost no wind, and is judged on the same pavement.
-proof fn complete_minute_is_unchanged(
-  site: Site,
-  direction: Direction,
-  full: History,
-  reduced: History,
-  minute: MinuteNumber,
-) {
-  require only_loses_readings(site, direction, full, reduced)
-
-  spec informed = readings_at(site, direction, full, minute)
-  spec deprived = readings_at(site, direction, reduced, minute)
-  claim if deprived.are_complete(site) { deprived == informed }
-
-  prove if deprived.are_complete(site) { deprived.samples == informed.samples }
-  prove deprived.pavement is none or deprived.pavement == informed.pavement by {
-    due_times_are_apart(site, minute)
-  }
-}
+// Worse pavement
 
 // Worse pavement never relaxes a restriction. In the same wind, whichever minutes it's worse in,
 // a class that was barred is still barred, for at least as long and under a limit that's no higher.
@@ -174,14 +171,29 @@ pub proof fn worse_pavement_lifts_nothing(
     worse_minute_is_no_milder(site, direction, better, worse, now - age, site.classes[rank])
   }
 
-  // So the run of calm minutes can only be shorter. Without this, the proof takes the longer
-  // search.
+  // So the run of calm minutes can only be shorter. Without this step, `stet prove` may give up
+  // unless it's told to search for longer, by `--thorough`.
   prove every was: Reopening, told: Reopening {
     if was.is_accurate(site, direction, better, now, site.classes[rank])
         and told.is_accurate(site, direction, worse, now, site.classes[rank]) {
       told.minutes_to_go >= was.minutes_to_go
     }
   }
+}
+
+// In the same wind, a minute that closes a class still does so on worse pavement, and one that
+// isn't calm doesn't become so.
+pub proof fn worse_pavement_is_stricter(
+  better: Evidence,
+  worse: Evidence,
+  class: Class,
+  quorum: Quorum,
+) {
+  require better.sensors == worse.sensors
+  require hazard(worse.pavement) >= hazard(better.pavement)
+
+  claim if better.closes(class, quorum) { worse.closes(class, quorum) }
+  claim if worse.is_calm(class, quorum) { better.is_calm(class, quorum) }
 }
 
 // Whether the wind is the same, and the direction's reports only get worse.
@@ -210,78 +222,7 @@ spec fn report_is_no_milder(
   }
 }
 
-spec fn hazard(pavement: Pavement?) -> Int {
-  match pavement {
-    some(:dry) => 0
-    some(:wet) => 1
-    some(:icy) => 2
-    none => 3
-  }
-}
-
-spec fn is_no_milder(worse: Readings, better: Readings, site: Site, class: Class) -> Bool {
-  (worse.are_windy(site, class) or not better.are_windy(site, class))
-    and (better.are_calm(site, class) or not worse.are_calm(site, class))
-}
-
-proof fn worse_minute_is_no_milder(
-  site: Site,
-  direction: Direction,
-  better: History,
-  worse: History,
-  minute: MinuteNumber,
-  class: Class,
-) {
-  require only_pavement_worsens(site, direction, better, worse)
-
-  spec before = readings_at(site, direction, better, minute)
-  spec after = readings_at(site, direction, worse, minute)
-  claim is_no_milder(after, before, site, class)
-
-  worse_reports_carry_no_milder(site, direction, better, worse, minute)
-  prove after.samples == before.samples
-}
-
-proof fn worse_reports_carry_no_milder(
-  site: Site,
-  direction: Direction,
-  better: History,
-  worse: History,
-  minute: MinuteNumber,
-) {
-  require every reported: MinuteNumber {
-    report_is_no_milder(site, direction, better, worse, reported)
-  }
-
-  claim hazard(pavement_of(site, direction, worse, minute))
-    >= hazard(pavement_of(site, direction, better, minute))
-
-  due_times_are_apart(site, minute)
-}
-
-// No other report falls due between a minute and its due time.
-proof fn due_times_are_apart(site: Site, minute: MinuteNumber) {
-  claim every between: MinuteNumber {
-    if due_time(site, minute) <= between <= minute {
-      due_time(site, between) == due_time(site, minute)
-    }
-  }
-}
-
-// The same holds of each minute's verdict, and unknown pavement is the worst.
-pub proof fn worse_pavement_is_stricter(
-  better: Evidence,
-  worse: Evidence,
-  class: Class,
-  quorum: Quorum,
-) {
-  require better.sensors == worse.sensors
-  require worse.pavement is none
-    or (better.pavement is some(was) and worse.pavement is some(became) and Int(was) <= Int(became))
-
-  claim if better.closes(class, quorum) { worse.closes(class, quorum) }
-  claim if worse.is_calm(class, quorum) { better.is_calm(class, quorum) }
-}
+// Which pavement report counts
 
 // A report counts from its own minute until its direction's next report or the next due time,
 // whatever came before it.
@@ -324,28 +265,7 @@ pub proof fn other_reports_never_count(
   some_report_is_last(direction, history, max(due_time(site, minute), Int.min_value()), minute)
 }
 
-// Of the reports from `first` to `minute`, if there are any, one is the last.
-proof fn some_report_is_last(
-  direction: Direction,
-  history: History,
-  first: MinuteNumber,
-  minute: MinuteNumber,
-) {
-  require first <= minute
-  decreases minute - first
-
-  claim any last: MinuteNumber {
-    first <= last <= minute
-      and has_no_report_since(direction, history, last, minute)
-      and (last == first or history.pavement(direction.name, last) is not none)
-  }
-
-  if first < minute and history.pavement(direction.name, minute) is none {
-    some_report_is_last(direction, history, first, minute - 1)
-  } else {
-    prove has_no_report_since(direction, history, minute, minute)
-  }
-}
+// Reopening as told
 
 // A barred class reopens once it has had what it was told, if the earlier readings stand. That's
 // so many more minutes with complete readings, on pavement that's no worse, in which every
@@ -438,21 +358,5 @@ spec fn has_had(
         and hazard(readings.pavement) <= hazard(pavement_of(site, direction, later, now))
         and readings.are_below(told.below)
     }
-  }
-}
-
-proof fn past_is_unchanged(
-  site: Site,
-  direction: Direction,
-  history: History,
-  later: History,
-  now: MinuteNumber,
-) {
-  require continues(later, history, now)
-
-  claim every minute: MinuteNumber {
-    minute > now
-      or readings_at(site, direction, later, minute)
-        == readings_at(site, direction, history, minute)
   }
 }

@@ -56,7 +56,8 @@ pub proof fn trusted_wind_is_never_ignored(
           and has_majority_against(wind.sustained, peers, site.peer_tolerance)))
   }
 
-  // Without these two steps, the proof takes the longer search.
+  // Without this step and the one above, `stet prove` may give up unless it's told to search for
+  // longer, by `--thorough`.
   prove if readings.heeds(site, sample) {
     (readings.are_windy(site, site.classes[rank]) or not reaches(sample, limits.close))
       and not (readings.are_calm(site, site.classes[rank]) and reaches(sample, limits.reopen))
