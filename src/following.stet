@@ -21,6 +21,8 @@ pub spec data Course {
 }
 
 pub spec fn Course.readings(self, minute: MinuteNumber) -> Readings {
+  // A claim's numbers have no limit, but a history can only be asked about a minute that fits in
+  // 64 bits. Every real minute does.
   if not (Int.min_value() <= minute <= Int.max_value()) {
     return Readings { samples: [], pavement: none }
   }

@@ -13,7 +13,7 @@ import ./site { Direction, Site }
 import ./totals { Totals, add_up }
 import ./vehicles { Class }
 
-part proofs/replaying
+part replay_terms, proofs/replaying
 
 const max_minutes = 366 * 24 * 60
 
@@ -44,89 +44,6 @@ pub Replay is Json
 
 // The action is `close`, with a cause, or `reopen`, with none.
 pub data Change { at: Moment, direction: Text, class: Text, action: Action, cause: Cause? }
-
-// Whether this is what the course's class is told at `now`, with the cause for it.
-internal spec fn Change.is_at(self, course: Course, now: MinuteNumber) -> Bool {
-  opaque
-
-  if now - (course.site.calm_minutes - 1) < Int.min_value() or now > Int.max_value() {
-    return false
-  }
-
-  @at == minute_time(now)
-    and @direction == course.direction.name
-    and @class == course.class.name
-    and @action is :close | :reopen
-    and @action == course.action(now)
-    and if now == course.first {
-      @cause == course.opening.cause
-    } else if @action is :close {
-      @cause is some(:reading(cited))
-        and cited.is_latest(
-          :heeded, course.site, course.direction, course.history, now, course.class,
-        )
-    } else {
-      @cause is none
-    }
-}
-
-spec fn Change.is_on(self, course: Course, last: MinuteNumber) -> Bool {
-  opaque
-
-  any now in course.first..=last { @is_at(course, now) }
-}
-
-spec fn lists_every_change(changes: [Change], course: Course, last: MinuteNumber) -> Bool {
-  every now in course.first..=last {
-    if course.action(now) is :close | :reopen {
-      any change in changes { change.is_at(course, now) }
-    }
-  }
-}
-
-spec fn covers(changes: [Change], totals: [Totals], course: Course?, last: MinuteNumber) -> Bool {
-  opaque
-
-  course is some(known)
-    and lists_every_change(changes, known, last)
-    and any sum in totals { sum.describe(known, last) }
-}
-
-// The course of one direction's class, which starts from the ordinary advice for `since`.
-spec fn course_of(
-  site: Site,
-  history: History,
-  advice: Advice,
-  since: Moment,
-  index: Int,
-  rank: Int,
-) -> Course? {
-  Course {
-    site,
-    direction: try site.directions.get(index),
-    history,
-    class: try site.classes.get(rank),
-    first: minute_number(since),
-    opening: try (try advice.directions.get(index)).classes.get(rank),
-  }
-}
-
-spec fn Change.is_advised(
-  self,
-  site: Site,
-  history: History,
-  advice: Advice,
-  since: Moment,
-  last: MinuteNumber,
-) -> Bool {
-  opaque
-
-  any index in 0..site.directions.size {
-    any rank in 0..site.classes.size {
-      course_of(site, history, advice, since, index, rank) is some(course) and @is_on(course, last)
-    }
-  }
-}
 
 // Replays the minutes from the last whole one at or before `since` to the last at or before `at`.
 // The restrictions are those in force going into the first.
@@ -213,14 +130,6 @@ pub fn replay(
 }
 
 data ClassReplay { name: Text, changes: List<Change>, totals: Totals, ends_barred: Bool }
-
-spec fn ClassReplay.follows(self, course: Course, last: MinuteNumber) -> Bool {
-  @name == course.class.name
-    and lists_every_change(@changes, course, last)
-    and (every change in @changes { change.is_on(course, last) })
-    and @totals.describe(course, last)
-    and @ends_barred == course.action(last).is_barred
-}
 
 // `opening` is the ordinary advice for the first minute.
 fn replay_direction(
