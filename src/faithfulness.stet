@@ -4,7 +4,7 @@ import ./advice { DirectionAdvice, advise_direction }
 import ./cause { CitedReading, only_one_is_latest }
 import ./following { Course }
 import ./history { History, MinuteNumber, minute_number }
-import ./replaying { Change }
+import ./replaying { Change, class_course }
 import ./rules { Readings, is_held, readings_at }
 import ./site { Direction, Site }
 import ./vehicles { Class }
@@ -16,7 +16,7 @@ pub proof fn replay_matches_advice(
   direction: Direction,
   history: History,
   given: [Text],
-  opening: DirectionAdvice,
+  direction_advice: DirectionAdvice,
   listed: [Text],
   since: Moment,
   at: Moment,
@@ -25,9 +25,11 @@ pub proof fn replay_matches_advice(
   spec first = minute_number(since)
   spec now = minute_number(at)
 
-  require rank < site.classes.size and first < now and opening.classes.size == site.classes.size
+  require rank < site.classes.size
+    and first < now
+    and direction_advice.classes.size == site.classes.size
 
-  spec all = courses(site, direction, history, opening, first)
+  spec all = courses(site, direction, history, direction_advice, first)
 
   require every course in all {
     listed.has(course.class.name) == (course.action(now - 1) is :close | :stay_closed)
@@ -35,7 +37,7 @@ pub proof fn replay_matches_advice(
 
   claim if advise_direction(site, direction, history, given, first) returns earliest {
     if advise_direction(site, direction, history, listed, now) returns advice {
-      if earliest == opening { advice.classes[rank].action == all[rank].action(now) }
+      if earliest == direction_advice { advice.classes[rank].action == all[rank].action(now) }
     }
   }
 
@@ -51,7 +53,8 @@ pub proof fn replay_matches_advice(
 
   // The barred classes stay in order, so a class is held just if it's listed itself.
   prove every sturdy in rank..site.classes.size {
-    if opening.classes[rank].action.is_barred or not opening.classes[sturdy].action.is_barred {
+    if direction_advice.classes[rank].action.is_barred
+        or not direction_advice.classes[sturdy].action.is_barred {
       all[rank].action(now - 1).is_barred or not all[sturdy].action(now - 1).is_barred
     }
   } by {
@@ -65,19 +68,13 @@ spec fn courses(
   site: Site,
   direction: Direction,
   history: History,
-  opening: DirectionAdvice,
+  direction_advice: DirectionAdvice,
   first: MinuteNumber,
 ) -> List<Course> {
-  require opening.classes.size == site.classes.size
+  require direction_advice.classes.size == site.classes.size
 
-  range_list(0, site.classes.size).map(rank => Course {
-    site,
-    direction,
-    history,
-    class: site.classes[rank],
-    first,
-    opening: opening.classes[rank],
-  })
+  range_list(0, site.classes.size)
+    .map(rank => class_course(site, direction, history, direction_advice, first, rank))
 }
 
 proof fn step_matches_advice(course: Course, listed: [Text], at: Moment, rank: Size) {
@@ -100,9 +97,14 @@ proof fn step_matches_advice(course: Course, listed: [Text], at: Moment, rank: S
 }
 
 proof fn courses_stay_in_order(vulnerable: Course, sturdy: Course, now: MinuteNumber) {
-  require identical(sturdy, Course { ..vulnerable, class: sturdy.class, opening: sturdy.opening })
+  require identical(sturdy, Course {
+    ..vulnerable,
+    class: sturdy.class,
+    first_advice: sturdy.first_advice,
+  })
+
   require vulnerable.class.is_as_vulnerable_as(sturdy.class)
-  require vulnerable.opening.action.is_barred or not sturdy.opening.action.is_barred
+  require vulnerable.first_advice.action.is_barred or not sturdy.first_advice.action.is_barred
   decreases now - vulnerable.first
 
   claim vulnerable.action(now).is_barred or not sturdy.action(now).is_barred

@@ -9,15 +9,15 @@ import ./window { Window }
 
 part proofs/following
 
-// One class's part of a replay, for claims to describe. `opening` is its ordinary advice for the
-// minute `first`.
-pub spec data Course {
-  site: Site,
-  direction: Direction,
-  history: History,
-  class: Class,
+// One class's part of a replay, in one direction. It starts from `first_advice`, which is the
+// class's ordinary advice for the minute `first`.
+pub data Course {
+  site: read Site,
+  direction: read Direction,
+  history: read History,
+  class: read Class,
   first: MinuteNumber,
-  opening: ClassAdvice,
+  first_advice: read ClassAdvice,
 }
 
 pub spec fn Course.readings(self, minute: MinuteNumber) -> Readings {
@@ -34,7 +34,7 @@ pub spec fn Course.readings(self, minute: MinuteNumber) -> Readings {
 pub spec fn Course.action(self, now: MinuteNumber) -> Action {
   decreases now - @first
 
-  if now <= @first { return @opening.action }
+  if now <= @first { return @first_advice.action }
   @action_after(@action(now - 1), now)
 }
 
@@ -60,7 +60,7 @@ pub spec fn Course.is_windy(self, now: MinuteNumber) -> Bool {
 }
 
 pub spec fn Course.starts_safely(self) -> Bool {
-  @opening.action is :close | :stay_closed or not @is_windy(@first)
+  @first_advice.action is :close | :stay_closed or not @is_windy(@first)
 }
 
 // Whether the evidence gives the verdicts that the minute's readings call for.
@@ -71,32 +71,29 @@ pub spec fn Course.shows(self, evidence: Evidence, minute: MinuteNumber) -> Bool
     and evidence.is_clear(@class, @site.quorum) == readings.are_clear(@site, @class)
 }
 
+// Whether this is the window that ends at the first minute.
+pub spec fn Course.starts_with(self, window: Window) -> Bool {
+  window.quorum == @site.quorum
+    and window.minutes.size == @site.calm_minutes
+    and every age, minute in window.minutes { @shows(minute, @first - age) }
+}
+
 // Returns an action for each of `minutes`, which are oldest first. The first of them is the latest
-// in `window`, and the class was told `opening` then.
+// in `window`, and is the course's first.
 //
 // This keeps two counts in place of a window, so that a minute's work doesn't grow with
 // `calm_minutes`. It needn't look at the other classes, since advice that's followed lists every
 // class that's held.
-pub fn follow(
-  class: Class,
-  opening: Action,
-  window: Window,
-  minutes: [Evidence],
-  course: ProofOnly<Course>,
-) -> List<Action> {
+pub fn follow(course: Course, window: Window, minutes: [Evidence]) -> List<Action> {
   spec first = course.first
-  spec site = course.site
-  proved require class == course.class
-    and opening == course.opening.action
-    and course.starts_safely()
-  proved require window.quorum == site.quorum and window.minutes.size == site.calm_minutes
-  proved require every age, minute in window.minutes { course.shows(minute, first - age) }
+  proved require course.starts_safely() and course.starts_with(window)
   proved require every offset, minute in minutes { course.shows(minute, first + offset) }
 
   claim result.size == max(minutes.size, 1)
   claim every offset, action in result { action == course.action(first + offset) }
 
-  var actions: List<Action> = [opening]
+  class = course.class
+  var actions: List<Action> = [course.first_advice.action]
   var calm = window.calm_run(class), clear = window.clear_run(class)
   for offset in 1..minutes.size {
     invariant actions.size == offset

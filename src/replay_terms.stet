@@ -1,7 +1,22 @@
 // The terms in which replaying.stet makes its claims. Nothing here is built.
 part of replaying
 
-// The course of one direction's class, which starts from the ordinary advice for `since`.
+// The course of a class, which starts from its direction's ordinary advice for the minute `first`.
+internal spec fn class_course(
+  site: Site,
+  direction: Direction,
+  history: History,
+  advice: DirectionAdvice,
+  first: MinuteNumber,
+  rank: Size,
+) -> Course {
+  require rank < site.classes.size and rank < advice.classes.size
+
+  class = site.classes[rank]
+  Course { site, direction, history, class, first, first_advice: advice.classes[rank] }
+}
+
+// The same for the site's direction at `index`, from the whole advice for `since`.
 spec fn course_of(
   site: Site,
   history: History,
@@ -16,8 +31,18 @@ spec fn course_of(
     history,
     class: try site.classes.get(rank),
     first: minute_number(since),
-    opening: try (try advice.directions.get(index)).classes.get(rank),
+    first_advice: try (try advice.directions.get(index)).classes.get(rank),
   }
+}
+
+// Whether these are the course's minutes, from its first on. `Change.is_at` explains the bounds.
+spec fn is_evidence_for(minutes: [Evidence], course: Course) -> Bool {
+  course.first - (course.site.calm_minutes - 1) >= Int.min_value()
+    and course.first + minutes.size - 1 <= Int.max_value()
+    and (every offset, minute in minutes { course.shows(minute, course.first + offset) })
+    and every offset, minute in minutes {
+      reflects(minute, course.site, course.readings(course.first + offset))
+    }
 }
 
 // Whether this is what the course's class is told at `now`, with the cause for it.
@@ -36,7 +61,7 @@ internal spec fn Change.is_at(self, course: Course, now: MinuteNumber) -> Bool {
     and @action is :close | :reopen
     and @action == course.action(now)
     and if now == course.first {
-      @cause == course.opening.cause
+      @cause == course.first_advice.cause
     } else if @action is :close {
       @cause is some(:reading(cited))
         and cited.is_latest(

@@ -1,8 +1,7 @@
 // Replays a stretch of readings, with each minute's advice followed in the next.
 import json { Json }
 import ./advice {
-  Action, Advice, ClassAdvice, DirectionAdvice, Restrictions, advise, advise_direction,
-  names_are_known,
+  Action, Advice, DirectionAdvice, Restrictions, advise, advise_direction, names_are_known,
 }
 import ./cause { Cause, cite }
 import ./evidence { Evidence }
@@ -11,7 +10,7 @@ import ./history { History, MinuteNumber, minute_number, minute_time }
 import ./observing { evidence_at, observe, reflects }
 import ./site { Direction, Site }
 import ./totals { Totals, add_up }
-import ./vehicles { Class }
+import ./window { Window }
 
 part replay_terms, proofs/replaying
 
@@ -55,9 +54,8 @@ pub fn replay(
   at: Moment,
 ) -> Replay {
   // It's refused just for a bad span, or when ordinary advice would be.
-  spec end = minute_number(at)
   claim succeeds
-    == (0 <= end - minute_number(since) < 527_040
+    == (0 <= minute_number(at) - minute_number(since) < 527_040
       and names_are_known(site, history, restrictions)
       and every direction in site.directions { restrictions.has(direction.name) })
 
@@ -70,7 +68,7 @@ pub fn replay(
             result.changes,
             result.totals,
             course_of(site, history, advice, since, index, rank),
-            end,
+            minute_number(at),
           )
         }
       }
@@ -79,7 +77,9 @@ pub fn replay(
 
   claim if succeeds {
     if advise(site, history, restrictions, since) returns advice {
-      every change in result.changes { change.is_advised(site, history, advice, since, end) }
+      every change in result.changes {
+        change.is_advised(site, history, advice, since, minute_number(at))
+      }
     }
   }
 
@@ -92,12 +92,12 @@ pub fn replay(
   if first > last { fail BadSpan.backward }
   if last - first >= max_minutes { fail BadSpan.too_long }
 
-  opening = advise(site, history, restrictions, since)
+  advice = advise(site, history, restrictions, since)
   var changes = List<Change>(), totals = List<Totals>(), at_the_end: Restrictions = Map()
   for index, direction in site.directions {
     invariant every done in 0..index {
       every rank in 0..site.classes.size {
-        covers(changes, totals, course_of(site, history, opening, since, done, rank), last)
+        covers(changes, totals, course_of(site, history, advice, since, done, rank), last)
       }
     }
 
@@ -108,10 +108,10 @@ pub fn replay(
       restrictions.get(direction.name) else [],
       first,
     )
-    classes = replay_direction(site, direction, history, opening.directions[index], first, last)
+    classes = replay_direction(site, direction, history, advice.directions[index], first, last)
     at_the_end[direction.name] =
       classes.filter_map(class => if class.ends_barred { class.name } else { none })
-    proof one_more_direction(site, history, opening, since, last, index, changes, totals, classes)
+    proof one_more_direction(site, history, advice, since, last, index, changes, totals, classes)
     changes += classes.flat_map(class => class.changes)
     totals += classes.map(class => class.totals)
   }
@@ -120,7 +120,7 @@ pub fn replay(
   changes.sort_by(change => change.at)  // It's stable, so each minute keeps the site's order.
   proof more_still_covers(unsorted, totals, changes, totals, last)
   Replay {
-    since: opening.at,
+    since: advice.at,
     at: at.round_down(1m),
     later_readings: history.count_after(last),
     changes,
@@ -131,33 +131,23 @@ pub fn replay(
 
 data ClassReplay { name: Text, changes: List<Change>, totals: Totals, ends_barred: Bool }
 
-// `opening` is the ordinary advice for the first minute.
+// `advice` is the ordinary advice for the first minute.
 fn replay_direction(
   site: Site,
   direction: Direction,
   history: History,
-  opening: DirectionAdvice,
+  advice: DirectionAdvice,
   first: MinuteNumber,
   last: MinuteNumber,
 ) -> List<ClassReplay> {
-  proved require first <= last and opening.classes.size == site.classes.size
-  proved require every rank, class in site.classes {
-    Course {
-      site,
-      direction,
-      history,
-      class,
-      first,
-      opening: opening.classes[rank],
-    }.starts_safely()
+  proved require first <= last and advice.classes.size == site.classes.size
+  proved require every rank in 0..site.classes.size {
+    class_course(site, direction, history, advice, first, rank).starts_safely()
   }
 
   claim result.size == site.classes.size
-  claim every rank, class in site.classes {
-    result[rank].follows(
-      Course { site, direction, history, class, first, opening: opening.classes[rank] },
-      last,
-    )
+  claim every rank, replayed in result {
+    replayed.follows(class_course(site, direction, history, advice, first, rank), last)
   }
 
   window = observe(site, direction, history, first)
@@ -165,89 +155,67 @@ fn replay_direction(
     last - first + 1,
     offset => evidence_at(site, direction, history, first + offset),
   )
-  var classes = List<ClassReplay>()
-  for rank, class in site.classes {
-    invariant classes.size == rank
-    invariant every done, replayed in classes {
-      replayed.follows(
-        Course {
-          site,
-          direction,
-          history,
-          class: site.classes[done],
-          first,
-          opening: opening.classes[done],
-        },
-        last,
-      )
-    }
-
-    advised = opening.classes[rank]
-    course: ProofOnly<Course> =
-      proof_only(Course { site, direction, history, class, first, opening: advised })
-    actions = follow(class, advised.action, window, minutes, course)
-    prove actions == course.actions(last)
-    classes.push(ClassReplay {
-      name: class.name,
-      changes: list_changes(site, direction, class, advised, actions, minutes, first, course),
-      totals: add_up(direction.name, class, site.quorum, actions, minutes),
-      ends_barred: actions[last - first].is_barred,
-    })
-  }
-
-  classes
+  List.filled_by(site.classes.size, rank => {
+    class = site.classes[rank]
+    course = Course { site, direction, history, class, first, first_advice: advice.classes[rank] }
+    replay_class(course, window, minutes)
+  })
 }
 
-// `actions` and `minutes` both start at `first`.
-fn list_changes(
-  site: Site,
-  direction: Direction,
-  class: Class,
-  opening: ClassAdvice,
-  actions: [Action],
-  minutes: [Evidence],
-  first: MinuteNumber,
-  course: ProofOnly<Course>,
-) -> List<Change> {
-  proved require identical(course, Course {
-    site,
-    direction,
-    history: course.history,
-    class,
-    first,
-    opening,
-  })
+// `window` ends at the course's first minute, and `minutes` start there.
+fn replay_class(course: Course, window: Window, minutes: [Evidence]) -> ClassReplay {
+  spec last = course.first + minutes.size - 1
+  proved require course.starts_safely() and minutes.size > 0
+  proved require course.starts_with(window) and is_evidence_for(minutes, course)
 
-  proved require course.starts_safely() and first - (site.calm_minutes - 1) >= Int.min_value()
-  proved require first + actions.size - 1 <= Int.max_value() and actions.size == minutes.size
-  proved require every offset, action in actions { action == course.action(first + offset) }
-  proved require every offset, minute in minutes {
-    reflects(minute, site, course.readings(first + offset))
+  claim result.follows(course, last)
+
+  actions = follow(course, window, minutes)
+  prove actions == course.actions(last)
+  ClassReplay {
+    name: course.class.name,
+    changes: list_changes(course, actions, minutes),
+    totals: add_up(course.direction.name, course.class, course.site.quorum, actions, minutes),
+    ends_barred: actions[actions.size - 1].is_barred,
   }
+}
 
-  claim lists_every_change(result, course, first + actions.size - 1)
-  claim every change in result { change.is_on(course, first + actions.size - 1) }
+// `actions` and `minutes` both start at the course's first minute.
+fn list_changes(course: Course, actions: [Action], minutes: [Evidence]) -> List<Change> {
+  spec last = course.first + actions.size - 1
+  proved require course.starts_safely() and is_evidence_for(minutes, course)
+  proved require actions.size == minutes.size
+  proved require every offset, action in actions { action == course.action(course.first + offset) }
+
+  claim lists_every_change(result, course, last)
+  claim every change in result { change.is_on(course, last) }
 
   var changes = List<Change>()
   for offset, action in actions {
-    invariant lists_every_change(changes, course, first + offset - 1)
-    invariant every change in changes { change.is_on(course, first + actions.size - 1) }
+    invariant lists_every_change(changes, course, course.first + offset - 1)
+    invariant every change in changes { change.is_on(course, last) }
 
     if action is not :close | :reopen { continue }
 
     // After the first minute, a class only closes on a reading from that very minute.
-    now = first + offset
+    now = course.first + offset
     cause = if offset == 0 {
-      opening.cause
+      course.first_advice.cause
     } else {
-      cite(:heeded, class, minutes[offset], site.quorum, direction.sensors, now)
-        .map(cited => Cause.reading(cited))
+      cite(
+        :heeded,
+        course.class,
+        minutes[offset],
+        course.site.quorum,
+        course.direction.sensors,
+        now,
+      ).map(cited => Cause.reading(cited))
     }
 
     change = Change {
       at: minute_time(now),
-      direction: direction.name,
-      class: class.name,
+      direction: course.direction.name,
+      class: course.class.name,
       action,
       cause,
     }
@@ -256,7 +224,7 @@ fn list_changes(
       if offset > 0 { later_change_is_of_its_minute(course, now) }
     }
 
-    prove change.is_on(course, first + actions.size - 1)
+    prove change.is_on(course, last)
     proof one_more_change(changes, change, course, now)
     changes.push(change)
   }

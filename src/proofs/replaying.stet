@@ -15,15 +15,8 @@ proof fn advice_starts_safely(
   first: MinuteNumber,
 ) {
   claim if advise_direction(site, direction, history, in_force, first) returns advice {
-    every rank, class in site.classes {
-      Course {
-        site,
-        direction,
-        history,
-        class,
-        first,
-        opening: advice.classes[rank],
-      }.starts_safely()
+    every rank in 0..site.classes.size {
+      class_course(site, direction, history, advice, first, rank).starts_safely()
     }
   }
 }
