@@ -1,7 +1,7 @@
 import ./advice { advise }
 import ./fixtures { example_site, noon }
 import ./history { minute_number }
-import ./model { Minute, Scene }
+import ./model/weather { Minute, Scene }
 import ./replaying { replay }
 import ./site { PavementMinutes }
 

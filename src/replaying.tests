@@ -1,6 +1,7 @@
 // Compares `replay` with asking for ordinary advice every minute, and following it.
 import ./fixtures { noon }
-import ./model { Scene }
+import ./model/model { model_reason }
+import ./model/weather { Scene }
 
 // `reason` says why a class, by its direction's index and its rank, would be barred at some time.
 fn slow_replay(
@@ -73,7 +74,7 @@ test "a replay does just what ordinary advice would, had it been followed" (
     at = since + 1m * length
     expected = slow_replay(site, history, given, since, at, (now, direction, rank) => {
       minute = weather.get((noon() - now).seconds() / 60) else return "gap"
-      scenes[0].model_reason(minute, direction, rank)
+      model_reason(scenes[0], minute, direction, rank)
     })
 
     expect replay(site, history, given, since + 59s, at + 1s) == expected
