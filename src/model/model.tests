@@ -7,170 +7,176 @@ import ../screening { Standing }
 import ../vehicles { Pavement }
 import ../wind { Speed, Wind }
 import ./weather {
-  Blow, Measurement, Minute, Scene, SensorIndex, Way, calm_minutes, class_names, closing_limits,
-  sensor_names, shelter,
+  Angle, Blow, Measurement, Minute, Scene, SensorIndex, Way, calm_minutes, class_names,
+  closing_limits, sensor_names, shelter,
 }
 
-fn Blow.mean_across(self) -> Int { @mean * @angle.halves_across }
-fn Blow.gust_across(self) -> Int { (@mean + @gustiness) * @angle.halves_across }
-
-// A crosswind.
+// A crosswind, or a limit on one.
 data Across { mean: Int, gust: Int }
 
-fn Blow.across(self, blank: Measurement? = none) -> Across {
-  match blank {
-    none => Across { mean: @mean_across(), gust: @gust_across() }
-    some(:mean) => Across { mean: @gust_across(), gust: @gust_across() }
-    some(:gust) => Across { mean: @mean_across(), gust: @mean_across() }
-    some(:bearing) => Across { mean: 2 * @mean, gust: 2 * (@mean + @gustiness) }
+fn Across.reaches(self, limit: Across) -> Bool { @mean >= limit.mean or @gust >= limit.gust }
+
+fn Across.to_wind(self) -> Wind {
+  Wind { sustained: Speed.units(50 * @mean), gust: Speed.units(50 * @gust) }
+}
+
+fn Blow.across(self, blank: Measurement?) -> Across {
+  mean = if blank == :mean { @mean + @gustiness } else { @mean }
+  gust = if blank == :gust { @mean } else { @mean + @gustiness }
+  halves = if blank == :bearing { Angle.right.halves_across } else { @angle.halves_across }
+  Across { mean: mean * halves, gust: gust * halves }
+}
+
+// These match the weather's site.
+const gust_allowance = 10   // A limit for gusts is this far above the one for the mean.
+const reopening_margin = 6  // A limit for reopening is this far below the one for closing.
+const peer_tolerance = 8
+
+fn closing_limit(rank: Int, pavement: Pavement?) -> Across {
+  mean = 2 * closing_limits[rank][Int(pavement else :icy)]
+  Across { mean, gust: mean + gust_allowance }
+}
+
+fn reopening_limit(rank: Int, pavement: Pavement?) -> Across {
+  closing = closing_limit(rank, pavement)
+  Across { mean: closing.mean - reopening_margin, gust: closing.gust - reopening_margin }
+}
+
+// A reading whose gust is 0 is frozen, and is judged as if its row were missing.
+fn Minute.across(self, sensor: SensorIndex) -> Across? {
+  blow = try @blows[sensor]
+  if blow.mean + blow.gustiness == 0 and @blanks[sensor] != :gust { return none }
+  blow.across(@blanks[sensor])
+}
+
+fn Minute.is_sheltered(self, sensor: SensorIndex) -> Bool {
+  @blanks[sensor] != :bearing and @blows[sensor] is some(blow) and shelter[sensor].has(blow.angle)
+}
+
+// Tries every group of the votes.
+fn model_is_outvoted(mean: Int, votes: [Int], seats: Int) -> Bool {
+  for members in 0..(1 << votes.size) {
+    var group = List<Int>()
+    for at, vote in votes {
+      if ((members >> at) & 1) == 1 { group.push(vote) }
+    }
+
+    agrees = group.all(a => group.all(b => (a - b).abs() <= peer_tolerance))
+    objects = group.all(vote => (vote - mean).abs() > peer_tolerance)
+    if 2 * group.size > seats and agrees and objects { return true }
   }
+
+  false
 }
 
-fn halves(mean: Int, gust: Int) -> Wind {
-  Wind { sustained: Speed.units(50 * mean), gust: Speed.units(50 * gust) }
-}
+type Verdict = sheltered | outvoted | believed
 
-// What one direction saw in one minute.
+// What one sensor showed, and what the model makes of it.
+data Seen { sensor: SensorIndex, wind: Across, is_whole: Bool, verdict: Verdict }
+
+// What one direction saw in one minute, in the order of its sensors.
 data View {
-  lacking: List<SensorIndex>,
-  partial: Map<SensorIndex, Standing>,  // those that aren't outvoted
-  trusted: List<Blow>,
-  outvoted: Map<SensorIndex, Across>,  // those that are whole
-  heeded: List<Across>,
+  readings: List<Seen>,
+  lacking: List<SensorIndex>,  // those with no whole reading
   pavement: Pavement?,
   quorum: Int,
 }
 
-// A reading whose gust is 0 is judged as if its row were missing.
-fn Minute.without_frozen(self) -> Minute {
-  var minute = self
-  for sensor, blow in @blows {
-    if blow is some(it) and it.mean + it.gustiness == 0 and @blanks[sensor] != :gust {
-      minute.blows[sensor] = none
+fn model_view(minute: Minute, way: Way, quorum: Int) -> View {
+  sensors = way.sensors()
+  lacking =
+    sensors.filter(sensor => minute.across(sensor) is none or minute.blanks[sensor] is not none)
+  voters = sensors.filter(sensor => not lacking.has(sensor) and not minute.is_sheltered(sensor))
+  votes = voters.filter_map(sensor => minute.across(sensor)?.mean)
+  seats = voters.size + lacking.size
+
+  readings = sensors.filter_map(sensor => {
+    wind = try minute.across(sensor)
+    verdict: Verdict = if minute.is_sheltered(sensor) {
+      :sheltered
+    } else if minute.blanks[sensor] != :mean and model_is_outvoted(wind.mean, votes, seats) {
+      :outvoted
+    } else {
+      :believed
     }
-  }
 
-  minute
+    Seen { sensor, wind, is_whole: not lacking.has(sensor), verdict }
+  })
+
+  View { readings, lacking, pavement: minute.pavements[Int(way)], quorum }
 }
 
-fn model_view(reported: Minute, way: Way, quorum: Int) -> View {
-  minute = reported.without_frozen()
-  lacking = way.sensors()
-    .filter(sensor => minute.blows[sensor] is none or minute.blanks[sensor] is not none)
-  var exposed = List<Blow>(), sheltered = List<Blow>()
-  for sensor in way.sensors() {
-    if lacking.has(sensor) { continue }
-    blow = minute.blows[sensor] else continue
-    if shelter[sensor].has(blow.angle) { sheltered.push(blow) } else { exposed.push(blow) }
-  }
-
-  seats = exposed.size + lacking.size
-  var partial = Map<SensorIndex, Standing>(), heeded = List<Across>()
-  for sensor in lacking {
-    blow = minute.blows[sensor] else continue
-    blank = minute.blanks[sensor]
-    wind = blow.across(blank)
-    if blank != :bearing and shelter[sensor].has(blow.angle) {
-      partial[sensor] = :sheltered_partial(halves(wind.mean, wind.gust))
-      if exposed.size < quorum { heeded.push(wind) }
-    } else if blank == :mean or not model_is_outvoted(wind.mean, exposed, seats) {
-      partial[sensor] = :partial(halves(wind.mean, wind.gust))
-      heeded.push(wind)
-    }
-  }
-
-  trusted = exposed.filter(blow => not model_is_outvoted(blow.mean_across(), exposed, seats))
-  whole = if exposed.size < quorum { trusted + sheltered } else { trusted }
-  heeded += whole.map(blow => blow.across())
-
-  var outvoted = Map<SensorIndex, Across>()
-  for sensor in way.sensors() {
-    blow = minute.blows[sensor] else continue
-    if lacking.has(sensor) or shelter[sensor].has(blow.angle) or trusted.has(blow) { continue }
-    outvoted[sensor] = blow.across()
-  }
-
-  View { lacking, partial, trusted, outvoted, heeded, pavement: minute.pavements[Int(way)], quorum }
+fn View.trusted(self) -> List<Seen> {
+  @readings.filter(seen => seen.is_whole and seen.verdict == :believed)
 }
 
-fn View.closing_limit(self, rank: Int) -> Int { 2 * closing_limits[rank][Int(@pavement else :icy)] }
-
-fn View.is_windy(self, rank: Int) -> Bool {
-  limit = @closing_limit(rank)
-  @heeded.any(wind => wind.mean >= limit or wind.gust >= limit + 10)
+fn View.outvoted(self) -> List<Seen> {
+  @readings.filter(seen => seen.is_whole and seen.verdict == :outvoted)
 }
+
+// The readings that can close a class.
+fn View.heeded(self) -> List<Seen> {
+  lacks_exposure = @trusted().size + @outvoted().size < @quorum
+  @readings.filter(
+    seen => seen.verdict == :believed or (seen.verdict == :sheltered and lacks_exposure)
+  )
+}
+
+fn any_reaches(readings: [Seen], limit: Across) -> Bool {
+  readings.any(seen => seen.wind.reaches(limit))
+}
+
+fn View.is_windy(self, rank: Int) -> Bool { any_reaches(@heeded(), closing_limit(rank, @pavement)) }
 
 fn View.is_complete(self) -> Bool {
-  @pavement is not none and @lacking.is_empty() and @trusted.size >= @quorum
+  @pavement is not none and @lacking.is_empty() and @trusted().size >= @quorum
 }
 
 fn View.is_calm(self, rank: Int) -> Bool {
-  limit = @closing_limit(rank)
-  @is_complete()
-    and @trusted.all(blow => blow.mean_across() < limit - 6 and blow.gust_across() < limit + 4)
-    and @outvoted.all((_, wind) => wind.mean < limit - 6 and wind.gust < limit + 4)
+  @is_complete() and not any_reaches(@trusted() + @outvoted(), reopening_limit(rank, @pavement))
 }
 
 fn View.leaves_doubt(self, rank: Int) -> Bool {
-  limit = @closing_limit(rank)
-  not @is_complete() or @outvoted.any((_, wind) => wind.mean >= limit or wind.gust >= limit + 10)
+  not @is_complete() or any_reaches(@outvoted(), closing_limit(rank, @pavement))
 }
 
 // Returns "wind", "gap" or "waiting" for a minute in which the class is barred.
 pub fn model_reason(scene: Scene, minute: Minute, direction: Size, rank: Int) -> Str {
   view = model_view(minute, Way.all[direction], scene.quorum)
-  limit = 2 * closing_limits[rank][Int(view.pavement else :dry)]
-  winds = view.heeded + view.outvoted.values()
-  if winds.any(wind => wind.mean >= limit - 6 or wind.gust >= limit + 4) { return "wind" }
+  limit = reopening_limit(rank, view.pavement else :dry)
+  if any_reaches(view.heeded() + view.outvoted(), limit) { return "wind" }
   if view.is_calm(rank) { "waiting" } else { "gap" }
 }
 
 fn View.reopening(self, rank: Int, wait: Int) -> Reopening {
-  limit = @closing_limit(rank)
+  limit = reopening_limit(rank, @pavement)
   var needs = @lacking.map(sensor => Need.reading_from(sensor_names[sensor]))
   if @pavement is none { needs.push(:pavement_reading) }
-  if @trusted.size < @quorum { needs.push(:more_trusted_sensors(@quorum - @trusted.size)) }
-  if @heeded.any(wind => wind.mean >= limit - 6) { needs.push(:lower_sustained_wind) }
-  if @heeded.any(wind => wind.gust >= limit + 4) { needs.push(:lower_gusts) }
-  for sensor, wind in @outvoted {
-    if wind.mean >= limit - 6 or wind.gust >= limit + 4 {
-      needs.push(:lower_wind_at(sensor_names[sensor]))
-    }
+  if @trusted().size < @quorum { needs.push(:more_trusted_sensors(@quorum - @trusted().size)) }
+  if @heeded().any(seen => seen.wind.mean >= limit.mean) { needs.push(:lower_sustained_wind) }
+  if @heeded().any(seen => seen.wind.gust >= limit.gust) { needs.push(:lower_gusts) }
+  for seen in @outvoted() {
+    if seen.wind.reaches(limit) { needs.push(:lower_wind_at(sensor_names[seen.sensor])) }
   }
 
-  below = halves(limit - 6, limit + 4)
+  below = limit.to_wind()
   Reopening { below, calm_minutes: calm_minutes - wait, minutes_to_go: wait, needs }
 }
 
 fn View.crosswind(self) -> Wind? {
-  mean = try @heeded.map(wind => wind.mean).max()
-  gust = try @heeded.map(wind => wind.gust).max()
-  halves(mean, gust)
+  mean = try @heeded().map(seen => seen.wind.mean).max()
+  gust = try @heeded().map(seen => seen.wind.gust).max()
+  Across { mean, gust }.to_wind()
 }
 
-fn View.standing(self, sensor: SensorIndex, reported: Blow?) -> Standing {
-  if @partial.get(sensor) is some(standing) { return standing }
-  blow = reported else return :silent
-  if @lacking.has(sensor) { return :silent }
-  wind = halves(blow.mean_across(), blow.gust_across())
-  if shelter[sensor].has(blow.angle) { return :sheltered(wind) }
-  if @trusted.has(blow) { :trusted(wind) } else { :outvoted(wind) }
-}
-
-// Tries every group of the exposed sensors.
-fn model_is_outvoted(mean: Int, exposed: [Blow], seats: Int) -> Bool {
-  for members in 0..(1 << exposed.size) {
-    var group = List<Int>()
-    for at, peer in exposed {
-      if ((members >> at) & 1) == 1 { group.push(peer.mean_across()) }
-    }
-
-    agrees = group.all(a => group.all(b => (a - b).abs() <= 8))
-    objects = group.all(vote => (vote - mean).abs() > 8)
-    if 2 * group.size > seats and agrees and objects { return true }
+fn View.standing(self, sensor: SensorIndex) -> Standing {
+  seen = @readings.first_where(it => it.sensor == sensor) else return :silent
+  wind = seen.wind.to_wind()
+  match seen.verdict {
+    :sheltered => if seen.is_whole { :sheltered(wind) } else { :sheltered_partial(wind) }
+    :outvoted => if seen.is_whole { :outvoted(wind) } else { :silent }
+    :believed => if seen.is_whole { :trusted(wind) } else { :partial(wind) }
   }
-
-  false
 }
 
 // Lives through the minutes in order. Returns how many calm ones are still to go, if it's barred.
@@ -186,29 +192,20 @@ fn Scene.model_wait(self, way: Way, rank: Int) -> Int? {
   if is_barred { calm_minutes - run } else { none }
 }
 
-// Ranks the readings that would close the class, or else the outvoted ones at its closing limit,
-// and returns the first.
-fn Scene.model_cited(self, way: Way, rank: Int, is_outvoted: Bool) -> CitedReading? {
+// Ranks those of the chosen readings that reach the class's closing limit, and returns the first.
+fn Scene.model_cited(self, way: Way, rank: Int, among: fn(View) -> List<Seen>) -> CitedReading? {
   var found = List<CitedReading>()
   for age, minute in @minutes()[..calm_minutes] {
     view = model_view(minute, way, @quorum)
-    limit = halves(view.closing_limit(rank), view.closing_limit(rank) + 10)
-    lacks_exposure = view.trusted.size + view.outvoted.size < @quorum
-    for sensor in way.sensors() {
-      crosswind = match view.standing(sensor, minute.blows[sensor]) {
-        :outvoted(wind) if is_outvoted => wind
-        :trusted(wind) | :partial(wind) if not is_outvoted => wind
-        :sheltered(wind) | :sheltered_partial(wind) if lacks_exposure and not is_outvoted => wind
-        else => continue
-      }
-
-      if crosswind.sustained < limit.sustained and crosswind.gust < limit.gust { continue }
+    limit = closing_limit(rank, view.pavement)
+    for seen in among(view) {
+      if not seen.wind.reaches(limit) { continue }
       found.push(CitedReading {
         at: noon() - 1m * age,
-        sensor: sensor_names[sensor],
-        crosswind,
+        sensor: sensor_names[seen.sensor],
+        crosswind: seen.wind.to_wind(),
         pavement: view.pavement,
-        limit,
+        limit: limit.to_wind(),
       })
     }
   }
@@ -219,11 +216,11 @@ fn Scene.model_cited(self, way: Way, rank: Int, is_outvoted: Bool) -> CitedReadi
 
 fn Scene.model_cause(self, way: Way, rank: Int, action: Action) -> Cause? {
   if action == :stay_open_unconfirmed {
-    return :outvoted(try @model_cited(way, rank, is_outvoted: true))
+    return :outvoted(try @model_cited(way, rank, view => view.outvoted()))
   }
 
   if action != :close { return none }
-  if @model_cited(way, rank, is_outvoted: false) is some(cited) { return :reading(cited) }
+  if @model_cited(way, rank, view => view.heeded()) is some(cited) { return :reading(cited) }
   :held_by(if @in_force[Int(way)][2] { "bus" } else { "truck" })
 }
 
@@ -243,15 +240,14 @@ fn Scene.model_class(self, way: Way, rank: Int, latest: View) -> ClassAdvice {
 }
 
 pub fn model_direction(scene: Scene, way: Way) -> DirectionAdvice {
-  minute = scene.minutes()[0]
-  latest = model_view(minute, way, scene.quorum)
+  latest = model_view(scene.minutes()[0], way, scene.quorum)
   DirectionAdvice {
     name: way.name,
     pavement: latest.pavement,
     crosswind: latest.crosswind(),
     sensors: way.sensors().map(sensor => SensorStatus {
       name: sensor_names[sensor],
-      standing: latest.standing(sensor, minute.blows[sensor]),
+      standing: latest.standing(sensor),
     }),
     classes: List.filled_by(3, rank => scene.model_class(way, rank, latest)),
   }
