@@ -17,16 +17,12 @@
 ## Other rules
 ### Wind and sensors
 - A wind that equals a limit has reached it, so a class never reopens under a limit of 0. Crosswinds are rounded up to 0.01 m/s.
-- A gust is taken to come from the same bearing as its minute's mean wind.
 - A lost gust is taken to equal the mean, and a lost mean to equal the gust.
 - A sector includes both its ends, and shelter goes by the sensor's own vane.
 - Only sustained crosswinds are compared between sensors. The majority is of all the direction's sensors, even silent ones, except those that give a whole reading from a sheltered sector.
-- A dead sensor blocks reopening until it's taken off its direction's list. That also drops any wind that it saw in the last `calm_minutes` minutes.
 - A sensor that's in the site but on no direction's list has no part in any decision.
 
 ### Advice and replays
-- A gap alone doesn't close an open class. It's called unconfirmed if any of the last `calm_minutes` minutes lacks a sensor, the pavement or a quorum, or has an outvoted reading at its closing limit.
-- A class that's held but isn't listed is advised to close unless it has had its calm minutes.
 - Calm from before a restriction counts toward lifting it.
 - If an outvoted reading of the latest minute is at a barred class's limit for reopening, a need names its sensor (`lower_wind_at` in JSON). If that reading is partial, the need is for a reading from that sensor, as for any gap.
 - A reading that's frozen or has neither speed is shown as no reading. A partial reading that's a cause is given as the crosswind that it's taken as, and isn't marked as partial.
@@ -38,6 +34,6 @@
 - The check of the clock and the count of later readings take in every reading, even if it's partial or frozen, or its sensor is on no direction's list.
 - Readings may be in any order, and may be repeated. One row may supply measurements that another for the same minute left blank.
 - An empty CSV file has no readings. Any other needs a header with every column, and may have more. A line ending is LF or CR LF, so a lone CR finishes no row.
-- **Blanks and marks:** a blank, a number or a mark for no value may be padded with spaces, but a time or a pavement that's there can't be. A cell with a tab isn't blank. Marks are only for a wind's measurements, and `-9999.` is one too.
+- **Blanks and marks:** a blank, a number or a mark for no value may be padded with spaces, but a time or a pavement that's there can't be. A cell that holds only a tab isn't blank. Marks are only for a wind's measurements, and `-9999.` is one too.
 - **Bad rows:** any row is bad if its time is there but can't be read, it has the wrong number of cells, or it leaves a quote open in a file that ends in a line ending. Otherwise a row with no measurement is skipped, whatever its time or name. One with a measurement, frozen or not, is bad for a time that's not on a whole minute, a value that can't be read or is out of range, a gust below its mean, or a different reading for the same minute.
-- A sensor, direction or class that the site doesn't have means no advice, as one bad row does, however old.
+- A sensor, direction or class that the site doesn't have means no advice.

@@ -1,8 +1,14 @@
 # Bridge crosswind restrictions
 
-A library, with a small command, that recommends which classes of vehicle may cross a suspension
-bridge in each direction, and says what a barred class still needs before it can reopen. It also
-says why a class closes, and can replay a storm under your limits.
+This library and its small command are for the operators of a suspension bridge in high winds. You
+give it your sensors' readings, the restrictions in force and your own wind limits. It recommends
+which classes of vehicle may cross in each direction, says why a class should close, and says what a
+barred class still needs before it can reopen. It can also replay a past storm under your limits.
+
+Read [its known limits](#known-limits) before you rely on it.
+
+## Getting advice
+From the top of this project, build the command and run it on the example:
 
     stet build
     cd example
@@ -16,65 +22,46 @@ That prints [example/advice.txt](example/advice.txt), which has lines such as th
       bus: REOPEN
       sensor west_tower: sheltered by a tower (4.79 gusting 8.27)
 
+The speeds that it prints are crosswinds: the part of the wind that blows across the deck, in m/s.
+Each class gets one of five answers.
+
+| Answer | What it means | What to do |
+|-|-|-|
+| `stay open` | The class isn't listed as barred, and complete readings show no reason to close it. | Nothing needs to change. |
+| `stay open (UNCONFIRMED: too little evidence)` | Nothing closes the class, but recent readings are incomplete, or one that's outvoted by the other sensors is too high. | Don't take it as an all clear. Check the sensors and the weather. |
+| `CLOSE` | The class isn't listed as barred, but it should be. The next line says why. | Bar it, and add it to the restrictions file. |
+| `stay closed` | The class is listed, and hasn't had enough calm minutes. The next lines say what it needs. | Keep it barred. |
+| `REOPEN` | The class is listed, and has had all its calm minutes. | Let it cross, and take it out of the restrictions file. |
+
+Nothing is saved between runs, so keep the restrictions file up to date, and ask every minute.
 Without `--at` the advice is for the present, and `--json` prints it for a program. The exit code is
-0 with advice, 2 for bad input and 3 if the output was lost. Nothing is saved, so keep the
-restrictions file up to date, and ask every minute. Wind that's `calm_minutes` old by the time that
-it's in the file and you ask closes nothing.
+0 with advice, 2 for bad input and 3 if the output was lost.
 
 Without `--at`, a reading from more than two minutes after the present minute is bad input, since a
 clock or an offset must be wrong. Other later readings are ignored with a warning. The library only
 counts them, in `later_readings`.
 
-## Replaying a storm
-`--since` replays every minute from that time to the one otherwise advised on, both included. In
-example/:
-
-    ../tmp/main site.json restrictions.json wind.csv pavement.csv \
-      --since 2027-01-07T08:21:00+03:00 --at 2027-01-07T08:30:00+03:00
-
-That prints [example/replay.txt](example/replay.txt), which has lines such as these:
-
-    2027-01-07T05:30:00Z to_asia bus: REOPEN
-
-    to_europe:
-      truck: 0 closures, barred 10 minutes (wind 6, gap 2, waiting 2), longest 10, unconfirmed 0
-      barred at the end: motorcycle, truck
-
-The restrictions that you give are in force going into the first minute, and each minute's advice is
-followed in the next. Earlier readings count as usual. In place of the advice you get every CLOSE,
-with its cause, and every REOPEN, then totals for each direction and class, and the restrictions at
-the end. With `--json`, its `restrictions` can be the next run's restrictions file.
-
-The totals are how often a class was told to close, its minutes barred, its longest unbroken run of
-those, and its minutes open but unconfirmed. Each barred minute goes under the first of these that
-fits its own readings:
-- **wind**: a reading that can close a class, or a whole one that's outvoted, reached the class's
-  limit for reopening. For this count alone, unknown pavement is taken as dry.
-- **gap**: it lacked a whole reading, the pavement or a quorum.
-- **waiting**: it was calm, but there hadn't yet been enough calm minutes.
-
-The usual refusals and warnings apply. A replay is also refused, with exit code 2, if its first
-minute is after its last, or if it has more than 527,040 minutes (366 days). A year takes seconds.
-
 ## Inputs
-[example/](example) has one of each. **Its limits are made up: use your own.** Speeds are in m/s and
-bearings in degrees from north, with at most two decimal places.
+The command reads four files, and [example/](example) has a sample of each. **Its wind limits are
+made up: use your own.** Speeds are in m/s and bearings in degrees from north, with at most two
+decimal places.
 
-- **The site** has these fields:
-  - `deck_bearing`: the bearing along the deck.
-  - `calm_minutes`: how many consecutive calm minutes reopening takes, up to a week's.
-  - `pavement_minutes`, which is optional: how often the pavement stations report, in every
-    direction. It's a whole number from 1 to 60 that divides 60, and is 1 if it's left out.
-  - `quorum`: how many trusted sensors it takes to call a minute calm.
-  - `peer_tolerance`: how far two sensors' sustained crosswinds may differ and still agree.
-  - `sensors`: each one's name, and the wind sectors, clockwise, in which a tower shelters it.
-  - `directions`: each one's name, and the sensors that it relies on.
-  - `classes`: the most vulnerable first, with limits for closing and reopening on each pavement.
+- **The site** describes the bridge, with these fields:
+  - `deck_bearing` is the bearing along the deck.
+  - `calm_minutes` is how many consecutive calm minutes reopening takes.
+  - `pavement_minutes` is how often the pavement stations report, in every direction. It's a whole
+    number from 1 to 60 that divides 60, and is 1 if it's left out.
+  - `quorum` is how many of a direction's sensors have to be trusted to call a minute calm.
+  - `peer_tolerance` is how far two sensors' sustained crosswinds may differ and still agree.
+  - `sensors` has each one's name, and the wind sectors, clockwise, in which a tower shelters it.
+  - `directions` has each one's name, and the list of sensors that it relies on.
+  - `classes` has the most vulnerable first, with limits for closing and reopening on each pavement.
 - **The restrictions** list the classes that are barred now, for every direction.
-- **The wind** has a row for each sensor and minute, with the mean `speed`, the highest `gust` and
-  the bearing that it came `from`. The `time` is the end of that minute, with its offset. A row
-  that's missing is a lost reading, and one with a blank measurement is *partial*. `NaN` in any
-  letter case counts as a blank, and so does `-9999`, with or without zeros after a decimal point.
+- **The wind** has a row for each sensor and minute, with the mean or sustained `speed`, the highest
+  `gust` and the bearing that it came `from`. The `time` is the end of that minute, with its offset.
+  A reading with all three measurements is *whole*, one with a blank among them is *partial*, and a
+  row that's missing is a lost reading. `NaN` in any letter case counts as a blank, and so does
+  `-9999`, with or without zeros after a decimal point.
 - **The pavement** has a row for each direction's report: `dry`, `wet` or `icy`. One is *due* on the
   hour in UTC, and every `pavement_minutes` after it.
 
@@ -89,46 +76,83 @@ line is still checked as its header.
 Only what follows the last line ending can be lost. **If a last row has no line ending and began on
 an earlier line, there's no advice, even if its quotes are all closed.** The exit code is 2, and the
 message gives the line where it begins. That's because a half-written note can't always be told from
-a stray quote that takes in finished rows. The library's `add_winds` and `add_pavements` believe a
-last row with no line ending, so pass them only rows that are finished.
-
-A quoted cell may have any number of lines. So two stray quotes that happen to make valid CSV turn
-the rows between them into one cell, and those rows aren't read.
+a stray quote that takes in finished rows.
 
 ## How it decides
 For each direction, it looks at each of the last `calm_minutes` minutes.
-- Each reading is resolved across the deck. A sensor is set aside if a tower shelters it, or if it's
-  *outvoted*: a majority of sensors agree with each other and disagree with it. The rest are
-  trusted.
+- **Each reading is resolved across the deck.** It's set aside if a tower shelters its sensor, or if
+  it's *outvoted*: a majority of sensors agree with each other and disagree with it. The other whole
+  readings are *trusted*, and a minute *has a quorum* if at least `quorum` of its readings are.
 - **A pavement report carries over** until its direction's next report or the next due time,
-  whichever is first. It counts and is shown as each of those minutes' own. If a due report is lost,
-  the pavement is unknown until another comes. Wind is still needed every minute.
-- **A report between the due times** counts in the same way, whether it's worse or milder. **Nothing
-  can show that one was lost, so losing it can relax a restriction:** if a station reports dry at
-  00:10, and its icy report at 00:13 never arrives, the road is taken as dry until the next report.
+  whichever is first. It counts and is shown as each of those minutes' own. That includes a report
+  between the due times, whether it's worse or milder. If a due report is lost, the pavement is
+  unknown until another comes. Wind is still needed every minute.
 - **An open class closes** if, in any of those minutes, one trusted sensor's sustained crosswind or
   gust reached the closing limit for that minute's pavement. Unknown pavement is taken as icy. If
   fewer than a quorum are out of the towers' shelter, a sheltered sensor can close it too.
-- **A partial reading** is a gap, and has no vote. But it can close a class by what it does have,
-  unless it's set aside as a whole one would be. A lost bearing is taken as square to the deck, and
-  a reading with no mean can't be outvoted.
-- **A frozen reading**, one whose gust is exactly 0, is judged as if its row were missing. So dead
-  still air counts as a gap. A sensor that's stuck at any other value isn't recognized.
-- **A barred class reopens** only if all of those minutes were calm: every sensor and the pavement
+- **A barred class reopens** only if all of those minutes were *calm*: every sensor and the pavement
   reported in full, a quorum was trusted, and every trusted or outvoted reading was below the
   reopening limits for that minute's pavement.
+- **A class is *held*** if it, or a less vulnerable one, is listed as barred. A held class needs its
+  calm minutes even if it isn't listed itself, and is told to close if it hasn't had them.
+- **A minute is a *gap*** if it lacks a whole reading from one of the direction's sensors, the
+  pavement or a quorum. A gap restarts the count of calm minutes, but alone it closes nothing.
+- **A partial reading** makes a gap, and has no vote. But it can close a class by what it does have,
+  unless it's set aside as a whole one would be. A lost bearing is taken as square to the deck, and
+  a reading with no mean can't be outvoted.
+- **A frozen reading**, one whose gust is exactly 0, is judged as if its row were missing.
 - **An outvoted reading** may be a real local wind, so it can delay reopening. It counts toward no
-  quorum and closes no open class, but one whose closing limit it reached is called unconfirmed.
+  quorum and closes no open class.
+- **An open class is *unconfirmed*** if one of those minutes is a gap, or has an outvoted reading
+  that reached its closing limit.
 - **The cause of a CLOSE** is a reading in those minutes that would close the class if it were open.
   It's from the latest minute that has one, then has the highest gust across the deck, then is first
   on the direction's list. If there's none, the cause is the least vulnerable class that's listed as
   barred. An unconfirmed class is given an outvoted reading at its closing limit, if there is one,
   chosen the same way. In JSON, `cause` holds `reading`, `held_by` or `outvoted`.
 
+## Replaying a storm
+`--since` replays every minute from that time to the one otherwise advised on, both included. This
+replays the example's ten minutes, starting with nothing barred. Run it in example/:
+
+    ../tmp/main site.json all_open.json wind.csv pavement.csv \
+      --since 2027-01-07T08:21:00+03:00 --at 2027-01-07T08:30:00+03:00
+
+That prints [example/replay_all_open.txt](example/replay_all_open.txt), with lines such as these:
+
+    2027-01-07T05:21:00Z to_asia truck: CLOSE
+      because midspan_south read 16.55 gusting 20.49 at 2027-01-07T05:21:00Z, pavement wet, limit 16.00 gusting 21.00
+
+    to_asia:
+      truck: 1 closure, barred 10 minutes (wind 6, gap 0, waiting 4), longest 10, unconfirmed 0
+      barred at the end: motorcycle, truck
+
+With restrictions.json in place of all_open.json, it prints [example/replay.txt](example/replay.txt),
+which has a REOPEN.
+
+The restrictions that you give are in force going into the first minute, and each minute's advice is
+followed in the next. Earlier readings count as usual. In place of the advice you get every CLOSE,
+with its cause, and every REOPEN, then totals for each direction and class, and the restrictions at
+the end. With `--json`, its `restrictions` can be the next run's restrictions file.
+
+The totals are how often a class was told to close, its minutes barred, its longest unbroken run of
+those, and its minutes open but unconfirmed. Each barred minute goes under the first of these that
+fits its own readings:
+- It's **wind** if a reading that can close a class, or a whole one that's outvoted, reached the
+  class's limit for reopening. For this count alone, unknown pavement is taken as dry.
+- It's **gap** if it lacked a whole reading, the pavement or a quorum.
+- It's **waiting** if it was calm, but there hadn't yet been enough calm minutes.
+
+The usual refusals and warnings apply. A replay is also refused, with exit code 2, if its first
+minute is after its last.
+
 ## The library
-Add it to your project with `stet add DIR bridge/crosswind`, and start at `advise` in
-crosswind.stet. It reads no files and no clock. For a replay, call
-`replay(site, history, restrictions, since, at)`.
+In your own Stet project, run `stet add DIR bridge/crosswind`, where `DIR` is the path of your copy
+of this project, the folder that has crosswind.stet. That file lists all that you can import. The
+library reads no files and no clock.
+
+The program below embeds its site when it's built, so it needs a site.json beside it. Save it as
+your src/main.stet, copy example/site.json into your src/, and run it with `stet run`.
 
 ```stet
 import bridge/crosswind { History, Reading, Restrictions, Site, advise }
@@ -151,24 +175,68 @@ fn main() {
 }
 ```
 
+For a replay, call `replay(site, history, restrictions, since, at)`. To read CSV into a history,
+call `add_winds` and `add_pavements`.
+
+## Known limits
+**It can miss a danger.**
+- A gale at a sheltered sensor can get an all clear, which is a REOPEN or a plain "stay open". Its
+  reading is ignored so long as a quorum of sensors are out of shelter.
+- A gale along the deck can get an all clear too. Only the crosswind counts, and a gust is taken to
+  come from the same bearing as its minute's mean wind.
+- Nothing can show that a pavement report between the due times was lost, so losing one can relax a
+  restriction. If a station reports dry at 00:10, and its icy report at 00:13 never arrives, the
+  road is taken as dry until the next report comes or is due.
+- A sensor is only recognized as frozen if its gust is 0. One that's stuck at any other value, or
+  whose mean or vane alone is stuck at 0, is taken as real, and can let a class reopen.
+- If lost readings hide the wind that would have closed a class, it's unconfirmed only while the
+  loss is in the last `calm_minutes` minutes. After that it can get a plain "stay open", in a wind
+  that would have kept it barred had it closed.
+- Wind that's `calm_minutes` old by the time that it's in the file and you ask closes nothing.
+- An outvoted partial reading is shown as "no reading", even in a gale.
+- A quoted CSV cell, such as a note, may have any number of lines. So two stray quotes that happen
+  to make valid CSV turn the rows between them into one cell. Those rows aren't read, and there's no
+  warning.
+- The library's `add_winds` and `add_pavements` believe a last row with no line ending, so pass them
+  only rows that are finished.
+
+**It can keep a class barred in a calm.**
+- A dead sensor blocks reopening until you take it off its direction's list. Doing so also drops the
+  wind that it saw, so a class may reopen at once.
+- A wind or pavement feed that's a minute late can keep a class barred for as long as it's late.
+  Rows that arrive after you ask leave a gap in the latest minute, and pavement reports that are
+  timed a minute after they're due leave one at each due time.
+- Without `--at`, the present is taken after the files are read. If a new minute begins while
+  they're being read, the advice is for that minute, which may have no readings and so be a gap.
+- Dead still air can't be told from a frozen sensor, so it counts as a gap.
+
+**It can refuse to advise.**
+- One bad row stops all advice, with exit code 2, however old it is, and even if it's from a sensor
+  that's on no direction's list. That includes `NaN` for a pavement, and a gust of 0 below its mean.
+- `calm_minutes` can be at most a week's. A replay can have at most 527,040 minutes (366 days),
+  which takes seconds.
+
 ## What's proved, and what's only tested
-It's **proved** that `advise` refuses only a name that the site doesn't have, or restrictions that
-leave out a direction.
+The three rules in [SPEC.md](SPEC.md) are **proved** of the advice:
+1. **Losing a sensor never relaxes a restriction.** Losing wind readings or due pavement reports
+   never frees a held class or shortens its wait, whatever extra reports there are. The wind may be
+   missing, partly blank or frozen. If such losses hide the wind that would have closed a class that
+   isn't held, it's called unconfirmed. Losing a report between the due times isn't covered.
+2. **Reopening takes the full number of consecutive calm minutes, and a gap restarts the count.** A
+   held class is allowed exactly when each of the last `calm_minutes` minutes was calm. So it stays
+   barred if one of them lacks a quorum or a reading, or has an unsheltered crosswind or gust at the
+   limit for reopening, outvoted or not.
+3. **A more vulnerable class is never allowed where a less vulnerable one is barred.**
 
-The rules below share two gaps:
-- They go by the pavement reports that arrive. **If one between the due times is lost, a class can
-  be told REOPEN, or a plain "stay open", over the ice that it reported.**
-- A reading is frozen, and counts as none, only if its gust is 0. A mean or a vane that's stuck,
-  even at 0, is taken as real, and can let a class reopen.
+Every proof goes by the readings that arrive, so the known limits above still apply. The proofs
+cover calls that return, and don't rule out a panic.
 
-A class is *held* if it, or a less vulnerable one, is listed as barred. A held class needs its calm
-minutes, even if it isn't listed itself. Of the advice, it's proved that:
-- A more vulnerable class is never allowed where a less vulnerable one is barred.
+### Also proved of the advice
+- `advise` refuses only a name that the site doesn't have, or restrictions that leave out a
+  direction.
 - Classes close and reopen exactly as "How it decides" says, in terms of the crosswinds and the
   operator's limits. So one trusted crosswind or gust at the closing limit, in the last
-  `calm_minutes` minutes, bars the class. A held class stays barred if one of those minutes has an
-  unsheltered crosswind or gust at the limit for reopening, outvoted or not, or lacks a quorum or a
-  reading.
+  `calm_minutes` minutes, bars the class.
 - A minute is judged on its direction's latest pavement report, from the last due time up to that
   minute, and no other report counts for it. With no such report, its pavement is unknown.
 - From an icy report until the direction's next report, no minute with an unsheltered crosswind or
@@ -180,11 +248,6 @@ minutes, even if it isn't listed itself. Of the advice, it's proved that:
 - A class is barred if, in one of the last `calm_minutes` minutes, most of the whole, unsheltered
   readings reach its sustained closing limit for dry pavement.
 - A partial reading that's neither sheltered nor outvoted bars a class as a trusted one does.
-- Losing wind readings or due pavement reports never frees a held class or shortens its wait,
-  whatever extra reports there are. The wind may be missing, partly blank or frozen.
-- If such losses hide the wind that would have closed a class that isn't held, it's called
-  unconfirmed. That lasts only while the loss is in the last `calm_minutes` minutes. After that it
-  can get a plain "stay open", in a wind that would have kept it barred had it closed.
 - Worse pavement never frees a class, shortens its wait or raises the limit that it's told. That
   covers reports that are made worse, due ones that are lost, and added ones that are no milder than
   their minute's pavement was. Unknown pavement counts as worse than ice.
@@ -202,6 +265,7 @@ minutes, even if it isn't listed itself. Of the advice, it's proved that:
 - An unconfirmed class has a cause exactly when a whole, outvoted reading reached its closing limit.
   Only CLOSE and unconfirmed ever have a cause.
 
+### Proved of replays and of reading
 It's **proved** that `replay` refuses just what `advise` does, and a span that's backward or over
 527,040 minutes. Of a replay, it's proved that:
 - In every minute, each class is told what ordinary advice would tell it, had the earlier advice
@@ -219,11 +283,8 @@ contradicts an earlier one or would leave that minute with a gust below its mean
 It's **proved** that the function which finds a half-written last row only ever picks what follows
 the file's last line ending. That the rest is then read, or refused, is only tested.
 
-The claims on the advice are in src/advice.stet, src/guarantees.stet and src/harms.stet, and
-src/rules.stet and src/cause.stet define their terms. Those on a replay are in src/replaying.stet,
-src/faithfulness.stet and src/totals.stet. They cover calls that return, and don't rule out a panic.
-
-**Only tested:**
+### Only tested
+These are tested, and not proved:
 - Resolving the wind across the deck. The proofs take the crosswind that `Wind.across` gives.
 - Reading the files into a site, restrictions and a history, the default time, the check of the
   clock, and printing.
@@ -239,6 +300,17 @@ minutes. Whole replays are compared with asking for advice every minute, on 40 m
 weather, with reopening taking from one to six. With a generated `pavement_minutes`, both are
 compared with copying the rows into the minutes between reports.
 
-**Checked at run time:** a site's limits have to be in order, by class and by pavement, and a limit
-for reopening can't be above the one for closing. The proofs rely on that. `Site.from_json` refuses
-any other site, and building one in code panics.
+### Checked at run time
+A site's limits have to be in order, by class and by pavement, and a limit for reopening can't be
+above the one for closing. The proofs rely on that. `Site.from_json` refuses any other site, and
+building one in code panics.
+
+### Where the checks are
+`stet prove --thorough` proves the claims. Those on the advice are in src/advice.stet,
+src/guarantees.stet and src/harms.stet, and src/rules.stet and src/cause.stet define their terms.
+Those on a replay are in src/replaying.stet, src/faithfulness.stet and src/totals.stet, and
+src/replay_terms.stet and src/following.stet define theirs.
+
+`stet test --thorough --scripts` runs the tests. Each module's are beside it, the command's are in
+src/main.tests and src/command/, and the model and its weather are in src/model/. The scripts in
+test/ run the built command.
