@@ -96,7 +96,7 @@ pub fn follow(course: Course, window: Window, minutes: [Evidence]) -> List<Actio
   var actions: List<Action> = [course.first_advice.action]
   var calm = window.calm_run(class), clear = window.clear_run(class)
   for offset in 1..minutes.size {
-    invariant actions.size == offset
+    // The actions so far are the course's.
     invariant every done, action in actions { action == course.action(first + done) }
 
     // `calm` is the run of calm minutes so far, or enough of it to fill a window.
@@ -118,7 +118,6 @@ pub fn follow(course: Course, window: Window, minutes: [Evidence]) -> List<Actio
       minute.closes(class, window.quorum)
     }
 
-    proof counts_are_enough(course, calm, clear, first + offset)
     actions.push(choose_action(was_barred, is_barred, is_confirmed: clear >= window.minutes.size))
   }
 

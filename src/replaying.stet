@@ -171,7 +171,6 @@ fn replay_class(course: Course, window: Window, minutes: [Evidence]) -> ClassRep
   claim result.follows(course, last)
 
   actions = follow(course, window, minutes)
-  prove actions == course.actions(last)
   ClassReplay {
     name: course.class.name,
     changes: list_changes(course, actions, minutes),

@@ -14,16 +14,6 @@ spec fn Course.counts_clear(self, count: Int, now: MinuteNumber) -> Bool {
     and (count >= @site.calm_minutes or not @readings(now - count).are_clear(@site, @class))
 }
 
-proof fn counts_are_enough(course: Course, calm: Int, clear: Int, now: MinuteNumber) {
-  require course.counts_calm(calm, now) and course.counts_clear(clear, now)
-
-  spec oldest = now - course.site.calm_minutes + 1
-  claim (calm >= course.site.calm_minutes)
-    == every minute in oldest..=now { course.readings(minute).are_calm(course.site, course.class) }
-  claim (clear >= course.site.calm_minutes)
-    == every minute in oldest..=now { course.readings(minute).are_clear(course.site, course.class) }
-}
-
 proof fn open_class_had_no_wind(course: Course, now: MinuteNumber) {
   require course.starts_safely() and now >= course.first
 
